@@ -1,0 +1,25 @@
+// Time in the recording is counted in samples, so that a boundary is never rounded.
+
+pub const sample_rate = 16_000
+pub const samples_per_ms = 16
+
+// The samples from `start` up to, but not including, `end`.
+pub data Span { start: Size, end: Size } where start <= end
+
+pub fn Span.size(self) -> Size { @end - @start }
+
+pub fn Span.middle(self) -> Size { @start + @size() / 2 }
+
+pub fn Span.has(self, at: Int) -> Bool { @start <= at < @end }
+
+pub fn Span.covers(self, other: Span) -> Bool { @start <= other.start and other.end <= @end }
+
+pub fn Span.overlaps(self, other: Span) -> Bool { @start < other.end and other.start < @end }
+
+pub fn Span.milliseconds(self) -> Size { @size() / samples_per_ms }
+
+pub fn seconds(samples: Int) -> F64 { F64(samples) / F64(sample_rate) }
+
+expect Span { start: 10, end: 20 }.has(10) and not Span { start: 10, end: 20 }.has(20)
+expect not Span { start: 10, end: 20 }.overlaps(Span { start: 20, end: 30 })
+expect Span { start: 160, end: 960 }.milliseconds() == 50

@@ -1,0 +1,38 @@
+// One labeled syllable of the recording: a consonant, a vowel and a consonant.
+import ./phones { Consonant, Speaker, Vowel }
+import ./span { Span }
+
+// What can go wrong in a recording session. A squeak is a noise in the room, and a misread word is
+// said with another vowel than the one that its label gives.
+pub type Delivery = plain | clipped | whispered | creaky | squeak | misread(Vowel)
+
+pub data Syllable { spelling: Text, onset: Consonant, vowel: Vowel, coda: Consonant }
+
+// `nucleus` is the vowel's labeled boundaries, and the consonants fill the rest of `span`. `turn`
+// adds the silence around the word, so that the words' turns cover the whole recording.
+pub data Word {
+  key index: Size,
+  speaker: Speaker,
+  syllable: Syllable,
+  delivery: Delivery,
+  turn: Span,
+  span: Span,
+  nucleus: Span,
+} where turn.covers(span) and span.covers(nucleus)
+
+pub data Label { symbol: Text, span: Span, is_voiced: Bool }
+
+pub fn Word.onset_span(self) -> Span { Span { start: @span.start, end: @nucleus.start } }
+
+pub fn Word.coda_span(self) -> Span { Span { start: @nucleus.end, end: @span.end } }
+
+// The word's three sounds, in order.
+pub fn Word.labels(self) -> List<Label> {
+  (onset, coda) = (@syllable.onset, @syllable.coda)
+  is_aloud = @delivery != :whispered
+  [
+    Label { symbol: onset.symbol, span: @onset_span(), is_voiced: is_aloud and onset.is_voiced },
+    Label { symbol: @syllable.vowel.symbol, span: @nucleus, is_voiced: is_aloud },
+    Label { symbol: coda.symbol, span: @coda_span(), is_voiced: is_aloud and coda.is_voiced },
+  ]
+}
