@@ -1,0 +1,36 @@
+fn loudest(samples: [F64], start: Int, end: Int) -> F64 {
+  samples[start..end].map(sample => sample.abs()).max() else 0.0
+}
+
+test "every vowel is loud but not clipped, and between the words there's only room noise" {
+  samples = recording()
+  expect samples.size == script.length
+  for word in script.words {
+    expect loudest(samples, word.nucleus.start, word.nucleus.end) > 0.1
+    expect loudest(samples, word.span.start, word.span.end) < 1.0
+    expect loudest(samples, word.turn.start, word.span.start) <= room_noise
+    expect loudest(samples, word.span.end, word.turn.end) <= room_noise
+  }
+}
+
+test "a word's poses run in order over its whole span" {
+  for word in script.words {
+    times = poses.poses(word).map(pose => pose.at)
+    expect times == times.sorted()
+    expect times.first() == word.span.start and times.last() == word.span.end
+  }
+}
+
+test "the voice is off throughout every sound that's labeled voiceless" {
+  for word in script.words {
+    for label in word.labels().filter(label => not label.is_voiced) {
+      for pose in poses.poses(word) {
+        if label.span.start <= pose.at <= label.span.end { expect pose.voice == 0.0 }
+      }
+    }
+  }
+}
+
+test "a word sounds the same each time that it's made" {
+  expect say(script.words[7]) == say(script.words[7])
+}
