@@ -64,7 +64,7 @@ fn add_squeak(edit sound: [F64], word: Word) {
   span = mishap_span(word)
   for i in 0..span.size() {
     swell = (pi * F64(i) / F64(span.size())).sin().sqrt()
-    sound[span.start - word.span.start + i] += 0.14 * swell * (tau * frequency * seconds(i)).sin()
+    sound[span.start - word.span.start + i] += 0.04 * swell * (tau * frequency * seconds(i)).sin()
   }
 }
 
