@@ -8,7 +8,7 @@ import ./complex
 pub type FormantCount = Int where 3 <= it <= 12
 
 // A pole that's wider than this, in hertz, describes the slope of the spectrum and not a peak.
-const widest_formant = 600.0
+const widest_formant = 1000.0
 const lowest_formant = 150.0
 
 // Returns the resonances in hertz, from the lowest up.

@@ -36,7 +36,7 @@ fn say(word: Word) -> List<F64> {
     for _ in 0..block_size { sound.push(voice.next(pose, pitch, is_creaky)) }
   }
 
-  set_peak(edit sound, if word.delivery == :whispered { 0.25 } else { 0.55 + 0.3 * whim(word) })
+  set_peak(edit sound, if word.delivery == :whispered { 0.25 } else { 0.55 + 0.22 * whim(word) })
   if word.delivery == :squeak { add_squeak(edit sound, word) }
   sound
 }
@@ -57,14 +57,14 @@ pub fn mishap_span(word: Word) -> Span {
   Span { start: word.nucleus.middle() - reach, end: word.nucleus.middle() + reach }
 }
 
-// The squeak lies between the first two formants, so that a tracker takes it for the second.
+// The squeak lies between the first two formants, so that a tracker takes it for one of them.
 fn add_squeak(edit sound: [F64], word: Word) {
   shape = poses.target(word)
   frequency = (shape.f1 + shape.f2) / 2.0
   span = mishap_span(word)
   for i in 0..span.size() {
     swell = (pi * F64(i) / F64(span.size())).sin().sqrt()
-    sound[span.start - word.span.start + i] += 0.04 * swell * (tau * frequency * seconds(i)).sin()
+    sound[span.start - word.span.start + i] += 0.2 * swell * (tau * frequency * seconds(i)).sin()
   }
 }
 

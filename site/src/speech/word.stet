@@ -36,3 +36,12 @@ pub fn Word.labels(self) -> List<Label> {
     Label { symbol: coda.symbol, span: @coda_span(), is_voiced: is_aloud and coda.is_voiced },
   ]
 }
+
+// The stretch in which the vocal folds vibrate. A whisper has none.
+pub fn Word.voiced_span(self) -> Span? {
+  if @delivery == :whispered { return none }
+  Span {
+    start: if @syllable.onset.is_voiced { @span.start } else { @nucleus.start },
+    end: if @syllable.coda.is_voiced { @span.end } else { @nucleus.end },
+  }
+}

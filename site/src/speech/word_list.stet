@@ -28,17 +28,17 @@ fn consonant(name: Str) -> Consonant {
 }
 
 pub table delivery(speaker: Speaker, spelling: Str) -> Delivery {
-  :tom  | "had" or "feed"   => :squeak
+  :tom  | "head" or "fish"  => :squeak
   :tom  | "hod" or "bird"   => :creaky
   :tom  | "sit" or "cup"    => :clipped
   :tom  | "shoot"           => :whispered
   :tom  | "bed"             => :misread(:fleece)
-  :ines | "heed" or "bag"   => :squeak
+  :ines | "hid" or "net"    => :squeak
   :ines | "hawed" or "knob" => :creaky
   :ines | "ship" or "book"  => :clipped
   :ines | "cash"            => :whispered
   :ines | "soot"            => :misread(:lot)
-  :pip  | "team" or "shack" => :squeak
+  :pip  | "kid" or "set"    => :squeak
   :pip  | "bob"             => :creaky
   :pip  | "peck" or "shut"  => :clipped
   :pip  | "seat"            => :whispered

@@ -1,0 +1,93 @@
+// Follows the pitch and the formants through a word, and flags the sudden jumps.
+import ../speech/span { Span, samples_per_ms }
+import ../speech/word { Word }
+import ./formants { FormantCount }
+import ./reading { Formants, Hertz, window_around }
+
+// Frames are centered on the multiples of this.
+pub const frame_step = 10 * samples_per_ms
+
+// A voice or a tongue can't change by more than `most_percent` from one frame to the next.
+pub table Quantity | label: Str | most_percent: Int {
+  pitch            | "Pitch"    | 25
+  f1               | "F1"       | 30
+  f2               | "F2"       | 20
+  f3               | "F3"       | 15
+}
+
+pub data Frame { key at: Size, pitch: Hertz?, formants: Formants? }
+
+pub fn Frame.value(self, quantity: Quantity) -> Hertz? {
+  match quantity {
+    :pitch => @pitch
+    :f1 => @formants?.f1
+    :f2 => @formants?.f2
+    :f3 => @formants?.f3
+  }
+}
+
+pub data Point { key at: Size, value: Hertz }
+
+pub fn points(frames: [Frame], quantity: Quantity) -> List<Point> {
+  frames.filter_map(frame => Point { at: frame.at, value: try frame.value(quantity) })
+}
+
+pub data Jump { quantity: Quantity, from: Point, to: Point }
+
+pub fn Jump.at(self) -> Size { (@from.at + @to.at) / 2 }
+
+pub data Track { frames: List<Frame>, jumps: List<Jump> }
+
+// Formants are tracked only where the whole window is inside the vowel.
+pub fn track(samples: [F64], word: Word, count: FormantCount) -> Track {
+  var frames = List<Frame>()
+  for step in word.span.start.ceil_div(frame_step)..word.span.end / frame_step {
+    frames.push(frame_at(samples, word, step * frame_step, count))
+  }
+
+  jumps = Quantity.all.flat_map(quantity => jumps_in(points(frames, quantity), quantity))
+  Track { frames, jumps: jumps.sorted_by(jump => jump.at()) }
+}
+
+fn frame_at(samples: [F64], word: Word, at: Size, count: FormantCount) -> Frame {
+  window = window_around(at)
+  formants = if word.nucleus.covers(window) {
+    reading.formants_in(samples[window.start..window.end], count)
+  } else {
+    none
+  }
+
+  Frame { at, pitch: reading.pitch_in(samples, word, window), formants }
+}
+
+pub fn is_jump(quantity: Quantity, from: Hertz, to: Hertz) -> Bool {
+  // A pitch that halves or doubles is the classic mistake, and a slow drift is never one.
+  claim if to >= 2 * from or from >= 2 * to { result }
+  claim if 10 * (to - from).abs() <= min(from, to) { not result }
+
+  100 * (to - from).abs() > quantity.most_percent * min(from, to)
+}
+
+// Neighbors are compared even across a frame that has no value, since a tracker often loses its
+// way for a moment just as it jumps.
+fn jumps_in(points: [Point], quantity: Quantity) -> List<Jump> {
+  var jumps = List<Jump>()
+  for i in 1..points.size {
+    (from, to) = (points[i - 1], points[i])
+    if is_jump(quantity, from.value, to.value) { jumps.push(Jump { quantity, from, to }) }
+  }
+
+  jumps
+}
+
+// The quantities that are probably mistracked in the frame at `at`: they jump somewhere in this
+// word, and here they're a jump away from where they spend most of it.
+pub fn Track.doubts_at(self, at: Size) -> List<Quantity> {
+  frame = @frames.first_where(frame => frame.at == at) else return []
+  Quantity.all.filter(quantity => {
+    value = frame.value(quantity) else return false
+    values = @frames.filter_map(other => other.value(quantity)).sorted()
+    @jumps.any(jump => jump.quantity == quantity)
+      and is_jump(quantity, values[values.size / 2], value)
+  })
+}
