@@ -1,5 +1,6 @@
 // What the analysis finds in one window of the recording. Every pitch that the page shows or saves
 // comes from `pitch_in`.
+import json { Json }
 import ../speech/span { Span, samples_per_ms }
 import ../speech/word { Word }
 import ./formants { FormantCount }
@@ -11,6 +12,7 @@ pub const window_size = 40 * samples_per_ms
 pub type Hertz = Int where 1 <= it <= 8000
 
 pub data Formants { f1: Hertz, f2: Hertz, f3: Hertz }
+pub Formants is Json
 
 pub fn window_around(at: Size) -> Span {
   require at >= window_size / 2

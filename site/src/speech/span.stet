@@ -1,10 +1,12 @@
 // Time in the recording is counted in samples, so that a boundary is never rounded.
+import json { Json }
 
 pub const sample_rate = 16_000
 pub const samples_per_ms = 16
 
 // The samples from `start` up to, but not including, `end`.
 pub data Span { start: Size, end: Size } where start <= end
+pub Span is Json
 
 pub fn Span.size(self) -> Size { @end - @start }
 

@@ -1,0 +1,78 @@
+// Measuring one vowel. Nothing here knows about the zoom or the picture.
+import json { Json }
+import ../speech/span { Span, samples_per_ms }
+import ../speech/word { Word }
+import ./formants { FormantCount }
+import ./reading { Formants, Hertz, window_size }
+import ./track { frame_step }
+
+// A vowel of this length always has room for a window that's centered on a frame.
+pub const shortest_vowel_ms = 50
+
+pub type Refusal = too_short | too_few_formants
+
+// Only `measure` makes one, and no other file can alter it. `word` is an index into the script, and
+// `vowel` is that word's labeled boundaries.
+pub type Measurement {
+  pub readonly word: Size,
+  pub readonly vowel: Span,
+  pub readonly window: Span,
+  pub readonly count: FormantCount,
+  pub readonly pitch: Hertz?,
+  pub readonly formants: Formants,
+}
+  claim @vowel.start <= @window.start and @window.end <= @vowel.end
+  claim @vowel.end - @vowel.start >= shortest_vowel_ms * samples_per_ms
+
+pub Measurement is Json
+
+pub fn Measurement.at(self) -> Size { @window.middle() }
+
+pub fn is_too_short(vowel: Span) -> Bool { vowel.milliseconds() < shortest_vowel_ms }
+
+// The window that's nearest to `at`, of those that lie inside the vowel. It's centered on a frame,
+// so that a measurement is the very dot that the student sees on the track.
+pub fn window_near(vowel: Span, at: Int) -> Span? {
+  claim (result is none) == (vowel.size() < shortest_vowel_ms * samples_per_ms)
+  claim if result is some(window) { vowel.covers(window) and window.size() == window_size }
+
+  if is_too_short(vowel) { return none }
+  first = (vowel.start + window_size / 2).ceil_div(frame_step)
+  last = (vowel.end - window_size / 2) / frame_step
+  nearest = (at.clamp(vowel.start, vowel.end) + frame_step / 2) / frame_step
+  reading.window_around(nearest.clamp(first, last) * frame_step)
+}
+
+pub fn measure(samples: [F64], word: Word, at: Int, count: FormantCount) -> Measurement {
+  require word.nucleus.end <= samples.size
+
+  claim (fails Refusal.too_short) == (word.nucleus.size() < 50 * samples_per_ms)
+  claim if succeeds { result.word == word.index and result.vowel == word.nucleus }
+  claim if succeeds and word.delivery == :whispered { result.pitch is none }
+
+  window = window_near(word.nucleus, at) else fail Refusal.too_short
+  formants =
+    reading.formants_in(samples[window.start..window.end], count) else fail Refusal.too_few_formants
+  pitch = reading.pitch_in(samples, word, window)
+  Measurement { word: word.index, vowel: word.nucleus, window, count, pitch, formants }
+}
+
+pub type Outcome = measured(Measurement) | refused(Refusal)
+
+pub fn outcome(samples: [F64], word: Word, at: Int, count: FormantCount) -> Outcome {
+  :measured(measure(samples, word, at, count) catch refusal { return :refused(refusal) })
+}
+
+// Two recordings that agree inside a vowel give the same outcome, whatever is outside it.
+pub proof fn uses_only_the_vowel(
+  one: [F64],
+  other: [F64],
+  word: Word,
+  at: Int,
+  count: FormantCount,
+) {
+  require word.nucleus.end <= one.size and word.nucleus.end <= other.size
+  require every i in word.nucleus.start..word.nucleus.end { identical(one[i], other[i]) }
+
+  claim outcome(one, word, at, count) == outcome(other, word, at, count)
+}
