@@ -1,0 +1,25 @@
+// Measurements with chosen formants, for tests. They're read from JSON, as saved ones are.
+import json
+import ../analysis/measurement { Measurement }
+import ../speech/phones { Speaker }
+import ../speech/script
+
+pub fn index_of(speaker: Speaker, spelling: Str) -> Int {
+  found = script.words_of(speaker).first_where(word => word.syllable.spelling == spelling)
+  found?.index else panic("that isn't in the word list")
+}
+
+pub fn made_up(speaker: Speaker, spelling: Str, f1: Int, f2: Int) -> Measurement {
+  word = script.words[index_of(speaker, spelling)]
+  window = measurement.window_near(word.nucleus, word.nucleus.middle()) else panic("it's clipped")
+  text = json.fill(
+    `{"word":?,"vowel":?,"window":?,"count":8,"pitch":120,"formants":{"f1":?,"f2":?,"f3":4000}}`,
+    word.index,
+    word.nucleus,
+    window,
+    f1,
+    f2,
+  )
+
+  json.try_decode<Measurement>(text) else panic("that isn't a measurement")
+}

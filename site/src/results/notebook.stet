@@ -1,0 +1,51 @@
+// The measurements that the student has accepted, at most one for each word.
+import json { Json }
+import ../analysis/measurement { Measurement }
+import ../speech/script { word_count }
+
+pub type Notebook { pub readonly entries: Map<Int, Measurement> }
+  claim every word, entry in @entries { entry.word == word and 0 <= word < word_count }
+
+pub Notebook is Json
+
+pub fn Notebook.new() -> Notebook { Notebook { entries: Map() } }
+
+// Replaces the word's earlier measurement, if it has one.
+pub fn Notebook.accept(edit self, entry: Measurement) {
+  require entry.word < word_count
+
+  claim @entries.get(entry.word) == entry
+  claim every word: Int {
+    word == entry.word or @entries.get(word) == old @entries.get(word)
+  }
+
+  @entries[entry.word] = entry
+}
+
+// Adds the measurements of words that have none, so the student's own choices are never replaced.
+pub fn Notebook.fill_in(edit self, entries: [Measurement]) {
+  require every entry in entries { entry.word < word_count }
+
+  claim every word, entry in old @entries { @entries.get(word) == entry }
+  claim every entry in entries { @entries.has(entry.word) }
+
+  for entry in entries {
+    if not @entries.has(entry.word) { @entries[entry.word] = entry }
+  }
+}
+
+pub fn Notebook.remove(edit self, word: Int) {
+  claim not @entries.has(word)
+  claim every other: Int {
+    other == word or @entries.get(other) == old @entries.get(other)
+  }
+
+  _ = @entries.swap_remove(word)
+}
+
+// In the order of the recording.
+pub fn Notebook.in_order(self) -> List<Measurement> {
+  claim is_permutation(result, @entries.values())
+
+  @entries.values().sorted_by(entry => entry.word)
+}

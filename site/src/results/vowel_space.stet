@@ -1,0 +1,92 @@
+// What the measurements add up to: where each vowel lies, and which measurements stray from it.
+import ../analysis/measurement { Measurement }
+import ../speech/phones { Speaker, Vowel }
+import ../speech/poses
+import ../speech/script
+import ../speech/word { Word }
+
+// With fewer than this, one bad measurement could be the median.
+pub const least_for_median = 3
+
+// A place in the vowel space, in hertz.
+pub data Spot { f1: Int, f2: Int }
+
+// A measurement on the chart, and where that speaker's vowel usually lies.
+pub data Token { word: Word, measurement: Measurement, usual: Spot }
+
+pub fn Token.spot(self) -> Spot { spot_of(@measurement) }
+
+pub fn Token.is_outlier(self) -> Bool { @f1_strays() or @f2_strays() }
+
+// F1 gets more room, since a high voice's harmonics pull it about.
+pub fn Token.f1_strays(self) -> Bool { differs(@spot().f1, @usual.f1, percent: 30) }
+
+pub fn Token.f2_strays(self) -> Bool { differs(@spot().f2, @usual.f2, percent: 20) }
+
+fn differs(a: Int, b: Int, percent: Int = 0) -> Bool { 100 * (a - b).abs() > percent * min(a, b) }
+
+pub fn tokens(entries: [Measurement]) -> List<Token> {
+  // Each measurement lands on the chart once, outlier or not.
+  claim result.size == entries.size
+  claim every i in 0..entries.size { result[i].measurement == entries[i] }
+
+  entries.map(entry => {
+    word = script.words[entry.word]
+    Token {
+      word,
+      measurement: entry,
+      usual: usual_spot(entries, word.speaker, word.syllable.vowel),
+    }
+  })
+}
+
+// The median of the speaker's measurements of this vowel, or the textbook's value until there are
+// enough of those.
+fn usual_spot(entries: [Measurement], speaker: Speaker, vowel: Vowel) -> Spot {
+  peers = entries.filter(entry => {
+    word = script.words[entry.word]
+    word.speaker == speaker and word.syllable.vowel == vowel
+  })
+
+  if peers.size < least_for_median { return textbook_spot(speaker, vowel) }
+  median_spot(peers.map(spot_of))
+}
+
+pub fn textbook_spot(speaker: Speaker, vowel: Vowel) -> Spot {
+  shape = poses.usual_shape(vowel, speaker)
+  Spot { f1: shape.f1.round().to_int_clamped(), f2: shape.f2.round().to_int_clamped() }
+}
+
+pub fn median_spot(spots: [Spot]) -> Spot {
+  require spots.size > 0
+
+  Spot { f1: median(spots.map(spot => spot.f1)), f2: median(spots.map(spot => spot.f2)) }
+}
+
+fn median(values: [Int]) -> Int {
+  sorted = values.sorted()
+  (sorted[(sorted.size - 1) / 2] + sorted[sorted.size / 2]) / 2
+}
+
+fn spot_of(entry: Measurement) -> Spot { Spot { f1: entry.formants.f1, f2: entry.formants.f2 } }
+
+// The part of the vowel space that a chart shows.
+pub data Extent { least: Spot, most: Spot }
+
+pub fn Extent.has(self, spot: Spot) -> Bool {
+  @least.f1 <= spot.f1 <= @most.f1 and @least.f2 <= spot.f2 <= @most.f2
+}
+
+// Grows to take in every spot, so that no mistake falls off the chart.
+pub fn Extent.grown_to(self, spots: [Spot]) -> Extent {
+  claim every spot in spots { result.has(spot) }
+  claim if spots.all(spot => @has(spot)) { result == self }
+
+  var least = @least, most = @most
+  for spot in spots {
+    least = Spot { f1: min(least.f1, spot.f1), f2: min(least.f2, spot.f2) }
+    most = Spot { f1: max(most.f1, spot.f1), f2: max(most.f2, spot.f2) }
+  }
+
+  Extent { least, most }
+}
