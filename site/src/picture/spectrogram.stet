@@ -60,6 +60,6 @@ fn excerpt(samples: [F64], middle: Int, taper: [F64]) -> List<F64> {
   start = middle - taper.size / 2
   List.filled_by(taper.size, i => {
     at = start + i
-    if 1 <= at < samples.size { taper[i] * (samples[at] - 0.94 * samples[at - 1]) } else { 0.0 }
+    if 1 <= at < samples.size { taper[i] * (samples[at] - 0.8 * samples[at - 1]) } else { 0.0 }
   })
 }

@@ -31,10 +31,11 @@ pub fn Viewport.panned(self, widths: F64) -> Viewport {
   Viewport(@moment_at(widths), @span.size())
 }
 
-// Magnifies by `factor`, and keeps the moment that's drawn at `place` where it is.
-pub fn Viewport.zoomed(self, factor: F64, place: F64) -> Viewport {
+// Magnifies by `factor`, about the moment that ends up at `place`, having slid there by `slide`.
+// A pinch has to do both at once, or an end of the recording could stop its slide too soon.
+pub fn Viewport.zoomed(self, factor: F64, place: F64, slide: F64 = 0.0) -> Viewport {
   size = share(@span.size(), 1.0 / factor).clamp(narrowest, script.length)
-  Viewport(@moment_at(place) - share(size, place), size)
+  Viewport(@moment_at(place - slide) - share(size, place), size)
 }
 
 pub fn centered(at: Int, size: Int) -> Viewport {

@@ -75,7 +75,7 @@ pub fn poses(word: Word) -> List<Pose> {
 }
 
 fn whispered(pose: Pose) -> Pose {
-  Pose { ..pose, voice: 0.0, breath: pose.breath + pose.voice }
+  Pose { ..pose, voice: 0.0, breath: pose.breath + 2.0 * pose.voice }
 }
 
 // Beside a consonant, the formants bend toward where the mouth closes.

@@ -71,14 +71,14 @@ pub fn Voice.shape_mouth(edit self, shape: Shape, is_breathy: Bool) {
 
 pub fn Voice.narrow_at(edit self, place: Place) {
   @hisser.tune(place.hiss * @speaker.scale.sqrt(), place.hiss_width)
-  @hiss_gain = place.loudness * 0.35 * (1.0 + @hisser.c).sqrt() / @hisser.gain
+  @hiss_gain = place.loudness * 0.25 * (1.0 + @hisser.c).sqrt() / @hisser.gain
 }
 
 // Makes the next sample. In a creaky voice every other pulse is weak, which halves the pitch.
 pub fn Voice.next(edit self, pose: Pose, pitch: F64, is_creaky: Bool) -> F64 {
   strength = if is_creaky and @is_odd_cycle { 0.2 } else { 1.0 }
   source = pose.voice * strength * @pulse(pitch / rate)
-    + (pose.breath * 0.3 + pose.voice * 0.01) * @noise.next()
+    + (pose.breath * 0.09 + pose.voice * 0.008) * @noise.next()
 
   // Real sources are weaker toward the top of the spectrum.
   @smoothed = source + 0.9 * @smoothed

@@ -1,0 +1,28 @@
+// The sound, which is made once as the page opens, and its tracks.
+import ../analysis/track { Track }
+import ../speech/script
+import ../speech/synthesis
+import ../speech/word { Word }
+import ./camera
+
+pub var samples = synthesis.recording()
+
+// Each word's track with its speaker's usual number of formants, by the word's index.
+pub var tracks = Map<Int, Track>()
+
+pub live is_tracked = @tracks.size == script.word_count
+
+// Tracking it all takes a second or so, so it's done a word at a time, nearest to the view first.
+task track_words {
+  while next_untracked() is some(word) {
+    @tracks[word.index] = track.track(@samples, word, word.speaker.formant_count)
+    _ = await Window.next_frame()
+  }
+}
+
+fn next_untracked() -> Word? {
+  middle = camera.shown.span.middle()
+  script.words
+    .filter(word => not @tracks.has(word.index))
+    .min_by(word => (word.span.middle() - middle).abs())
+}

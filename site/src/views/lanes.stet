@@ -1,0 +1,80 @@
+// The strips that share the scope's time axis.
+import browser
+import ../picture/spectrogram { top_hertz }
+import ../picture/waveform
+import ../speech/script
+import ../state/camera
+import ../state/recording
+import ./stretch { Stretch, percent_across }
+import ./tracks
+
+pub view Waveform() {
+  live outline = waveform.outline(recording.samples, camera.shown.span, 1000)
+
+  <div class="lane waveform">
+    <span class="lane-name">"Wave"</span>
+    <svg viewBox="0 -90 1000 180" preserveAspectRatio="none" role="img" aria-label="Waveform">
+      <path d={@outline}/>
+    </svg>
+  </div>
+}
+
+pub view Spectrogram() {
+  task repaint {
+    restart on camera.shown, camera.sharpness
+
+    await next_draw()
+    paint(document.element("canvas#spectrogram"))
+  }
+
+  <div class="lane spectrogram">
+    <canvas id="spectrogram" role="img" aria-label="Spectrogram"></canvas>
+    <tracks.FormantDots/>
+    for hertz in 1000..top_hertz by 1000 {
+      <span class="scale" style.bottom="{100 * hertz / top_hertz}%">"{hertz / 1000} kHz"</span>
+    }
+  </div>
+}
+
+fn paint(canvas: HTMLCanvasElement) {
+  pen = canvas.get_context("2d") else return
+  pixels = spectrogram.pixels(recording.samples, camera.shown, camera.sharpness)
+  canvas.width = spectrogram.columns
+  canvas.height = camera.sharpness.rows()
+  pen.put_image_data(ImageData(Uint8ClampedArray(pixels), spectrogram.columns), 0, 0)
+}
+
+pub view Labels() {
+  live words = script.words_in(camera.shown.span)
+
+  <div class="lane sounds">
+    <span class="lane-name">"Sound"</span>
+    <div class="tier">
+      if camera.shows_tracks {
+        for word in @words {
+          for i, label in word.labels() key i {
+            <Stretch span={label.span} class="label ipa" class.vowel={i == 1}>
+              <span>{label.symbol}</span>
+            </Stretch>
+          }
+        }
+      }
+    </div>
+  </div>
+  <div class="lane words">
+    <span class="lane-name">"Word"</span>
+    <div class="tier">
+      for word in @words {
+        <Stretch span={word.span} class="label"><span>{word.syllable.spelling}</span></Stretch>
+      }
+    </div>
+  </div>
+}
+
+pub view TimeAxis() {
+  <div class="lane time-axis">
+    for tick in camera.shown.ticks() {
+      <span style.left="{percent_across(tick.at)}%">{tick.label}</span>
+    }
+  </div>
+}

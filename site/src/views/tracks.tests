@@ -1,0 +1,72 @@
+import test_tabs { BrowserTab, css, open_tab, wait }
+import ../speech/poses
+import ../speech/script
+import ../speech/span { Span }
+import ../speech/synthesis
+import ./driving { opening, path_points, word_of }
+
+with test_tabs
+
+// A track's dots on the opening screen, as moments and hertz.
+fn dots(tab: BrowserTab, selector: Str, top: F64) -> List<(Int, F64)> {
+  path_points(tab, selector).map(((x, y)) => {
+    ((x / 100.0 * F64(opening.end)).round().to_int_clamped(), top - y)
+  })
+}
+
+test "the dots lie on the formants and the pitch that the synthesizer was given" {
+  tab = open_tab("/")
+  wait(100ms)
+  hid = word_of(:tom, "hid")
+  steady = Span { start: hid.nucleus.middle() - 400, end: hid.nucleus.middle() + 400 }
+  given = poses.target(hid)
+  for (selector, hertz) in [
+    (".dots.f1", given.f1),
+    (".dots.f2", given.f2),
+    (".dots.f3", given.f3),
+  ] {
+    found = dots(tab, selector, 5000.0).filter(dot => steady.has(dot.0))
+    expect found.size == 5 and found.all(dot => dot.1.is_near(hertz, 30.0))
+  }
+
+  pitches = dots(tab, ".dots.pitch", 330.0).filter(dot => steady.has(dot.0))
+  expect pitches.size == 5
+  expect pitches.all(dot => dot.1.is_near(synthesis.pitch_at(hid, dot.0), 2.0))
+}
+
+test "there are no pitch dots in the pauses or over an h" {
+  tab = open_tab("/")
+  wait(100ms)
+  pitches = dots(tab, ".dots.pitch", 330.0)
+  expect pitches.size > 60
+  for (at, _) in pitches {
+    expect script.word_at(at).nucleus.start < at < script.word_at(at).span.end
+  }
+}
+
+test "a squeak is flagged on the spectrogram, and a creak on the pitch track" {
+  tab = open_tab("/")
+  wait(200ms)
+  expect tab.count(css(".spectrogram .flag")) == 2 and tab.count(css(".pitch-lane .flag")) == 0
+  expect tab.name_of(css(".flag:first-child")).starts_with("F1 jumps from 5")
+  tab.click("Next flag")
+  tab.click("Next flag")
+  expect tab.texts(css(".words .label")) == ["had", "hod", "hawed"]
+  expect tab.count(css(".spectrogram .flag")) == 0 and tab.count(css(".pitch-lane .flag")) == 2
+}
+
+test "a press on the overview goes to that part of the recording" {
+  tab = open_tab("/")
+  width = tab.bounding_box(css(".overview")).width
+  tab.point_at(
+    css(".overview"),
+    width * F64(word_of(:pip, "hid").span.middle()) / F64(script.length),
+    30.0,
+  )
+  tab.pointer_down()
+  tab.pointer_up()
+  tab.point_at(css(".overview"), 10.0, 30.0)
+  wait(100ms)
+  expect tab.texts(css(".words .label")) == ["heed", "hid", "head"]
+  expect path_points(tab, ".dots.pitch").count(dot => 330.0 - dot.1 > 200.0) > 60
+}

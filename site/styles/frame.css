@@ -1,0 +1,11 @@
+/* The page's layout, its masthead and its toolbar. */
+
+.lab { max-width: 110rem; margin-inline: auto; padding: 0.75rem 1.25rem 3rem }
+
+.masthead { display: flex; align-items: baseline; gap: 1rem; margin-bottom: 0.5rem }
+.masthead h1 { font-size: 1.75rem; white-space: nowrap }
+.masthead p { color: var(--muted-foreground) }
+
+.recording { display: grid; gap: 0.5rem; min-width: 0; align-content: start }
+
+.toolbar { display: flex; flex-wrap: wrap; align-items: center; gap: 0.25rem }

@@ -1,0 +1,88 @@
+/* The scope's lanes are stacked in one box, so a percentage across is the same moment in each. */
+
+.scope {
+  position: relative;
+  margin-left: 3rem;
+  cursor: crosshair;
+  touch-action: pan-y;
+  user-select: none;
+}
+
+.lane { position: relative; background: var(--paper); color: var(--ink); box-shadow: 0 0 0 1px #d9d4c7 }
+.lane > svg, .lane > canvas, .tier { position: absolute; inset: 0; width: 100%; height: 100%; overflow: hidden }
+.lane + .lane { margin-top: 1px }
+.scope path { vector-effect: non-scaling-stroke; stroke-linecap: round; stroke-linejoin: round }
+
+.lane-name, .scale {
+  position: absolute;
+  right: calc(100% + 0.4rem);
+  font-size: 0.7rem;
+  line-height: 1;
+  white-space: nowrap;
+  color: var(--muted-foreground);
+  pointer-events: none;
+}
+.lane-name { top: 50%; translate: 0 -50% }
+.scale { translate: 0 50% }
+
+.waveform { height: 4rem }
+.waveform path { fill: var(--ink); stroke: var(--ink); stroke-width: 0.75 }
+
+.spectrogram { height: clamp(13rem, 100vh - 36rem, 30rem) }
+
+.stretch { position: absolute; top: 0; bottom: 0 }
+
+.sounds, .words { height: 1.6rem }
+.label {
+  display: grid;
+  place-content: center;
+  overflow: hidden;
+  container-type: size;
+  background: #f1ecdf;
+  box-shadow: 0 0 0 1px #c9c3b3;
+}
+.label.vowel { background: #e6dfca; font-weight: 600 }
+
+/* A label that's too narrow for its text is left blank. */
+@container (width < 9px) { .sounds .label span { display: none } }
+@container (width < 40px) { .words .label span { display: none } }
+
+.time-axis { height: 1.25rem; overflow: hidden; background: none; box-shadow: none }
+.time-axis span {
+  position: absolute;
+  padding: 0.2rem 0 0 0.25rem;
+  border-left: 1px solid var(--input);
+  font-size: 0.7rem;
+  line-height: 1;
+  white-space: nowrap;
+  color: var(--muted-foreground);
+}
+
+.pitch-lane { height: 4.5rem }
+.pitch-lane .lane-name { top: 0.6rem }
+.rule { stroke: var(--rule) }
+
+.halo { stroke: var(--paper); stroke-width: 5.5 }
+.dots { stroke: var(--tone); stroke-width: 3.5 }
+
+/* Each quantity has one color, wherever it's shown. */
+.pitch { --tone: var(--pitch) }
+.f1 { --tone: var(--f1) }
+.f2 { --tone: var(--f2) }
+.f3 { --tone: var(--f3) }
+
+.flag { position: absolute; inset-block: 0; width: 1rem; color: var(--flag); border-left: 1.5px dashed }
+.flag svg { display: block; width: 1.1rem; height: 1.1rem; margin-left: -4px; fill: var(--flag) }
+.next-flag svg { color: var(--flag); fill: var(--flag) }
+
+.too-far {
+  position: absolute;
+  top: 0.5rem;
+  left: 50%;
+  translate: -50%;
+  padding: 0.15rem 0.75rem;
+  border-radius: 1rem;
+  background: var(--ink);
+  color: var(--paper);
+  font-size: 0.8rem;
+}
