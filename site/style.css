@@ -2,6 +2,7 @@
 @import "./styles/frame.css";
 @import "./styles/overview.css";
 @import "./styles/scope.css";
+@import "./styles/meter.css";
 
 @palette { color: #1f6f78; gray: warm }
 

@@ -9,3 +9,5 @@
 .recording { display: grid; gap: 0.5rem; min-width: 0; align-content: start }
 
 .toolbar { display: flex; flex-wrap: wrap; align-items: center; gap: 0.25rem }
+
+.actions { display: flex; gap: 0.25rem; margin-left: auto; align-self: center }

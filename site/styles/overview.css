@@ -39,3 +39,5 @@
   border-radius: 4px;
   background: color-mix(in srgb, var(--primary) 15%, transparent);
 }
+
+.overview .done { bottom: 0.1rem; width: 4px; height: 4px; translate: -50%; border-radius: 50%; background: var(--primary) }

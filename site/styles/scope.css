@@ -86,3 +86,20 @@
   color: var(--paper);
   font-size: 0.8rem;
 }
+
+.label.measured { background: #bfe3d8 }
+.label.measured span::after { content: " ✓"; font-size: 0.75em; color: #12715a }
+
+.chosen-vowel { bottom: 1.25rem; border-inline: 1px solid #1f6f78; pointer-events: none }
+
+.window {
+  bottom: 4.55rem;
+  border: 1.5px solid #0b8f9e;
+  border-top-width: 7px;
+  border-radius: 4px 4px 0 0;
+  background: rgb(20 190 205 / 0.16);
+  cursor: ew-resize;
+}
+
+/* This makes a narrow window easier to catch. */
+.window::before { content: ""; position: absolute; inset: -10px -6px 0 }

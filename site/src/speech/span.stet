@@ -22,6 +22,8 @@ pub fn Span.milliseconds(self) -> Size { @size() / samples_per_ms }
 
 pub fn seconds(samples: Int) -> F64 { F64(samples) / F64(sample_rate) }
 
+pub fn time_text(at: Int) -> Text { "{seconds(at).to_fixed(2)} s" }
+
 expect Span { start: 10, end: 20 }.has(10) and not Span { start: 10, end: 20 }.has(20)
 expect not Span { start: 10, end: 20 }.overlaps(Span { start: 20, end: 30 })
 expect Span { start: 160, end: 960 }.milliseconds() == 50

@@ -1,11 +1,12 @@
 // The vowel that's being measured, and where in it the measuring window is.
 import ../analysis/formants { FormantCount }
-import ../analysis/measurement
+import ../analysis/measurement { Measurement }
 import ../analysis/track { Track }
 import ../speech/script
 import ../speech/word { Word }
 import ./camera
 import ./recording
+import ./saved
 
 // The moment that the student chose. The window is as near to it as the vowel's boundaries allow.
 var cursor: Int = script.words[0].nucleus.middle()
@@ -15,7 +16,21 @@ pub var formant_count: FormantCount = script.words[0].speaker.formant_count
 live word_index = script.word_at(@cursor).index
 pub live word: Word = script.words[@word_index]
 pub live window = measurement.window_near(@word.nucleus, @cursor)
+pub live focus: Int = @window?.middle() else @word.nucleus.middle()
 pub live word_track = track.track(recording.samples, @word, @formant_count)
+pub live outcome = measurement.outcome(recording.samples, @word, @cursor, @formant_count)
+pub live doubts = if @window is some(window) { @word_track.doubts_at(window.middle()) } else { [] }
+
+pub live accepted: Measurement? = saved.entries.get(@word_index)
+pub live can_accept = @outcome is :measured(found) and found != @accepted
+
+pub fn accept() {
+  if @outcome is :measured(found) { saved.accept(found) }
+}
+
+pub fn change_formant_count(step: Int) {
+  @formant_count = FormantCount.of(@formant_count + step) else return
+}
 
 // The chosen word is tracked with the student's own number of formants.
 pub fn track_of(word: Word) -> Track? {
@@ -25,22 +40,33 @@ pub fn track_of(word: Word) -> Track? {
 // Moves the window to this moment, in whichever word is there.
 pub fn point_at(at: Int) {
   next = script.word_at(at)
-  if next.index != @word_index { @formant_count = next.speaker.formant_count }
+  if next.index != @word_index {
+    @formant_count = saved.entries.get(next.index)?.count else next.speaker.formant_count
+  }
+
   @cursor = at
 }
 
 // Moves the window, but not out of its word.
-pub fn slide_to(at: Int) { @cursor = at.clamp(@word.nucleus.start, @word.nucleus.end) }
-
-// Also brings that moment's word into view.
-pub fn go_to(at: Int) {
-  point_at(at)
-  camera.bring_into_view(@word.span, at)
+pub fn slide_to(at: Int) {
+  @cursor = at.clamp(@word.nucleus.start, @word.nucleus.end - 1)
 }
 
+pub fn nudge(frames: Int) {
+  if @window is some(window) { slide_to(window.middle() + frames * track.frame_step) }
+}
+
+// Returns to the word's accepted measurement, just as it was made, or else goes to its midpoint.
 pub fn go_to_word(index: Int) {
-  if script.words.get(index) is some(next) { go_to(next.nucleus.middle()) }
+  next = script.words.get(index) else return
+  entry = saved.entries.get(index)
+  @cursor = entry?.at() else next.nucleus.middle()
+  @formant_count = entry?.count else next.speaker.formant_count
+  camera.bring_into_view(next.span, @cursor)
 }
+
+// A reload keeps the notebook, so the first word may have a measurement to return to.
+task resume { go_to_word(0) }
 
 pub live flagged_words = script.words.filter(word => track_of(word)?.jumps.is_empty() == false)
 

@@ -16,7 +16,11 @@ pub live can_zoom_out = @shown.span.size() < script.length
 
 pub fn set_sharpness(chosen: Sharpness) { @sharpness = chosen }
 
-pub fn zoom(factor: F64) { @shown = @shown.zoomed(factor, 0.5) }
+// Zooms about the moment `focus`, or about the middle if that's out of sight.
+pub fn zoom(factor: F64, focus: Int) {
+  middle = if @shown.span.has(focus) { focus } else { @shown.span.middle() }
+  @shown = viewport.centered(middle, @shown.zoomed(factor, 0.5).span.size())
+}
 
 pub fn show_all() { @shown = Viewport(0, script.length) }
 

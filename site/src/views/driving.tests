@@ -36,3 +36,35 @@ pub fn path_points(tab: BrowserTab, selector: Str) -> List<(F64, F64)> {
 }
 
 pub fn number(text: Str) -> F64 { text.to_float() else panic("`{text}` isn't a number") }
+
+// Clicks the waveform at a moment on the opening screen.
+pub fn click_moment(tab: BrowserTab, at: Int) {
+  tab.point_at(css(".scope"), opening_x(tab, at), 30.0)
+  tab.pointer_down()
+  tab.pointer_up()
+}
+
+// Jumps to a word by the overview, and clicks the middle of its vowel.
+pub fn choose(tab: BrowserTab, word: Word) {
+  width = tab.bounding_box(css(".overview")).width
+  tab.point_at(css(".overview"), width * F64(word.nucleus.middle()) / F64(script.length), 30.0)
+  tab.pointer_down()
+  tab.pointer_up()
+  (left, right) = edges(tab, css(".words .label", text: word.syllable.spelling))
+  part = F64(word.nucleus.middle() - word.span.start) / F64(word.span.size())
+  tab.point_at(css(".scope"), left + part * (right - left), 30.0)
+  tab.pointer_down()
+  tab.pointer_up()
+}
+
+// F1, F2, F3 and the pitch, as the meter shows them.
+pub fn readings(tab: BrowserTab) -> List<Text> { tab.texts(css(".readings dd")) }
+
+pub fn hertz(text: Str) -> F64 { number(text.replace(" Hz", "")) }
+
+// The middle of the measuring window.
+pub fn window_at(tab: BrowserTab) -> Int {
+  (tab.attribute(css(".window"), "aria-valuenow") else "").to_int() else panic("there's no window")
+}
+
+pub fn stored(tab: BrowserTab) -> Text? { tab.stored(:local, "vowel-lab-notebook") }

@@ -5,6 +5,7 @@ import ../picture/waveform
 import ../speech/script
 import ../state/camera
 import ../state/recording
+import ../state/saved
 import ./stretch { Stretch, percent_across }
 import ./tracks
 
@@ -53,7 +54,12 @@ pub view Labels() {
       if camera.shows_tracks {
         for word in @words {
           for i, label in word.labels() key i {
-            <Stretch span={label.span} class="label ipa" class.vowel={i == 1}>
+            <Stretch
+              span={label.span}
+              class="label ipa"
+              class.vowel={i == 1}
+              class.measured={i == 1 and saved.entries.has(word.index)}
+            >
               <span>{label.symbol}</span>
             </Stretch>
           }

@@ -6,6 +6,7 @@ import ../speech/span { Span }
 import ../state/bench
 import ../state/camera
 import ../state/recording
+import ../state/saved
 
 const whole = Span { start: 0, end: script.length }
 
@@ -43,6 +44,9 @@ pub view Overview() {
       <span class="speaker" style.left="{percent_of(script.words_of(speaker)[0].turn.start)}%">
         <b>{speaker.label}</b>", a {speaker.kind}"
       </span>
+    }
+    for token in saved.tokens key token.word.index {
+      <span class="done" style.left="{percent_of(token.measurement.at())}%"></span>
     }
     for word in bench.flagged_words {
       <span class="flagged" style.left="{percent_of(word.nucleus.middle())}%"></span>

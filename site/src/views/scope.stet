@@ -1,18 +1,36 @@
 // The waveform, the spectrogram and the labels, which move and zoom as one.
 import extra/gestures
+import ../speech/span
+import ../state/bench
 import ../state/camera
 import ./lanes
+import ./stretch { Stretch }
 import ./tracks
 
 pub view Scope() {
   var pointers = gestures.Pointers.new()
+  var is_sliding = false
+
+  fn move(event: PointerEvent) {
+    if @pointers.move(event) is some(motion) {
+      camera.follow(motion, event.width)
+    } else if @is_sliding {
+      bench.slide_to(moment_under(event))
+    }
+  }
 
   <div
     class="scope"
-    on.pointerdown={if event.button == 0 { @pointers.press(event) }}
-    on.pointermove={if @pointers.move(event) is some(motion) { camera.follow(motion, event.width) }}
-    on.pointerup={@pointers.lift(event)}
-    on.pointercancel={@pointers.cancel(event)}
+    on.pointerdown={if event.button == 0 and not @is_sliding { @pointers.press(event) }}
+    on.pointermove={move(event)}
+    on.pointerup={
+      if @pointers.lift(event) { bench.point_at(moment_under(event)) }
+      @is_sliding = false
+    }
+    on.pointercancel={
+      @pointers.cancel(event)
+      @is_sliding = false
+    }
     on.wheel={turn_wheel(event)}
   >
     <lanes.Waveform/>
@@ -20,8 +38,25 @@ pub view Scope() {
     <tracks.PitchLane/>
     <lanes.Labels/>
     <lanes.TimeAxis/>
+    <Stretch span={bench.word.nucleus} class="chosen-vowel"></Stretch>
+    if bench.window is some(window) {
+      <Stretch
+        span={window}
+        class="window"
+        tabindex="0"
+        role="slider"
+        aria-label="Measuring window"
+        aria-valuemin={bench.word.nucleus.start}
+        aria-valuemax={bench.word.nucleus.end}
+        aria-valuenow={window.middle()}
+        aria-valuetext={span.time_text(window.middle())}
+        on.pointerdown={@is_sliding = event.button == 0 and @pointers.count() == 0}
+      ></Stretch>
+    }
   </div>
 }
+
+fn moment_under(event: PointerEvent) -> Int { camera.shown.moment_at(event.x / event.width) }
 
 // A plain turn up or down is left to scroll the page.
 fn turn_wheel(event: PointerEvent) {

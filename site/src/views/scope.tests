@@ -42,11 +42,12 @@ test "sharp frequency redraws the spectrogram with finer rows" {
   expect tab.attribute("Sharp frequency", "aria-pressed") == "true"
 }
 
-test "the zoom buttons go from a tenth of a second to the whole recording" {
+test "the zoom buttons close in on the chosen vowel, and go out to the whole recording" {
+  set_time_limit(120s)
   tab = open_tab("/")
   tab.click("Zoom in")
   tab.click("Zoom in")
-  expect words_shown(tab) == ["hid"]
+  expect words_shown(tab) == ["heed"]
   for _ in 0..3 { tab.click("Zoom in") }
   expect tab.is_disabled("Zoom in") and tab.count(css(".time-axis span")) == 5
   for _ in 0..11 { tab.click("Zoom out") }

@@ -1,11 +1,25 @@
 // The controls above the scope.
 import icons { Icon }
 import ../picture/spectrogram { Sharpness }
+import ../speech/script
 import ../state/bench
 import ../state/camera
+import ./icon_button { IconButton }
 
 pub view Toolbar() {
   <div class="toolbar">
+    <IconButton
+      label="Previous word"
+      icon={icons.chevron_left}
+      disabled={bench.word.index == 0}
+      on.click={bench.go_to_word(bench.word.index - 1)}
+    />
+    <IconButton
+      label="Next word"
+      icon={icons.chevron_right}
+      disabled={bench.word.index == script.word_count - 1}
+      on.click={bench.go_to_word(bench.word.index + 1)}
+    />
     <button
       class="ghost next-flag"
       disabled={bench.flagged_words.is_empty()}
@@ -20,21 +34,17 @@ pub view Toolbar() {
         </button>
       }
     </div>
-    <button
-      class="ghost icon"
-      aria-label="Zoom out"
+    <IconButton
+      label="Zoom out"
+      icon={icons.zoom_out}
       disabled={not camera.can_zoom_out}
-      on.click={camera.zoom(0.5)}
-    >
-      <Icon name={icons.zoom_out}/>
-    </button>
-    <button
-      class="ghost icon"
-      aria-label="Zoom in"
+      on.click={camera.zoom(0.5, bench.focus)}
+    />
+    <IconButton
+      label="Zoom in"
+      icon={icons.zoom_in}
       disabled={not camera.can_zoom_in}
-      on.click={camera.zoom(2.0)}
-    >
-      <Icon name={icons.zoom_in}/>
-    </button>
+      on.click={camera.zoom(2.0, bench.focus)}
+    />
   </div>
 }

@@ -1,0 +1,36 @@
+// The notebook of accepted measurements, which the browser keeps between visits.
+import storage
+import extra/undo
+import ../analysis/measurement { Measurement }
+import ../results/notebook { Notebook }
+import ../results/vowel_space
+
+var history = undo.History<Notebook>.new(max_steps: 200)
+
+// Undo would erase what another tab has saved, so a change from one ends the history.
+live slot = storage.slot("vowel-lab-notebook", Notebook(), on.outside_change: @history.clear())
+
+pub live entries = @slot.value.entries
+pub live tokens = vowel_space.tokens(@slot.value.in_order())
+pub live can_undo = @history.can_undo()
+pub live can_redo = @history.can_redo()
+
+pub fn accept(entry: Measurement) { change(notebook => notebook.accept(entry)) }
+
+pub fn remove(word: Int) { change(notebook => notebook.remove(word)) }
+
+fn change(make_change: pure fn(edit Notebook)) {
+  before = copy @slot.value
+  @slot.change(make_change)
+  if @slot.value != before { @history.record(before) }
+}
+
+pub fn undo_change() {
+  var notebook = copy @slot.value
+  if @history.undo(edit notebook) { @slot.set(notebook) }
+}
+
+pub fn redo_change() {
+  var notebook = copy @slot.value
+  if @history.redo(edit notebook) { @slot.set(notebook) }
+}

@@ -1,0 +1,108 @@
+// The panel under the scope, which shows what the window measures and accepts it.
+import icons { Icon }
+import ../analysis/formants { FormantCount }
+import ../analysis/measurement { Measurement, shortest_vowel_ms }
+import ../analysis/reading { Hertz }
+import ../analysis/track { Quantity }
+import ../speech/span { time_text }
+import ../state/bench
+import ../state/saved
+import ./icon_button { IconButton }
+
+live found: Measurement? = if bench.outcome is :measured(found) { found } else { none }
+
+pub view Meter() {
+  live word = bench.word
+
+  <section class="meter" aria-label="Measurement">
+    <div class="subject">
+      <span class="symbol ipa">{@word.syllable.vowel.symbol}</span>
+      <hgroup>
+        <h2>"“{@word.syllable.spelling}”"</h2>
+        <p>"{@word.speaker.label}, {@word.nucleus.milliseconds()} ms"</p>
+      </hgroup>
+    </div>
+    <dl class="readings">
+      <Reading quantity={:f1} value={@found?.formants.f1}/>
+      <Reading quantity={:f2} value={@found?.formants.f2}/>
+      <Reading quantity={:f3} value={@found?.formants.f3}/>
+      <Reading quantity={:pitch} value={@found?.pitch}/>
+    </dl>
+    <Advice/>
+    <div class="verdict">
+      <button class="primary" disabled={not bench.can_accept} on.click={bench.accept()}>
+        <Icon name={icons.check}/>
+        if bench.accepted is none {
+          "Accept"
+        } else if bench.accepted == @found {
+          "Accepted"
+        } else {
+          "Replace"
+        }
+      </button>
+      if bench.accepted is not none {
+        <button class="ghost" on.click={saved.remove(bench.word.index)}>"Remove"</button>
+      }
+      <CountStepper/>
+    </div>
+  </section>
+}
+
+view Reading(quantity: Quantity, value: Hertz?) {
+  <div class={quantity.name} class.doubted={bench.doubts.has(quantity)}>
+    <dt>{quantity.label}</dt>
+    <dd>
+      if value is some(hertz) { "{hertz} " <small>"Hz"</small> } else { "none" }
+    </dd>
+  </div>
+}
+
+view CountStepper() {
+  live count = bench.formant_count
+
+  <div class="stepper end" role="group" aria-label="Formants to look for">
+    <span data-tip="How many resonances the tracker fits below 8 kHz, in this word. {bench.word.speaker.label} has {bench.word.speaker.formant_count}.">
+      "Look for {@count} formants"
+    </span>
+    <IconButton
+      label="Fewer formants"
+      icon={icons.minus}
+      disabled={FormantCount.of(@count - 1) is none}
+      on.click={bench.change_formant_count(-1)}
+    />
+    <IconButton
+      label="More formants"
+      icon={icons.plus}
+      disabled={FormantCount.of(@count + 1) is none}
+      on.click={bench.change_formant_count(1)}
+    />
+  </div>
+}
+
+view Advice() {
+  <p class="advice" role="status">
+    match bench.outcome {
+      :refused(:too_short) => <span class="danger">
+        "Too short to measure. This vowel lasts {bench.word.nucleus.milliseconds()} ms, and a measurement needs {shortest_vowel_ms}."
+      </span>
+      :refused(:too_few_formants) => <span class="danger">
+        "The tracker can't find three formants here. Move the window, or look for more."
+      </span>
+      :measured(_) if not bench.doubts.is_empty() => <span class="warning">
+        "A sudden jump in {bench.doubts.map(it => it.label).join(" and ")} is probably a tracking mistake. Move the window clear of the flags."
+      </span>
+      :measured(reading) => "{plain_advice(reading)}"
+    }
+  </p>
+}
+
+fn plain_advice(reading: Measurement) -> Text {
+  if bench.accepted is some(entry) {
+    formants = "F1 {entry.formants.f1} Hz, F2 {entry.formants.f2} Hz"
+    "On the chart: {formants}, measured at {time_text(entry.at())}."
+  } else if bench.word.delivery == :whispered {
+    "This word is whispered, so it has formants but no pitch."
+  } else {
+    "The window is at {time_text(reading.at())}. Click or drag it to where the bands are steady, and accept."
+  }
+}

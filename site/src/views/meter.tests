@@ -1,0 +1,138 @@
+import test_tabs { BrowserTab, css, open_tab, wait }
+import ../speech/poses
+import ../speech/synthesis
+import ./driving {
+  choose, click_moment, edges, hertz, opening_x, readings, stored, window_at, word_of,
+}
+
+with test_tabs
+
+fn advice(tab: BrowserTab) -> Text { tab.texts(css(".advice"))[0] }
+
+test "a click on a vowel measures it there" {
+  tab = open_tab("/")
+  hid = word_of(:tom, "hid")
+  click_moment(tab, 24_000)
+  expect window_at(tab) == 24_000 and advice(tab).starts_with("The window is at 1.50 s.")
+  expect tab.texts(css(".subject")) == ["ɪ “hid” Tom, {hid.nucleus.size() / 16} ms"]
+  (left, right) = edges(tab, css(".window"))
+  expect left.is_near(opening_x(tab, 23_680), 1.0) and right.is_near(opening_x(tab, 24_320), 1.0)
+
+  given = poses.target(hid)
+  shown = readings(tab).map(text => hertz(text))
+  expect shown[0].is_near(given.f1, 30.0) and shown[1].is_near(given.f2, 30.0)
+  expect shown[2].is_near(given.f3, 30.0) and shown[3].is_near(synthesis.pitch_at(hid, 24_000), 2.0)
+}
+
+test "the window stays in its vowel, whether it's dragged out or a consonant is clicked" {
+  tab = open_tab("/")
+  heed = word_of(:tom, "heed")
+  tab.hover(css(".window"))
+  tab.pointer_down()
+  tab.point_at(css(".scope"), opening_x(tab, word_of(:tom, "head").nucleus.middle()), 30.0)
+  tab.pointer_up()
+  expect heed.nucleus.end - 480 < window_at(tab) <= heed.nucleus.end - 320
+
+  click_moment(tab, heed.span.start + 100)
+  expect heed.nucleus.start + 320 <= window_at(tab) < heed.nucleus.start + 480
+}
+
+test "a drag of the window that's interrupted ends there" {
+  tab = open_tab("/")
+  x = opening_x(tab, window_at(tab))
+  tab.finger_down(css(".scope"), x, 30.0)
+  tab.finger_move(css(".scope"), x + 25.0, 30.0)
+  tab.cancel_touch()
+  left_at = window_at(tab)
+  expect opening_x(tab, left_at) > x + 15.0
+  tab.point_at(css(".scope"), 10.0, 30.0)
+  expect window_at(tab) == left_at
+}
+
+test "a vowel that's too short is refused" {
+  tab = open_tab("/")
+  sit = word_of(:tom, "sit")
+  choose(tab, sit)
+  expect advice(tab)
+    == "Too short to measure. This vowel lasts {sit.nucleus.size() / 16} ms, and a measurement needs 50."
+  expect tab.is_disabled("Accept") and readings(tab) == ["none", "none", "none", "none"]
+}
+
+test "a whispered vowel is measured with no pitch" {
+  tab = open_tab("/")
+  choose(tab, word_of(:tom, "shoot"))
+  expect readings(tab)[3] == "none" and advice(tab).starts_with("This word is whispered")
+  tab.click("Accept")
+  expect tab.is_disabled("Accepted")
+}
+
+test "a window on a squeak gets a warning, which goes when it's moved clear" {
+  tab = open_tab("/")
+  head = word_of(:tom, "head")
+  click_moment(tab, head.nucleus.middle())
+  expect advice(tab).starts_with("A sudden jump in F1 is")
+    and tab.texts(css(".doubted dt")) == ["F1"]
+  click_moment(tab, head.nucleus.start + 1400)
+  expect advice(tab).starts_with("The window is at") and tab.count(css(".doubted")) == 0
+}
+
+test "a measurement is accepted, replaced and removed, and each step can be undone" {
+  tab = open_tab("/")
+  tab.double_click("Accept")
+  first = (stored(tab), advice(tab))
+  expect advice(tab).starts_with("On the chart: F1 {readings(tab)[0]}, F2 {readings(tab)[1]}, ")
+  expect tab.texts(css(".label.measured")) == ["i"]
+
+  click_moment(tab, word_of(:tom, "heed").nucleus.end)
+  expect (stored(tab), advice(tab)) == first
+  tab.click("Replace")
+  second = stored(tab)
+  expect second != first.0
+  tab.click("Remove")
+  expect tab.count(css(".label.measured")) == 0
+
+  tab.click("Undo")
+  expect stored(tab) == second
+  tab.click("Undo")
+  expect stored(tab) == first.0
+  tab.click("Undo")
+  expect tab.count(css(".label.measured")) == 0 and tab.is_disabled("Undo")
+  tab.click("Redo")
+  expect stored(tab) == first.0
+}
+
+test "a measurement comes back with its moment and its number of formants, even after a reload" {
+  tab = open_tab("/")
+  click_moment(tab, 6400)
+  usual = readings(tab)
+  for _ in 0..2 { tab.click("Fewer formants") }
+  chosen = readings(tab)
+  expect chosen != usual
+  tab.click("Accept")
+  tab.click("Next word")
+  expect tab.is_visible("“hid”") and tab.is_visible("Look for 8 formants")
+  tab.click("Previous word")
+  expect window_at(tab) == 6400 and tab.is_visible("Look for 6 formants")
+  tab.reload()
+  expect window_at(tab) == 6400 and readings(tab) == chosen and tab.is_disabled("Accepted")
+}
+
+test "zoom and sharpness change neither a saved measurement nor the one in hand" {
+  set_time_limit(120s)
+  tab = open_tab("/")
+  tab.click("Accept")
+  before = (stored(tab), readings(tab), window_at(tab))
+  for control in ["Sharp frequency", "Zoom in", "Zoom in", "Sharp timing", "Zoom out"] {
+    tab.click(control)
+    expect (stored(tab), readings(tab), window_at(tab)) == before and tab.is_disabled("Accepted")
+  }
+}
+
+test "two tabs add to one notebook, and Undo in one can't erase the other's work" {
+  (one, other) = (open_tab("/"), open_tab("/"))
+  one.click("Accept")
+  other.click("Next word")
+  other.click("Accept")
+  wait(100ms)
+  expect one.texts(css(".label.measured")) == ["i", "ɪ"] and one.is_disabled("Undo")
+}
