@@ -6,13 +6,13 @@ import ./fourier { Transform }
 import ./viewport { Viewport }
 
 pub const top_hertz = 5000
-pub const columns = 1000
 
 // A short window shows each pulse of the voice, and a long one shows each harmonic. No window can
 // show both. `black_db` is the level that's drawn in solid ink.
-pub table Sharpness | label: Str        | window_ms: Size | transform_size: Size | black_db: F64 {
-  timing            | "Sharp timing"    | 6               | 256                  | -30.0
-  frequency         | "Sharp frequency" | 40              | 1024                 | -34.0
+pub table Sharpness | label: Str | window_ms: Size | transform_size: Size | columns: Size
+    | black_db: F64 {
+  timing    | "Sharp timing"    | 6  | 256  | 1200 | -30.0
+  frequency | "Sharp frequency" | 40 | 1024 | 500  | -34.0
 }
 
 pub fn Sharpness.rows(self) -> Size { @transform_size * top_hertz / sample_rate }
@@ -20,34 +20,31 @@ pub fn Sharpness.rows(self) -> Size { @transform_size * top_hertz / sample_rate 
 // Anything this much quieter than black is left as paper.
 const range_db = 44.0
 
-const paper = [252.0, 249.0, 241.0]
-const ink = [24.0, 22.0, 34.0]
+// Half of the recording is pauses, which are fainter than this and aren't worth transforming.
+const faintest = 0.0005
 
-// Four bytes for each pixel, a row at a time from the top, as a canvas takes them.
+// Four bytes for each pixel, a row at a time from the top, as a canvas takes them. The pixels are
+// all black, and their opacity shows the loudness.
 pub fn pixels(samples: [F64], viewport: Viewport, sharpness: Sharpness) -> List<u8> {
-  rows = sharpness.rows()
+  (rows, columns) = (sharpness.rows(), sharpness.columns)
   taper = hann(sharpness.window_ms * samples_per_ms)
   var transform = Transform(sharpness.transform_size)
-  var image = List.filled(4 * rows * columns, u8(255))
+  var image = List.filled(4 * rows * columns, u8(0))
   for column in 0..columns {
     at = viewport.moment_at((F64(column) + 0.5) / F64(columns))
-    transform.load(excerpt(samples, at, taper))
+    piece = excerpt(samples, at, taper)
+    if piece.sum(sample => sample.abs()) < faintest { continue }
+    transform.load(piece)
     for row in 0..rows {
       // A row reaches from one bin's frequency to the next one's.
       decibels = 10.0 * (transform.power(row) + transform.power(row + 1) + 1e-20).log10()
       darkness = (1.0 + (decibels - sharpness.black_db) / range_db).clamp(0.0, 1.0)
-      paint(edit image, (rows - 1 - row) * columns + column, darkness * darkness)
+      pixel = (rows - 1 - row) * columns + column
+      image[4 * pixel + 3] = u8((235.0 * darkness * darkness).to_int_clamped(0, 255))
     }
   }
 
   image
-}
-
-fn paint(edit image: List<u8>, pixel: Size, darkness: F64) {
-  for channel in 0..3 {
-    level = paper[channel] + (ink[channel] - paper[channel]) * darkness
-    image[4 * pixel + channel] = u8(level.to_int_clamped(0, 255))
-  }
 }
 
 // A smooth hump whose weights add up to 1.

@@ -6,7 +6,8 @@ const closeup = Viewport(1600, 1600)
 
 fn is_dark(image: [u8], sharpness: Sharpness, at: Int, hertz: Int) -> Bool {
   row = sharpness.rows() - 1 - hertz * sharpness.rows() / top_hertz
-  image[4 * (row * columns + (at - 1600) * columns / 1600)] < 170
+  column = (at - 1600) * sharpness.columns / 1600
+  image[4 * (row * sharpness.columns + column) + 3] > 85
 }
 
 test "only sharp frequency separates two tones that are 120 Hz apart" {

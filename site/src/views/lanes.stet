@@ -40,9 +40,9 @@ pub view Spectrogram() {
 fn paint(canvas: HTMLCanvasElement) {
   pen = canvas.get_context("2d") else return
   pixels = spectrogram.pixels(recording.samples, camera.shown, camera.sharpness)
-  canvas.width = spectrogram.columns
+  canvas.width = camera.sharpness.columns
   canvas.height = camera.sharpness.rows()
-  pen.put_image_data(ImageData(Uint8ClampedArray(pixels), spectrogram.columns), 0, 0)
+  pen.put_image_data(ImageData(Uint8ClampedArray(pixels), canvas.width), 0, 0)
 }
 
 pub view Labels() {

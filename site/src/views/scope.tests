@@ -9,7 +9,7 @@ fn words_shown(tab: BrowserTab) -> List<Text> { tab.texts(css(".words .label")) 
 // The average lightness of the spectrogram around a point, from 0 to 255.
 fn lightness(tab: BrowserTab, x: F64, hertz: F64) -> Int {
   y = tab.bounding_box(css("canvas")).height * (1.0 - hertz / 5000.0)
-  [-1.0, 0.0, 1.0].sum(dx => tab.color_at(css("canvas"), x + dx, y).r) / 3
+  [-1.0, 0.0, 1.0].sum(dx => 255 - tab.color_at(css("canvas"), x + dx, y).a) / 3
 }
 
 test "the waveform, the spectrogram and the labels line up" {
