@@ -3,6 +3,7 @@
 @import "./styles/overview.css";
 @import "./styles/scope.css";
 @import "./styles/meter.css";
+@import "./styles/chart.css";
 
 @palette { color: #1f6f78; gray: warm }
 

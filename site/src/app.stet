@@ -1,7 +1,9 @@
 // A phonetics lab in a page: measure the vowels in a recording, and build a vowel chart.
 import icons
+import widgets/toasts
 import widgets/tooltips
 import ./state/saved
+import ./views/chart_panel { ChartPanel }
 import ./views/icon_button { IconButton }
 import ./views/meter { Meter }
 import ./views/overview { Overview }
@@ -30,12 +32,14 @@ view Page() {
     </header>
     <Overview/>
     <main>
-      <section class="recording" aria-label="Recording">
+      <section id="recording" class="recording" aria-label="Recording">
         <Toolbar/>
         <Scope/>
         <Meter/>
       </section>
+      <ChartPanel/>
     </main>
+    <toasts.ToastList/>
     <tooltips.Tooltips/>
   </div>
 }

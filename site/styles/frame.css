@@ -6,6 +6,8 @@
 .masthead h1 { font-size: 1.75rem; white-space: nowrap }
 .masthead p { color: var(--muted-foreground) }
 
+main { display: grid; grid-template-columns: minmax(0, 1fr) clamp(22rem, 33%, 36rem); gap: 1.5rem }
+
 .recording { display: grid; gap: 0.5rem; min-width: 0; align-content: start }
 
 .toolbar { display: flex; flex-wrap: wrap; align-items: center; gap: 0.25rem }

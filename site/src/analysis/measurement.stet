@@ -63,6 +63,11 @@ pub fn outcome(samples: [F64], word: Word, at: Int, count: FormantCount) -> Outc
   :measured(measure(samples, word, at, count) catch refusal { return :refused(refusal) })
 }
 
+// What a script would do, with nobody looking. Returns none if the vowel is refused.
+pub fn at_midpoint(samples: [F64], word: Word) -> Measurement? {
+  measure(samples, word, word.nucleus.middle(), word.speaker.formant_count) catch _ { return none }
+}
+
 // Two recordings that agree inside a vowel give the same outcome, whatever is outside it.
 pub proof fn uses_only_the_vowel(
   one: [F64],

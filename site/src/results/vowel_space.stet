@@ -42,14 +42,27 @@ pub fn tokens(entries: [Measurement]) -> List<Token> {
 
 // The median of the speaker's measurements of this vowel, or the textbook's value until there are
 // enough of those.
-fn usual_spot(entries: [Measurement], speaker: Speaker, vowel: Vowel) -> Spot {
+pub fn usual_spot(entries: [Measurement], speaker: Speaker, vowel: Vowel) -> Spot {
+  spots = spots_of(entries, speaker, vowel)
+  if spots.size < least_for_median { textbook_spot(speaker, vowel) } else { median_spot(spots) }
+}
+
+pub fn spots_of(entries: [Measurement], speaker: Speaker, vowel: Vowel) -> List<Spot> {
   peers = entries.filter(entry => {
     word = script.words[entry.word]
     word.speaker == speaker and word.syllable.vowel == vowel
   })
 
-  if peers.size < least_for_median { return textbook_spot(speaker, vowel) }
-  median_spot(peers.map(spot_of))
+  peers.map(spot_of)
+}
+
+// The vowels around the edge of the vowel space, in order.
+pub const rim: List<Vowel> = [:fleece, :dress, :trap, :lot, :thought, :goose]
+
+// The medians of those of the rim's vowels that have been measured.
+pub fn measured_rim(entries: [Measurement], speaker: Speaker) -> List<Spot> {
+  groups = rim.map(vowel => spots_of(entries, speaker, vowel))
+  groups.filter(spots => spots.size > 0).map(spots => median_spot(spots))
 }
 
 pub fn textbook_spot(speaker: Speaker, vowel: Vowel) -> Spot {
@@ -68,7 +81,7 @@ fn median(values: [Int]) -> Int {
   (sorted[(sorted.size - 1) / 2] + sorted[sorted.size / 2]) / 2
 }
 
-fn spot_of(entry: Measurement) -> Spot { Spot { f1: entry.formants.f1, f2: entry.formants.f2 } }
+pub fn spot_of(entry: Measurement) -> Spot { Spot { f1: entry.formants.f1, f2: entry.formants.f2 } }
 
 // The part of the vowel space that a chart shows.
 pub data Extent { least: Spot, most: Spot }

@@ -11,11 +11,14 @@ var history = undo.History<Notebook>.new(max_steps: 200)
 live slot = storage.slot("vowel-lab-notebook", Notebook(), on.outside_change: @history.clear())
 
 pub live entries = @slot.value.entries
-pub live tokens = vowel_space.tokens(@slot.value.in_order())
+pub live in_order = @slot.value.in_order()
+pub live tokens = vowel_space.tokens(@in_order)
 pub live can_undo = @history.can_undo()
 pub live can_redo = @history.can_redo()
 
 pub fn accept(entry: Measurement) { change(notebook => notebook.accept(entry)) }
+
+pub fn fill_in(more: List<Measurement>) { change(notebook => notebook.fill_in(more)) }
 
 pub fn remove(word: Int) { change(notebook => notebook.remove(word)) }
 

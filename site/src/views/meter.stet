@@ -9,8 +9,6 @@ import ../state/bench
 import ../state/saved
 import ./icon_button { IconButton }
 
-live found: Measurement? = if bench.outcome is :measured(found) { found } else { none }
-
 pub view Meter() {
   live word = bench.word
 
@@ -23,10 +21,10 @@ pub view Meter() {
       </hgroup>
     </div>
     <dl class="readings">
-      <Reading quantity={:f1} value={@found?.formants.f1}/>
-      <Reading quantity={:f2} value={@found?.formants.f2}/>
-      <Reading quantity={:f3} value={@found?.formants.f3}/>
-      <Reading quantity={:pitch} value={@found?.pitch}/>
+      <Reading quantity={:f1} value={bench.found?.formants.f1}/>
+      <Reading quantity={:f2} value={bench.found?.formants.f2}/>
+      <Reading quantity={:f3} value={bench.found?.formants.f3}/>
+      <Reading quantity={:pitch} value={bench.found?.pitch}/>
     </dl>
     <Advice/>
     <div class="verdict">
@@ -34,7 +32,7 @@ pub view Meter() {
         <Icon name={icons.check}/>
         if bench.accepted is none {
           "Accept"
-        } else if bench.accepted == @found {
+        } else if bench.accepted == bench.found {
           "Accepted"
         } else {
           "Replace"
@@ -91,9 +89,22 @@ view Advice() {
       :measured(_) if not bench.doubts.is_empty() => <span class="warning">
         "A sudden jump in {bench.doubts.map(it => it.label).join(" and ")} is probably a tracking mistake. Move the window clear of the flags."
       </span>
-      :measured(reading) => "{plain_advice(reading)}"
+      :measured(reading) => if outlier_story() is some(story) {
+        <span class="warning">{story}</span>
+      } else {
+        "{plain_advice(reading)}"
+      }
     }
   </p>
+}
+
+// Says what's odd about the reading, if it's the one that's on the chart as an outlier.
+fn outlier_story() -> Text? {
+  token =
+    try saved.tokens.first_where(token => token.measurement == bench.found and token.is_outlier())
+  (name, usual) = if token.f1_strays() { ("F1", token.usual.f1) } else { ("F2", token.usual.f2) }
+  vowel = "{token.word.speaker.label}’s {token.word.syllable.vowel.symbol}"
+  "An outlier: {vowel} usually has {name} near {usual} Hz. Are the dots on the bands, and was the right word said?"
 }
 
 fn plain_advice(reading: Measurement) -> Text {

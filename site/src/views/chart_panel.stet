@@ -1,0 +1,96 @@
+// The chart, with the choice of speakers above it and its outliers below.
+import icons { Icon }
+import widgets/tabs
+import widgets/toasts
+import ../analysis/measurement
+import ../results/vowel_space { Token }
+import ../speech/phones { Speaker }
+import ../speech/script
+import ../state/bench
+import ../state/recording
+import ../state/saved
+import ./chart { Chart }
+import ./revisit { revisit }
+
+// The chart always includes whoever is being measured, so a new dot is never out of sight.
+var shows_everyone = false
+
+live speakers: List<Speaker> = if @shows_everyone { Speaker.all } else { [bench.word.speaker] }
+live tokens = saved.tokens.filter(token => @speakers.has(token.word.speaker))
+live words = script.words.filter(word => @speakers.has(word.speaker))
+live too_short = @words.count(word => measurement.is_too_short(word.nucleus))
+live measurable = @words.size - @too_short
+
+// None stands for everyone.
+const choices: List<Speaker?> = [:tom, :ines, :pip, none]
+
+fn choose(choice: Speaker?) {
+  @shows_everyone = choice is none
+  if choice is some(speaker) and speaker != bench.word.speaker {
+    bench.go_to_word(script.words_of(speaker)[0].index)
+  }
+}
+
+fn measure_the_rest() {
+  left = @words.filter(word => not saved.entries.has(word.index))
+  found = left.filter_map(word => measurement.at_midpoint(recording.samples, word))
+  saved.fill_in(found)
+  toasts.show(
+    "Measured {found.size.with_noun("vowel", "vowels")} at the midpoint, unchecked. Now look over the outliers."
+  )
+}
+
+pub view ChartPanel() {
+  <section class="chart-panel" aria-label="Results">
+    <tabs.Tabs
+      id="speakers"
+      aria-label="Speaker"
+      items={choices}
+      selected={if @shows_everyone { none } else { some(bench.word.speaker) }}
+      on.select={choose(value)}
+    >
+      view label(choice) {
+        if choice is some(speaker) {
+          <span class="speaker-{speaker.name}" class.keyed={@shows_everyone}>{speaker.label}</span>
+        } else {
+          "Everyone"
+        }
+      }
+    </tabs.Tabs>
+    <tabs.Panel id="speakers">
+      <Chart speakers={@speakers} tokens={@tokens}/>
+      <div class="tally">
+        <p>
+          <b>"{@tokens.size} of {@measurable}"</b>
+          " measured "
+          <small>"({@too_short} more are too short)"</small>
+        </p>
+        <button class="small" disabled={@tokens.size == @measurable} on.click={measure_the_rest()}>
+          <Icon name={icons.wand_sparkles}/>"Measure the rest"
+        </button>
+      </div>
+      <Outliers outliers={@tokens.filter(token => token.is_outlier())}/>
+    </tabs.Panel>
+  </section>
+}
+
+view Outliers(outliers: [Token]) {
+  <div class="outliers">
+    if @tokens.is_empty() {
+      <p>
+        "The faint letters are textbook values. Accept a measurement, and it lands here as a dot."
+      </p>
+    } else if outliers.is_empty() {
+      <p>"No outliers. Click any dot to return to its moment in the recording."</p>
+    } else {
+      <p>
+        "{outliers.size.with_noun("outlier", "outliers")}. Click a ringed dot, or its word, to see what happened."
+      </p>
+      for token in outliers key token.word.index {
+        <button class="small" on.click={revisit(token.word.index)}>
+          "{token.word.speaker.label}’s “{token.word.syllable.spelling}”"
+        </button>
+      }
+    }
+  </div>
+}

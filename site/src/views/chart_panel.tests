@@ -1,0 +1,111 @@
+import json
+import test_tabs { BrowserTab, css, open_blank_tab, open_tab, role }
+import ../analysis/measurement { Measurement }
+import ../results/made_up { made_up }
+import ../results/notebook { Notebook }
+import ./driving { click_moment, number, readings, window_at, word_of }
+
+with test_tabs
+
+fn open_with(entries: [Measurement]) -> BrowserTab {
+  var notebook = Notebook()
+  notebook.fill_in(entries)
+  tab = open_blank_tab()
+  tab.store(:local, "vowel-lab-notebook", json.encode(notebook))
+  tab.visit("/")
+  tab
+}
+
+fn figure(tab: BrowserTab, target: Str, name: Str) -> F64 {
+  number(tab.attribute(target, name) else "")
+}
+
+// Where the chart's own scales put these formants, both of which have to be at a tick.
+fn by_the_scales(tab: BrowserTab, f1: Int, f2: Int) -> (F64, F64) {
+  (figure(tab, css(".f2-tick", text: "{f2}"), "x"), figure(tab, css(".f1-tick", text: "{f1}"), "y"))
+}
+
+fn center(tab: BrowserTab, selector: Str) -> (F64, F64) {
+  (figure(tab, css(selector), "cx"), figure(tab, css(selector), "cy"))
+}
+
+test "an accepted measurement lands on the chart, under the crosshair" {
+  tab = open_tab("/")
+  expect tab.count(css(".dot")) == 0 and tab.texts(css(".tally b")) == ["0 of 58"]
+  tab.click("Accept")
+  shown = readings(tab)
+  expect tab.name_of(css(".dot")) == "Tom’s “heed”: F1 {shown[0]}, F2 {shown[1]}"
+  (x, y) = center(tab, ".dot")
+  expect tab.attribute(css(".sight"), "transform") == "translate({x} {y})"
+  expect tab.texts(css(".tally b")) == ["1 of 58"]
+    and tab.has_text(css(".outliers"), "No outliers.")
+}
+
+test "the dots, the medians and the outline are where the scales say" {
+  tab = open_with([
+    made_up(:tom, "heed", 300, 2000),
+    made_up(:tom, "hod", 800, 900),
+    made_up(:tom, "pot", 700, 1000),
+    made_up(:tom, "sock", 820, 1100),
+    made_up(:tom, "food", 400, 800),
+    made_up(:ines, "heed", 300, 2500),
+  ])
+
+  (fleece, lot, goose) =
+    (by_the_scales(tab, 300, 2000), by_the_scales(tab, 800, 1000), by_the_scales(tab, 400, 800))
+
+  expect tab.count(css(".dot")) == 5
+  expect center(tab, ".vowel-fleece .dot") == fleece and center(tab, ".vowel-goose .dot") == goose
+  expect center(tab, ".usual.vowel-lot") == lot
+  expect tab.attribute(css(".rim"), "points")
+    == "{fleece.0},{fleece.1} {lot.0},{lot.1} {goose.0},{goose.1}"
+  expect tab.texts(css(".outliers button")) == ["Tom’s “food”"]
+
+  tab.click("Ines")
+  expect tab.count(css(".dot")) == 1 and center(tab, ".dot") == by_the_scales(tab, 300, 2500)
+  expect tab.has_text(css(".subject"), "Ines")
+  tab.click("Everyone")
+  expect tab.count(css(".dot")) == 6 and tab.texts(css(".tally b")) == ["6 of 174"]
+}
+
+test "clicking an outlier returns to its moment, even from far out" {
+  set_time_limit(120s)
+  stray = made_up(:tom, "turn", 1500, 3000)
+  tab = open_with([stray])
+  for _ in 0..3 { tab.click("Zoom out") }
+  tab.click(css(".outlier .dot"))
+  expect window_at(tab) == stray.at() and tab.is_visible("“turn”")
+  expect tab.count(css(".words .label")) <= 3
+    and tab.is_visible(css(".sounds .measured", text: "ɝ"))
+}
+
+test "a student measures the rest, and then mends one outlier and removes another" {
+  set_time_limit(120s)
+  tab = open_tab("/")
+  click_moment(tab, 6400)
+  tab.click("Accept")
+  tab.click("Measure the rest")
+  expect tab.has_text(css(".toast"), "Measured 57 vowels") and tab.is_disabled("Measure the rest")
+  expect tab.is_disabled("Accepted") and tab.count(css(".dot")) == 58
+  expect tab.texts(css(".outliers button")) == ["Tom’s “head”", "Tom’s “bed”", "Tom’s “fish”"]
+
+  tab.click(role(:button, "Tom’s “head”"))
+  click_moment(tab, word_of(:tom, "head").nucleus.start + 1400)
+  tab.click("Replace")
+  tab.click(role(:button, "Tom’s “bed”"))
+  expect tab.has_text(css(".advice"), "An outlier: Tom’s ɛ usually has F1 near 5")
+  tab.click("Remove")
+  expect tab.texts(css(".outliers button")) == ["Tom’s “fish”"] and tab.count(css(".ring")) == 1
+  expect tab.texts(css(".tally b")) == ["57 of 58"]
+
+  for _ in 0..3 { tab.click("Undo") }
+  expect tab.count(css(".dot")) == 1
+}
+
+test "the page still works if what was saved can't be read" {
+  tab = open_blank_tab()
+  tab.store(:local, "vowel-lab-notebook", `{"entries":[[900,{"word":900}]]}`)
+  tab.visit("/")
+  tab.click("Accept")
+  expect tab.count(css(".dot")) == 1
+}

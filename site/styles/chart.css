@@ -1,0 +1,74 @@
+/* The vowel chart and what's around it. */
+
+.chart-panel { min-width: 0 }
+.chart-panel [role="tabpanel"] { display: grid; gap: 0.6rem; padding: 0.6rem 0 0 }
+
+.vowel-fleece { --hue: 255 }
+.vowel-kit { --hue: 150 }
+.vowel-dress { --hue: 305 }
+.vowel-trap { --hue: 55 }
+.vowel-lot { --hue: 15 }
+.vowel-thought { --hue: 275 }
+.vowel-foot { --hue: 340 }
+.vowel-goose { --hue: 175 }
+.vowel-strut { --hue: 220 }
+.vowel-nurse { --hue: 115 }
+
+/* When speakers are compared, color tells them apart instead. */
+.compares .speaker-tom, .compares .speaker-tom *, .keyed.speaker-tom { --hue: 250 }
+.compares .speaker-ines, .compares .speaker-ines *, .keyed.speaker-ines { --hue: 350 }
+.compares .speaker-pip, .compares .speaker-pip *, .keyed.speaker-pip { --hue: 150 }
+.chart *, .keyed { --mark: light-dark(oklch(0.54 0.15 var(--hue, 205)), oklch(0.77 0.13 var(--hue, 205))) }
+.keyed::before { content: "● "; color: var(--mark) }
+
+.chart { width: 100%; user-select: none }
+.chart * { pointer-events: none }
+.plot { fill: var(--card); stroke: var(--border); pointer-events: all }
+
+.grid line { stroke: var(--border); stroke-width: 0.7 }
+.grid text { fill: var(--muted-foreground); font-size: 10.5px }
+.f2-tick, .axis-name { text-anchor: middle }
+.f1-tick { dominant-baseline: middle }
+
+.textbook { fill: none; stroke: var(--input); stroke-dasharray: 2 4; stroke-linecap: round }
+.rim { fill: var(--mark); fill-opacity: 0.07; stroke: var(--mark); stroke-opacity: 0.5; stroke-linejoin: round }
+.usual { fill: var(--mark); fill-opacity: 0.1 }
+.letter { fill: var(--mark); font-size: 22px; text-anchor: middle; stroke: var(--card); stroke-width: 3; paint-order: stroke }
+.letter.unmeasured { opacity: 0.55 }
+.compares .letter { font-size: 15px; translate: -4px 3px }
+.compares .usual, .compares .textbook { display: none }
+
+.token line { stroke: var(--mark); stroke-opacity: 0.45 }
+.outlier line { stroke-dasharray: 3 3; stroke-opacity: 0.8 }
+.ring { fill: var(--warning-soft); stroke: var(--flag); stroke-width: 2 }
+.chart .dot {
+  fill: var(--mark);
+  stroke: var(--card);
+  stroke-width: 0.8;
+  pointer-events: all;
+  cursor: pointer;
+  transform-box: fill-box;
+  transform-origin: center;
+  transition: scale 120ms;
+}
+.chart .dot:hover { scale: 1.5 }
+.compares .dot { r: 3px }
+
+/* An outlier's whole ring can be clicked. */
+.chart .outlier .dot { stroke: transparent; stroke-width: 12 }
+.chart .outlier .dot:hover { scale: 1.2 }
+
+@media (prefers-reduced-motion: no-preference) {
+  .chart .dot { animation: land 450ms ease-out }
+}
+@keyframes land { from { transform: scale(3.5); opacity: 0 } }
+
+.sight { stroke: var(--foreground); stroke-width: 1.5; stroke-linecap: round }
+
+.tally { display: flex; flex-wrap: wrap; align-items: center; justify-content: space-between; gap: 0.4rem }
+.tally p, .outliers p { margin: 0 }
+.tally small { color: var(--muted-foreground) }
+
+.outliers { display: flex; flex-wrap: wrap; gap: 0.35rem }
+.outliers p { width: 100%; color: var(--muted-foreground) }
+.outliers button { background: var(--warning-soft); border-color: var(--flag) }
