@@ -21,9 +21,9 @@
 .chart *, .keyed { --mark: light-dark(oklch(0.54 0.15 var(--hue, 205)), oklch(0.77 0.13 var(--hue, 205))) }
 .keyed::before { content: "● "; color: var(--mark) }
 
-.chart { width: 100%; user-select: none }
+.chart { width: 100%; overflow: visible; user-select: none }
 .chart * { pointer-events: none }
-.plot { fill: var(--card); stroke: var(--border); pointer-events: all }
+.plot { fill: var(--card); stroke: var(--border); pointer-events: all; cursor: crosshair }
 
 .grid line { stroke: var(--border); stroke-width: 0.7 }
 .grid text { fill: var(--muted-foreground); font-size: 10.5px }
@@ -62,6 +62,11 @@
   .chart .dot { animation: land 450ms ease-out }
 }
 @keyframes land { from { transform: scale(3.5); opacity: 0 } }
+
+.sung { opacity: 0; animation: fade 1.8s ease-in }
+.sung circle { fill: var(--mark); fill-opacity: 0.2; stroke: var(--mark) }
+.sung text { fill: var(--foreground); font-size: 12px; text-anchor: middle }
+@keyframes fade { from { opacity: 1 } }
 
 .sight { stroke: var(--foreground); stroke-width: 1.5; stroke-linecap: round }
 

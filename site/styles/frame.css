@@ -13,3 +13,4 @@ main { display: grid; grid-template-columns: minmax(0, 1fr) clamp(22rem, 33%, 36
 .toolbar { display: flex; flex-wrap: wrap; align-items: center; gap: 0.25rem }
 
 .actions { display: flex; gap: 0.25rem; margin-left: auto; align-self: center }
+.play { min-width: 5.25rem }

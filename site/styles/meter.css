@@ -14,6 +14,8 @@
 .subject h2 { font-size: 1.25rem; line-height: 1.2 }
 .subject p { margin: 0; font-size: 0.85rem; white-space: nowrap }
 .symbol {
+  position: relative;
+  flex: none;
   display: grid;
   place-content: center;
   width: 2.9rem;
@@ -22,6 +24,18 @@
   background: var(--selected);
   color: var(--primary-text);
   font-size: 1.7rem;
+}
+.symbol:hover { background: var(--accent) }
+.symbol svg {
+  position: absolute;
+  right: -0.3rem;
+  bottom: -0.2rem;
+  width: 1.25rem;
+  height: 1.25rem;
+  padding: 0.2rem;
+  border-radius: 50%;
+  background: var(--primary);
+  color: var(--primary-foreground);
 }
 
 .readings { grid-area: readings; display: grid; grid-template-columns: repeat(4, 1fr); gap: 0.25rem; margin: 0 }

@@ -103,3 +103,5 @@
 
 /* This makes a narrow window easier to catch. */
 .window::before { content: ""; position: absolute; inset: -10px -6px 0 }
+
+.playhead { position: absolute; inset-block: 0 1.25rem; border-left: 2px solid var(--f1); pointer-events: none }

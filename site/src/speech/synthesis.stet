@@ -1,6 +1,7 @@
 // Turns the script into sound. A sample is a number from -1 to 1.
 import math { pi, tau }
-import ./poses
+import ./phones { Speaker }
+import ./poses { Pose, Shape }
 import ./script
 import ./span { Span, samples_per_ms, seconds }
 import ./voice { Noise, Voice }
@@ -38,6 +39,22 @@ fn say(word: Word) -> List<F64> {
 
   set_peak(edit sound, if word.delivery == :whispered { 0.25 } else { 0.55 + 0.22 * whim(word) })
   if word.delivery == :squeak { add_squeak(edit sound, word) }
+  sound
+}
+
+// Half a second of the vowel that has these two formants, whether or not any language uses it.
+pub fn lone_vowel(speaker: Speaker, f1: F64, f2: F64) -> List<F64> {
+  shape = Shape { f1, f2, f3: max(2450.0 * speaker.scale, f2 + 600.0) }
+  size = 500 * samples_per_ms
+  var voice = Voice(speaker, 1), sound = List<F64>()
+  voice.shape_mouth(shape, is_breathy: false)
+  for at in 0..size {
+    part = F64(at) / F64(size)
+    pose = Pose { at, shape, voice: min(4.0 * (pi * part).sin(), 1.0) }
+    sound.push(voice.next(pose, speaker.pitch * (1.08 - 0.2 * part), false))
+  }
+
+  set_peak(edit sound, 0.6)
   sound
 }
 

@@ -1,3 +1,5 @@
+import ../analysis/formants
+
 fn loudest(samples: [F64], start: Int, end: Int) -> F64 {
   samples[start..end].map(sample => sample.abs()).max() else 0.0
 }
@@ -33,4 +35,15 @@ test "the voice is off throughout every sound that's labeled voiceless" {
 
 test "a word sounds the same each time that it's made" {
   expect say(script.words[7]) == say(script.words[7])
+}
+
+test "a lone vowel has the formants that were asked for" {
+  sound = lone_vowel(:tom, 450.0, 1650.0)
+  found = formants.formants_of(sound[3680..4320], 8)
+  expect found[0].is_near(450.0, 30.0) and found[1].is_near(1650.0, 30.0)
+}
+
+test "no place on a chart makes a sound that's too loud" {
+  sound = lone_vowel(each(Speaker.all), each(150.0, 1500.0, 7900.0), each(150.0, 1500.0, 7900.0))
+  expect sound.all(sample => sample.abs() < 0.61)
 }

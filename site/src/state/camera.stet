@@ -35,6 +35,11 @@ pub fn bring_into_view(word: Span, at: Int) {
   }
 }
 
+// Turns to the next page once `at` has run off the right edge.
+pub fn keep_up_with(at: Int) {
+  if at >= @shown.span.end { @shown = Viewport(at, @shown.span.size()) }
+}
+
 pub fn pan(widths: F64) { @shown = @shown.panned(widths) }
 
 // Follows a drag, a pinch or the wheel, over a picture that's `width` pixels wide.

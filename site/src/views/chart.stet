@@ -1,13 +1,21 @@
 // The vowel chart, on which each accepted measurement is a dot.
 import ../picture/chart_axes { Axes, height, width }
-import ../results/vowel_space { Token }
+import ../results/vowel_space { Spot, Token }
 import ../speech/phones { Speaker, Vowel }
 import ../state/bench
+import ../state/player
 import ../state/saved
 import ./revisit { revisit }
 
 pub view Chart(speakers: [Speaker], tokens: [Token]) {
   live axes = chart_axes.axes_for(speakers, tokens.map(token => token.spot()))
+  var sung: Spot? = none
+
+  fn sing(event: PointerEvent) {
+    spot = @axes.spot_at(event.x * width / event.width, event.y * height / event.height)
+    player.sing(bench.word.speaker, spot.f1, spot.f2)
+    @sung = spot
+  }
 
   <svg
     class="chart"
@@ -16,9 +24,24 @@ pub view Chart(speakers: [Speaker], tokens: [Token]) {
     role="group"
     aria-label="Vowel chart"
   >
-    <rect class="plot" width={width} height={height} rx="6"/>
+    <rect
+      class="plot"
+      width={width}
+      height={height}
+      rx="6"
+      role="presentation"
+      on.click={sing(event)}
+    />
     <Grid axes={@axes}/>
     for speaker in speakers { <VowelSpace speaker={speaker} axes={@axes}/> }
+    if @sung is some(spot) {
+      <g class="sung" key={spot} transform="translate({@axes.x(spot.f2)} {@axes.y(spot.f1)})">
+        <circle r="22"/>
+        <text y={if @axes.y(spot.f1) < 50.0 { 36 } else { -28 }}>
+          "F1 {spot.f1}, F2 {spot.f2}"
+        </text>
+      </g>
+    }
     // The outliers come last, so that nothing covers them.
     for token in tokens.sorted_by(token => token.is_outlier()) key token.word.index {
       <Dot token={token} axes={@axes}/>

@@ -78,7 +78,7 @@ view Outliers(outliers: [Token]) {
   <div class="outliers">
     if @tokens.is_empty() {
       <p>
-        "The faint letters are textbook values. Accept a measurement, and it lands here as a dot."
+        "The faint letters are textbook values. Accept a measurement, and it lands here as a dot. Click anywhere on the chart to hear the vowel there."
       </p>
     } else if outliers.is_empty() {
       <p>"No outliers. Click any dot to return to its moment in the recording."</p>

@@ -6,6 +6,7 @@ import ../analysis/reading { Hertz }
 import ../analysis/track { Quantity }
 import ../speech/span { time_text }
 import ../state/bench
+import ../state/player
 import ../state/saved
 import ./icon_button { IconButton }
 
@@ -14,7 +15,14 @@ pub view Meter() {
 
   <section class="meter" aria-label="Measurement">
     <div class="subject">
-      <span class="symbol ipa">{@word.syllable.vowel.symbol}</span>
+      <button
+        class="plain symbol ipa"
+        aria-label="Hear this word"
+        data-tip="Hear this word"
+        on.click={player.play(@word.span)}
+      >
+        {@word.syllable.vowel.symbol}<Icon name={icons.volume_2}/>
+      </button>
       <hgroup>
         <h2>"“{@word.syllable.spelling}”"</h2>
         <p>"{@word.speaker.label}, {@word.nucleus.milliseconds()} ms"</p>

@@ -3,8 +3,9 @@ import extra/gestures
 import ../speech/span
 import ../state/bench
 import ../state/camera
+import ../state/player
 import ./lanes
-import ./stretch { Stretch }
+import ./stretch { Stretch, percent_across }
 import ./tracks
 
 pub view Scope() {
@@ -38,6 +39,9 @@ pub view Scope() {
     <tracks.PitchLane/>
     <lanes.Labels/>
     <lanes.TimeAxis/>
+    if player.playhead is some(at) and camera.shown.span.has(at) {
+      <div class="playhead" style.left="{percent_across(at)}%"></div>
+    }
     <Stretch span={bench.word.nucleus} class="chosen-vowel"></Stretch>
     if bench.window is some(window) {
       <Stretch

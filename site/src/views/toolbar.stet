@@ -4,10 +4,18 @@ import ../picture/spectrogram { Sharpness }
 import ../speech/script
 import ../state/bench
 import ../state/camera
+import ../state/player
 import ./icon_button { IconButton }
 
 pub view Toolbar() {
   <div class="toolbar">
+    <button class="play" on.click={player.play_or_stop()}>
+      if player.playhead is none {
+        <Icon name={icons.play}/>"Play"
+      } else {
+        <Icon name={icons.square}/>"Stop"
+      }
+    </button>
     <IconButton
       label="Previous word"
       icon={icons.chevron_left}
