@@ -2,15 +2,15 @@
 
 .meter {
   display: grid;
-  grid-template: "subject readings" "advice advice" "verdict verdict" / auto 1fr;
-  gap: 0.4rem 1.25rem;
+  grid-template: "subject readings stepper" "verdict advice advice" / 13rem 1fr auto;
+  gap: 0.6rem 1rem;
   padding: 0.75rem 1rem;
   border: 1px solid var(--border);
   border-radius: calc(var(--radius) * 1.5);
   background: var(--card);
 }
 
-.subject { grid-area: subject; display: flex; align-items: center; gap: 0.65rem; min-width: 9.5rem }
+.subject { grid-area: subject; display: flex; align-items: center; gap: 0.65rem }
 .subject h2 { font-size: 1.25rem; line-height: 1.2 }
 .subject p { margin: 0; font-size: 0.85rem; white-space: nowrap }
 .symbol {
@@ -55,9 +55,10 @@
 .readings .doubted { background: var(--warning-soft); color: var(--warning) }
 
 /* There's always room for two lines, so that the buttons below don't move. */
-.advice { grid-area: advice; min-height: 2lh; align-content: center; line-height: 1.35; color: var(--muted-foreground) }
+.advice { grid-area: advice; min-height: 2lh; margin: 0; padding-left: 0.4rem; align-content: center; line-height: 1.35; color: var(--muted-foreground) }
 
-.verdict { grid-area: verdict; display: flex; flex-wrap: wrap; align-items: center; gap: 0.4rem }
+.verdict { grid-area: verdict; display: flex; align-items: center; gap: 0.4rem }
 .verdict .primary { min-width: 7.5rem }
-.stepper { display: flex; align-items: center; font-size: 0.85rem; color: var(--muted-foreground) }
-.stepper span { margin-right: 0.25rem }
+.stepper { grid-area: stepper; display: grid; grid-template-columns: auto 1.25rem auto; place-items: center; font-weight: 600 }
+.stepper > span { grid-column: span 3; font-size: 0.8rem; font-weight: 400; color: var(--muted-foreground) }
+.stepper button { width: 1.75rem; height: 1.75rem; min-height: 0 }

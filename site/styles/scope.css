@@ -1,8 +1,9 @@
 /* The scope's lanes are stacked in one box, so a percentage across is the same moment in each. */
 
 .scope {
+  --slice-width: 6rem;
   position: relative;
-  margin-left: 3rem;
+  margin-inline: 3rem var(--slice-width);
   cursor: crosshair;
   touch-action: pan-y;
   user-select: none;
@@ -28,7 +29,7 @@
 .waveform { height: 4rem }
 .waveform path { fill: var(--ink); stroke: var(--ink); stroke-width: 0.75 }
 
-.spectrogram { height: clamp(13rem, 100vh - 36rem, 30rem) }
+.spectrogram { height: clamp(13rem, 100vh - 33.5rem, 30rem) }
 
 .stretch { position: absolute; top: 0; bottom: 0 }
 
@@ -105,3 +106,32 @@
 .window::before { content: ""; position: absolute; inset: -10px -6px 0 }
 
 .playhead { position: absolute; inset-block: 0 1.25rem; border-left: 2px solid var(--f1); pointer-events: none }
+
+.ruler { position: absolute; inset-inline: 0; border-top: 1px dotted var(--ink); pointer-events: none }
+.ruler span {
+  position: absolute;
+  bottom: 2px;
+  left: 2px;
+  padding: 0 0.35rem;
+  border-radius: 3px;
+  background: var(--ink);
+  color: var(--paper);
+  font-size: 0.75rem;
+  font-variant-numeric: tabular-nums;
+}
+
+.slice {
+  position: absolute;
+  inset-block: 0;
+  left: calc(100% + 0.4rem);
+  width: calc(var(--slice-width) - 0.4rem);
+  background: var(--paper);
+  box-shadow: 0 0 0 1px #d9d4c7;
+  pointer-events: none;
+}
+.slice svg { display: block; width: calc(100% - 1.1rem); height: 100% }
+.slice .caption { position: absolute; bottom: calc(100% + 0.3rem); font-size: 0.7rem; line-height: 1.2; color: var(--muted-foreground) }
+.spectrum { fill: #c9c3b3 }
+.curve { fill: none; stroke: var(--ink); stroke-width: 1.5 }
+.peak { position: absolute; inset-inline: 0; border-top: 1px solid var(--tone); color: var(--tone) }
+.peak b { position: absolute; right: 0; padding: 0 2px; translate: 0 -55%; background: var(--paper); font-size: 0.7rem; line-height: 1 }

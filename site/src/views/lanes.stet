@@ -3,9 +3,11 @@ import browser
 import ../picture/spectrogram { top_hertz }
 import ../picture/waveform
 import ../speech/script
+import ../speech/span { time_text }
 import ../state/camera
 import ../state/recording
 import ../state/saved
+import ./slice_view { SliceView }
 import ./stretch { Stretch, percent_across }
 import ./tracks
 
@@ -21,6 +23,9 @@ pub view Waveform() {
 }
 
 pub view Spectrogram() {
+  // Where the mouse is, from 0 to 1 across and down.
+  var pointer: (F64, F64)? = none
+
   task repaint {
     restart on camera.shown, camera.sharpness
 
@@ -28,12 +33,27 @@ pub view Spectrogram() {
     paint(document.element("canvas#spectrogram"))
   }
 
-  <div class="lane spectrogram">
+  <div
+    class="lane spectrogram"
+    on.pointermove={@pointer = (event.x / event.width, event.y / event.height)}
+    on.pointerleave={@pointer = none}
+  >
     <canvas id="spectrogram" role="img" aria-label="Spectrogram"></canvas>
     <tracks.FormantDots/>
+    if @pointer is some((across, down)) { <Ruler across={across} down={down}/> }
+    <SliceView/>
     for hertz in 1000..top_hertz by 1000 {
       <span class="scale" style.bottom="{100 * hertz / top_hertz}%">"{hertz / 1000} kHz"</span>
     }
+  </div>
+}
+
+// Lets a student read a band's frequency by eye, to check the tracker.
+view Ruler(across: F64, down: F64) {
+  live hertz = (F64(top_hertz) * (1.0 - down) / 10.0).round() * 10.0
+
+  <div class="ruler" style.top="{100.0 * down}%">
+    <span>"{@hertz.to_fixed(0)} Hz at {time_text(camera.shown.moment_at(across))}"</span>
   </div>
 }
 
@@ -79,7 +99,8 @@ pub view Labels() {
 
 pub view TimeAxis() {
   <div class="lane time-axis">
-    for tick in camera.shown.ticks() {
+    // A tick at the very edge has no room for its label.
+    for tick in camera.shown.ticks().filter(tick => percent_across(tick.at) < 94.0) {
       <span style.left="{percent_across(tick.at)}%">{tick.label}</span>
     }
   </div>

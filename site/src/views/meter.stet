@@ -34,6 +34,7 @@ pub view Meter() {
       <Reading quantity={:f3} value={bench.found?.formants.f3}/>
       <Reading quantity={:pitch} value={bench.found?.pitch}/>
     </dl>
+    <CountStepper/>
     <Advice/>
     <div class="verdict">
       <button class="primary" disabled={not bench.can_accept} on.click={bench.accept()}>
@@ -49,7 +50,6 @@ pub view Meter() {
       if bench.accepted is not none {
         <button class="ghost" on.click={saved.remove(bench.word.index)}>"Remove"</button>
       }
-      <CountStepper/>
     </div>
   </section>
 }
@@ -66,9 +66,9 @@ view Reading(quantity: Quantity, value: Hertz?) {
 view CountStepper() {
   live count = bench.formant_count
 
-  <div class="stepper end" role="group" aria-label="Formants to look for">
+  <div class="stepper" role="group" aria-label="Formants to fit">
     <span data-tip="How many resonances the tracker fits below 8 kHz, in this word. {bench.word.speaker.label} has {bench.word.speaker.formant_count}.">
-      "Look for {@count} formants"
+      "Formants to fit"
     </span>
     <IconButton
       label="Fewer formants"
@@ -76,6 +76,7 @@ view CountStepper() {
       disabled={FormantCount.of(@count - 1) is none}
       on.click={bench.change_formant_count(-1)}
     />
+    <output>"{@count}"</output>
     <IconButton
       label="More formants"
       icon={icons.plus}
@@ -92,7 +93,7 @@ view Advice() {
         "Too short to measure. This vowel lasts {bench.word.nucleus.milliseconds()} ms, and a measurement needs {shortest_vowel_ms}."
       </span>
       :refused(:too_few_formants) => <span class="danger">
-        "The tracker can't find three formants here. Move the window, or look for more."
+        "The tracker can't find three formants here. Move the window, or fit more."
       </span>
       :measured(_) if not bench.doubts.is_empty() => <span class="warning">
         "A sudden jump in {bench.doubts.map(it => it.label).join(" and ")} is probably a tracking mistake. Move the window clear of the flags."

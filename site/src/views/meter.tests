@@ -110,9 +110,9 @@ test "a measurement comes back with its moment and its number of formants, even 
   expect chosen != usual
   tab.click("Accept")
   tab.click("Next word")
-  expect tab.is_visible("“hid”") and tab.is_visible("Look for 8 formants")
+  expect tab.is_visible("“hid”") and tab.texts(css("output")) == ["8"]
   tab.click("Previous word")
-  expect window_at(tab) == 6400 and tab.is_visible("Look for 6 formants")
+  expect window_at(tab) == 6400 and tab.texts(css("output")) == ["6"]
   tab.reload()
   expect window_at(tab) == 6400 and readings(tab) == chosen and tab.is_disabled("Accepted")
 }
