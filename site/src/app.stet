@@ -1,5 +1,6 @@
 // A phonetics lab in a page: measure the vowels in a recording, and build a vowel chart.
 import icons
+import widgets/dialog
 import widgets/toasts
 import widgets/tooltips
 import ./state/saved
@@ -7,6 +8,7 @@ import ./views/chart_panel { ChartPanel }
 import ./views/icon_button { IconButton }
 import ./views/meter { Meter }
 import ./views/overview { Overview }
+import ./views/results_table { ResultsTable }
 import ./views/scope { Scope }
 import ./views/toolbar { Toolbar }
 
@@ -38,7 +40,9 @@ view Page() {
         <Meter/>
       </section>
       <ChartPanel/>
+      <ResultsTable/>
     </main>
+    <dialog.ConfirmDialog/>
     <toasts.ToastList/>
     <tooltips.Tooltips/>
   </div>

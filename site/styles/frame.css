@@ -14,3 +14,6 @@ main { display: grid; grid-template-columns: minmax(0, 1fr) clamp(22rem, 33%, 36
 
 .actions { display: flex; gap: 0.25rem; margin-left: auto; align-self: center }
 .play { min-width: 5.25rem }
+
+.results { grid-column: 1 / -1; display: grid; grid-template-columns: minmax(0, 1fr); gap: 0.75rem; margin-top: 0.5rem }
+.results h2 { font-size: 1.35rem }

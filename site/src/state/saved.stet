@@ -22,6 +22,8 @@ pub fn fill_in(more: List<Measurement>) { change(notebook => notebook.fill_in(mo
 
 pub fn remove(word: Int) { change(notebook => notebook.remove(word)) }
 
+pub fn clear() { change(notebook => notebook = Notebook()) }
+
 fn change(make_change: pure fn(edit Notebook)) {
   before = copy @slot.value
   @slot.change(make_change)

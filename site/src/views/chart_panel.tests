@@ -1,20 +1,8 @@
-import json
 import test_tabs { BrowserTab, css, open_blank_tab, open_tab, role }
-import ../analysis/measurement { Measurement }
 import ../results/made_up { made_up }
-import ../results/notebook { Notebook }
-import ./driving { click_moment, number, readings, window_at, word_of }
+import ./driving { click_moment, number, open_with, readings, window_at, word_of }
 
 with test_tabs
-
-fn open_with(entries: [Measurement]) -> BrowserTab {
-  var notebook = Notebook()
-  notebook.fill_in(entries)
-  tab = open_blank_tab()
-  tab.store(:local, "vowel-lab-notebook", json.encode(notebook))
-  tab.visit("/")
-  tab
-}
 
 fn figure(tab: BrowserTab, target: Str, name: Str) -> F64 {
   number(tab.attribute(target, name) else "")

@@ -1,5 +1,8 @@
 // Helpers for the page tests, which point and read back by moments in the recording.
-import test_tabs { BrowserTab, css }
+import json
+import test_tabs { BrowserTab, css, open_blank_tab }
+import ../analysis/measurement { Measurement }
+import ../results/notebook { Notebook }
 import ../speech/phones { Speaker }
 import ../speech/script
 import ../speech/span { Span }
@@ -68,3 +71,13 @@ pub fn window_at(tab: BrowserTab) -> Int {
 }
 
 pub fn stored(tab: BrowserTab) -> Text? { tab.stored(:local, "vowel-lab-notebook") }
+
+// Opens the page with these measurements saved from an earlier visit.
+pub fn open_with(entries: [Measurement]) -> BrowserTab {
+  var notebook = Notebook()
+  notebook.fill_in(entries)
+  tab = open_blank_tab()
+  tab.store(:local, "vowel-lab-notebook", json.encode(notebook))
+  tab.visit("/")
+  tab
+}
