@@ -4,6 +4,7 @@
 @import "./styles/scope.css";
 @import "./styles/meter.css";
 @import "./styles/chart.css";
+@import "./styles/narrow.css";
 
 @palette { color: #1f6f78; gray: warm }
 

@@ -1,11 +1,11 @@
 // A phonetics lab in a page: measure the vowels in a recording, and build a vowel chart.
-import icons
 import widgets/dialog
 import widgets/toasts
 import widgets/tooltips
-import ./state/saved
+import ./state/commands
 import ./views/chart_panel { ChartPanel }
-import ./views/icon_button { IconButton }
+import ./views/help { Help }
+import ./views/masthead { Masthead }
 import ./views/meter { Meter }
 import ./views/overview { Overview }
 import ./views/results_table { ResultsTable }
@@ -13,25 +13,8 @@ import ./views/scope { Scope }
 import ./views/toolbar { Toolbar }
 
 view Page() {
-  <div class="lab">
-    <header class="masthead">
-      <h1>"Vowel Lab"</h1>
-      <p>"Find the dark bands in each vowel, measure them, and watch the chart take shape."</p>
-      <div class="actions">
-        <IconButton
-          label="Undo"
-          icon={icons.undo_2}
-          disabled={not saved.can_undo}
-          on.click={saved.undo_change()}
-        />
-        <IconButton
-          label="Redo"
-          icon={icons.redo_2}
-          disabled={not saved.can_redo}
-          on.click={saved.redo_change()}
-        />
-      </div>
-    </header>
+  <div class="lab" on.keydown={commands.press(event)}>
+    <Masthead/>
     <Overview/>
     <main>
       <section id="recording" class="recording" aria-label="Recording">
@@ -42,6 +25,7 @@ view Page() {
       <ChartPanel/>
       <ResultsTable/>
     </main>
+    if commands.shows_help { <Help/> }
     <dialog.ConfirmDialog/>
     <toasts.ToastList/>
     <tooltips.Tooltips/>

@@ -16,4 +16,11 @@ main { display: grid; grid-template-columns: minmax(0, 1fr) clamp(22rem, 33%, 36
 .play { min-width: 5.25rem }
 
 .results { grid-column: 1 / -1; display: grid; grid-template-columns: minmax(0, 1fr); gap: 0.75rem; margin-top: 0.5rem }
-.results h2 { font-size: 1.35rem }
+.results h2 { font: 600 1.4rem var(--font-heading) }
+
+dialog.help { display: grid; grid-template-columns: 3fr 2fr; gap: 0.75rem 2.5rem; width: 56rem; max-width: calc(100vw - 2rem) }
+.help header { grid-column: 1 / -1; display: flex; align-items: center; justify-content: space-between; gap: 1rem }
+.help h2 { margin: 0; font: 600 1.5rem var(--font-heading) }
+.lesson { display: grid; gap: 0.75rem; align-content: start }
+.lesson p { margin: 0; font-size: 1.1rem }
+.help dl { margin: 0; font-size: 0.9rem }

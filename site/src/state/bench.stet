@@ -54,7 +54,8 @@ pub fn slide_to(at: Int) {
 }
 
 pub fn nudge(frames: Int) {
-  if @window is some(window) { slide_to(window.middle() + frames * track.frame_step) }
+  slide_to(@focus + frames * track.frame_step)
+  if not camera.shown.span.has(@focus) { camera.center_on(@focus) }
 }
 
 // Returns to the word's accepted measurement, just as it was made, or else goes to its midpoint.

@@ -5,8 +5,8 @@ import ../picture/viewport { Viewport }
 import ../speech/script
 import ../speech/span { Span, sample_rate }
 
-// The page opens on the first three words.
-pub var shown = Viewport(0, script.words[2].turn.end)
+// The page opens on the first three words, or on a phone just the first.
+pub var shown = Viewport(0, script.words[if Window.size().0 < 700 { 0 } else { 2 }].turn.end)
 pub var sharpness = Sharpness.timing
 
 // Any further out, a vowel is too narrow for its tracks to be read.

@@ -1,0 +1,81 @@
+import test_tabs { css, open_tab, role }
+import ./views/driving { choose, stored, window_at, word_of }
+
+with test_tabs
+
+test "a vowel can be measured with the keyboard alone" {
+  tab = open_tab("/")
+  tab.press("p")
+  tab.press("n")
+  midpoint = window_at(tab)
+  tab.press("right")
+  tab.press("right")
+  tab.press("left")
+  expect window_at(tab) == midpoint + 160
+  tab.press("a")
+  expect tab.texts(css(".label.measured")) == ["ɪ"]
+  tab.press("ctrl+z")
+  expect tab.count(css(".dot")) == 0
+  tab.press("ctrl+shift+z")
+  expect tab.count(css(".dot")) == 1
+}
+
+test "the keys that change the view leave the notebook alone" {
+  set_time_limit(120s)
+  tab = open_tab("/")
+  tab.press("a")
+  before = stored(tab)
+  tab.press("shift+right")
+  expect tab.texts(css(".words .label")) == ["", "head", "had", "hod"]  // A sliver has no text.
+  tab.press("shift+left")
+  tab.press("i")
+  expect tab.texts(css(".words .label")) == ["heed", "hid"]
+  tab.press("s")
+  expect tab.attribute("Sharp frequency", "aria-pressed") == "true"
+  tab.press("0")
+  expect tab.is_disabled("Zoom out") and tab.is_visible("Zoom in to see the tracks")
+  expect before is not none and stored(tab) == before
+}
+
+test "a key can't accept a vowel that's refused, and typing a search runs no command" {
+  tab = open_tab("/")
+  choose(tab, word_of(:tom, "sit"))
+  tab.press("a")
+  tab.press("right")
+  expect stored(tab) is none
+  tab.type(css("input[type=search]"), "nap")
+  expect stored(tab) is none and tab.is_visible("“sit”")
+}
+
+test "a control that has the focus keeps its own keys" {
+  tab = open_tab("/")
+  tab.press_in("Accept", "space")
+  expect tab.count(css(".dot")) == 1 and tab.is_visible("Play")
+  tab.click(role(:tab, "Ines"))
+  midpoint = window_at(tab)
+  tab.click(role(:tab, "Tom"))
+  tab.press("right")
+  expect window_at(tab) == midpoint
+}
+
+test "the help opens, lists the keys, and holds them back until it's closed" {
+  tab = open_tab("/")
+  tab.click("Help")
+  expect tab.has_text(role(:dialog), "Accept the measurement")
+  tab.press("a")
+  tab.press("escape")
+  expect tab.count(role(:dialog)) == 0 and stored(tab) is none
+}
+
+test "the page fits a phone and a tablet" {
+  tab = open_tab("/")
+  tab.click("Accept")
+  tab.resize(390, 800)
+  tab.reload()
+  expect tab.texts(css(".words .label")) == ["heed"]
+  for width in [360, 760, 1060] {
+    tab.resize(width, 800)
+    expect not tab.overflows_horizontally(css("html"))
+      and not tab.overflows_horizontally(css(".meter"))
+  }
+}

@@ -1,0 +1,42 @@
+// A short lesson, and the list of keys.
+import widgets/dialog
+import widgets/shortcuts
+import ../analysis/measurement { shortest_vowel_ms }
+import ../state/commands
+
+pub view Help() {
+  <dialog.Dialog class="help" aria-label="How to measure a vowel" on.close={commands.close_help()}>
+    <header>
+      <h2>"How to measure a vowel"</h2>
+      <button on.click={commands.close_help()}>"Close"</button>
+    </header>
+    <div class="lesson">
+      <p>
+        <b>"Formants"</b>
+        " are the mouth’s resonances, and show as dark bands. The lowest, F1, rises as the jaw opens. The next, F2, rises as the tongue moves forward. Those two are enough to place a vowel on the chart."
+      </p>
+      <p>
+        <b>"Sharp timing"</b>
+        " shows each pulse of the voice as an upright stripe, and makes the bands easy to see. "
+        <b>"Sharp frequency"</b>
+        " shows the harmonics of the pitch instead. Neither one changes a measurement."
+      </p>
+      <p>
+        <b>"To measure,"</b>
+        " click a vowel where its bands are steady, check that the dots sit on them, and accept. The window never leaves the vowel’s label, and a vowel under {shortest_vowel_ms} ms is refused."
+      </p>
+      <p>
+        <b>"A flag"</b>
+        " marks a jump that’s too sudden for a tongue or a voice. Move the window away from it, or fit another number of formants."
+      </p>
+      <p>
+        <b>"This session didn’t go perfectly."</b>
+        " A chair squeaks, voices creak, and each speaker whispers one word and misreads another. Can you find them all?"
+      </p>
+      <p class="muted">
+        "Drag the picture to move along it. Pinch, or turn the wheel with Ctrl held, to zoom."
+      </p>
+    </div>
+    <shortcuts.Sheet commands={commands.all}/>
+  </dialog.Dialog>
+}
