@@ -3,6 +3,7 @@ import widgets/dialog
 import widgets/toasts
 import widgets/tooltips
 import ./state/commands
+import ./state/saved
 import ./views/chart_panel { ChartPanel }
 import ./views/help { Help }
 import ./views/masthead { Masthead }
@@ -11,6 +12,16 @@ import ./views/overview { Overview }
 import ./views/results_table { ResultsTable }
 import ./views/scope { Scope }
 import ./views/toolbar { Toolbar }
+
+// Nothing on the page writes what's saved, except through the student's own six changes to it.
+claim never uses Storage.set except [
+  saved.accept,
+  saved.fill_in,
+  saved.remove,
+  saved.clear,
+  saved.undo_change,
+  saved.redo_change,
+]
 
 view Page() {
   <div class="lab" on.keydown={commands.press(event)}>

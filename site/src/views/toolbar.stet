@@ -8,6 +8,9 @@ import ../state/player
 import ./icon_button { IconButton }
 
 pub view Toolbar() {
+  // No zoom or sharpness button can change a saved measurement.
+  claim never uses Storage.set
+
   <div class="toolbar">
     <button class="play" on.click={player.play_or_stop()}>
       if player.playhead is none {
