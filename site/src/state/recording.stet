@@ -10,8 +10,6 @@ pub var samples = synthesis.recording()
 // Each word's track with its speaker's usual number of formants, by the word's index.
 pub var tracks = Map<Int, Track>()
 
-pub live is_tracked = @tracks.size == script.word_count
-
 // Tracking it all takes a second or so, so it's done a word at a time, nearest to the view first.
 task track_words {
   while next_untracked() is some(word) {

@@ -4,6 +4,7 @@ import icons { Icon }
 import extra/data_table { DataTable, column }
 import widgets/dialog
 import ../results/sheet { Row }
+import ../state/recording
 import ../state/saved
 import ./revisit { revisit }
 
@@ -23,12 +24,12 @@ pub view ResultsTable() {
     column("word", "Word"),
     column("speaker", "Speaker", filter: true),
     column("vowel", "Vowel", filter: true, cell_class: "ipa"),
-    column("seconds", "Time (s)", numeric: true),
-    column("length_ms", "Length (ms)", numeric: true),
     column("f1", "F1 (Hz)", numeric: true),
     column("f2", "F2 (Hz)", numeric: true),
     column("f3", "F3 (Hz)", numeric: true),
     column("pitch", "Pitch (Hz)", numeric: true),
+    column("length_ms", "Length (ms)", numeric: true),
+    column("seconds", "Time (s)", numeric: true),
   ]
 
   live table = data_table.table(@rows, row => "{row.index}", @columns)
@@ -45,7 +46,7 @@ pub view ResultsTable() {
         match field {
           "word" => <WordCell row={row}/>
           "seconds" => "{row.seconds.to_fixed(2)}"
-          "pitch" if row.pitch is none => "none"
+          "pitch" => <PitchCell row={row}/>
           else => "{@table.cell_text(row, field)}"
         }
       }
@@ -66,4 +67,16 @@ view WordCell(row: Row) {
     {row.word}
   </button>
   if row.is_outlier { " " <span class="badge warning">"outlier"</span> }
+}
+
+// The chart shows up a mistracked formant, but not a mistracked pitch, so that's marked here.
+view PitchCell(row: Row) {
+  if has_doubtful_pitch(row.index) { <span class="badge warning">"jump"</span> " " }
+  if row.pitch is some(pitch) { "{pitch}" } else { "none" }
+}
+
+fn has_doubtful_pitch(word: Int) -> Bool {
+  entry = saved.entries.get(word) else return false
+  track = recording.tracks.get(word) else return false
+  track.doubts_at(entry.at()).has(:pitch)
 }

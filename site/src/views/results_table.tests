@@ -1,4 +1,4 @@
-import test_tabs { css, open_tab }
+import test_tabs { css, open_tab, wait }
 import ../results/made_up { made_up }
 import ./driving { choose, open_with, window_at, word_of }
 
@@ -11,8 +11,8 @@ test "the table and the CSV list each measurement, in the recording's order" {
   hid_time = (F64(hid.at()) / 16_000.0).to_fixed(2)
   (heed_ms, hid_ms) = (heed.vowel.size() / 16, hid.vowel.size() / 16)
   expect tab.texts(css("tbody tr")) == [
-    "heed Tom i {heed_time} {heed_ms} 280 2250 4000 120",
-    "hid outlier Ines ɪ {hid_time} {hid_ms} 900 2300 4000 120",
+    "heed Tom i 280 2250 4000 120 {heed_ms} {heed_time}",
+    "hid outlier Ines ɪ 900 2300 4000 120 {hid_ms} {hid_time}",
   ]
 
   tab.click("Download CSV")
@@ -31,9 +31,18 @@ test "a whisper has no pitch in the table or the CSV" {
   tab = open_tab("/")
   choose(tab, word_of(:tom, "shoot"))
   tab.click("Accept")
-  expect tab.texts(css("tbody td:last-child")) == ["none"]
+  expect tab.texts(css("tbody td:nth-child(7)")) == ["none"]
   tab.click("Download CSV")
   expect tab.downloads()[0].text().lines()[1].split(',').list()[5] == ""
+}
+
+test "a pitch that was measured in a creak is marked" {
+  tab = open_tab("/")
+  tab.click("Accept")
+  choose(tab, word_of(:tom, "hod"))
+  tab.click("Accept")
+  wait(200ms)
+  expect tab.texts(css("tbody td:nth-child(7)")) == ["114", "jump 60"]
 }
 
 test "starting over asks first, and can be undone" {
