@@ -79,3 +79,10 @@ test "the page fits a phone and a tablet" {
       and not tab.overflows_horizontally(css(".meter"))
   }
 }
+
+test "a session of random clicks and keys never breaks the page" {
+  set_time_limit(180s)
+  tab = open_tab("/")
+  tab.set_frame_rate(4)
+  tab.run_random_steps(60)
+}

@@ -38,3 +38,11 @@ test "a word's labels say which of its sounds are voiced" {
   expect whispers.size == 3
   expect whispers.all(word => word.labels().all(label => not label.is_voiced))
 }
+
+// A saved measurement names its word by index, and its window by sample. If the script has to
+// change, give the notebook a new storage key, and then update these figures.
+test "the script is the one that saved measurements refer to" {
+  expect length == 3_133_920
+  expect words.sum(word => word.index * (word.nucleus.start + Int(word.syllable.vowel)))
+    == 33_538_152_726
+}
