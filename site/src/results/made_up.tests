@@ -11,7 +11,10 @@ pub fn index_of(speaker: Speaker, spelling: Str) -> Int {
 
 pub fn made_up(speaker: Speaker, spelling: Str, f1: Int, f2: Int) -> Measurement {
   word = script.words[index_of(speaker, spelling)]
-  window = measurement.window_near(word.nucleus, word.nucleus.middle()) else panic("it's clipped")
+
+  // It's off the midpoint, so that a test can tell the two apart.
+  window =
+    measurement.window_near(word.nucleus, word.nucleus.middle() + 800) else panic("it's clipped")
   text = json.fill(
     `{"word":?,"vowel":?,"window":?,"count":8,"pitch":120,"formants":{"f1":?,"f2":?,"f3":4000}}`,
     word.index,

@@ -45,6 +45,8 @@ test "the dots, the medians and the outline are where the scales say" {
   expect tab.count(css(".dot")) == 5
   expect center(tab, ".vowel-fleece .dot") == fleece and center(tab, ".vowel-goose .dot") == goose
   expect center(tab, ".usual.vowel-lot") == lot
+  spoke = css(".vowel-lot.token:nth-child(1 of .vowel-lot) line")
+  expect (figure(tab, spoke, "x2"), figure(tab, spoke, "y2")) == lot
   expect tab.attribute(css(".rim"), "points")
     == "{fleece.0},{fleece.1} {lot.0},{lot.1} {goose.0},{goose.1}"
   expect tab.texts(css(".outliers button")) == ["Tom’s “food”"]

@@ -136,3 +136,11 @@ test "two tabs add to one notebook, and Undo in one can't erase the other's work
   wait(100ms)
   expect one.texts(css(".label.measured")) == ["i", "ɪ"] and one.is_disabled("Undo")
 }
+
+test "too few formants to fit is refused, and the stepper stops at its limit" {
+  tab = open_tab("/")
+  choose(tab, word_of(:tom, "hawed"))
+  for _ in 0..5 { tab.click("Fewer formants") }
+  expect tab.is_disabled("Fewer formants") and tab.is_disabled("Accept")
+  expect advice(tab).starts_with("The tracker can't find three formants here.")
+}

@@ -3,7 +3,7 @@ import ../speech/poses
 import ../speech/script
 import ../speech/span { Span }
 import ../speech/synthesis
-import ./driving { opening, path_points, word_of }
+import ./driving { edges, opening, opening_x, path_points, word_of }
 
 with test_tabs
 
@@ -69,4 +69,23 @@ test "a press on the overview goes to that part of the recording" {
   wait(100ms)
   expect tab.texts(css(".words .label")) == ["heed", "hid", "head"]
   expect path_points(tab, ".dots.pitch").count(dot => 330.0 - dot.1 > 200.0) > 60
+}
+
+test "the flags stand at each end of the squeak" {
+  tab = open_tab("/")
+  wait(200ms)
+  squeak = synthesis.mishap_span(word_of(:tom, "head"))
+  expect edges(tab, css(".flag:first-child")).0.is_near(opening_x(tab, squeak.start), 3.0)
+  expect edges(tab, css(".flag:last-child")).0.is_near(opening_x(tab, squeak.end), 3.0)
+}
+
+test "the frequency scales are level with what they name" {
+  tab = open_tab("/")
+  for (lane, name, part) in [
+    (".spectrogram", "3 kHz", 0.6),
+    (".pitch-lane", "200 Hz", 200.0 / 330.0),
+  ] {
+    (frame, label) = (tab.bounding_box(css(lane)), tab.bounding_box(css(".scale", text: name)))
+    expect (label.y + label.height / 2.0).is_near(frame.y + frame.height * (1.0 - part), 1.0)
+  }
 }
