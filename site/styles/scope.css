@@ -77,6 +77,7 @@
 .next-flag svg { color: var(--flag); fill: var(--flag) }
 
 .too-far {
+  z-index: 1;
   position: absolute;
   top: 0.5rem;
   left: 50%;
@@ -91,7 +92,7 @@
 .label.measured { background: #bfe3d8 }
 .label.measured span::after { content: " ✓"; font-size: 0.75em; color: #12715a }
 
-.chosen-vowel { bottom: 1.25rem; border-inline: 1px solid #1f6f78; pointer-events: none }
+.chosen-vowel { bottom: 2.9rem; border-inline: 1px solid #1f6f78; pointer-events: none }
 
 .window {
   bottom: 4.55rem;

@@ -11,8 +11,8 @@ pub const shortest_vowel_ms = 50
 
 pub type Refusal = too_short | too_few_formants
 
-// Only `measure` makes one, and no other file can alter it. `word` is an index into the script, and
-// `vowel` is that word's labeled boundaries.
+// One comes from `measure` or from storage, and no other file can alter it. `word` is an index into
+// the script, and `vowel` is that word's labeled boundaries.
 pub type Measurement {
   pub readonly word: Size,
   pub readonly vowel: Span,

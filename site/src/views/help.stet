@@ -34,7 +34,7 @@ pub view Help() {
         " A chair squeaks, voices creak, and each speaker whispers one word and misreads another. Can you find them all?"
       </p>
       <p class="muted">
-        "Drag the picture to move along it. Pinch, or turn the wheel with Ctrl held, to zoom."
+        "Drag the picture to move along it. Pinch, or turn the wheel with Ctrl held, to zoom. Click an empty part of the chart to hear the vowel that belongs there."
       </p>
     </div>
     <shortcuts.Sheet commands={commands.all}/>

@@ -1,6 +1,6 @@
 // The waveform, the spectrogram and the labels, which move and zoom as one.
 import extra/gestures
-import ../speech/span
+import ../speech/span { Span, time_text }
 import ../state/bench
 import ../state/camera
 import ../state/player
@@ -10,6 +10,8 @@ import ./tracks
 
 pub view Scope() {
   var pointers = gestures.Pointers.new()
+
+  // A drag that starts on the measuring window slides that, and any other moves the picture.
   var is_sliding = false
 
   fn move(event: PointerEvent) {
@@ -44,20 +46,24 @@ pub view Scope() {
     }
     <Stretch span={bench.word.nucleus} class="chosen-vowel"></Stretch>
     if bench.window is some(window) {
-      <Stretch
-        span={window}
-        class="window"
-        tabindex="0"
-        role="slider"
-        aria-label="Measuring window"
-        aria-valuemin={bench.word.nucleus.start}
-        aria-valuemax={bench.word.nucleus.end}
-        aria-valuenow={window.middle()}
-        aria-valuetext={span.time_text(window.middle())}
-        on.pointerdown={@is_sliding = event.button == 0 and @pointers.count() == 0}
-      ></Stretch>
+      <MeasuringWindow window={window} on.grab={@is_sliding = @pointers.count() == 0}/>
     }
   </div>
+}
+
+view MeasuringWindow(window: Span, on.grab) {
+  <Stretch
+    span={window}
+    class="window"
+    tabindex="0"
+    role="slider"
+    aria-label="Measuring window"
+    aria-valuemin={bench.word.nucleus.start}
+    aria-valuemax={bench.word.nucleus.end}
+    aria-valuenow={window.middle()}
+    aria-valuetext={time_text(window.middle())}
+    on.pointerdown={if event.button == 0 { on.grab() }}
+  ></Stretch>
 }
 
 fn moment_under(event: PointerEvent) -> Int { camera.shown.moment_at(event.x / event.width) }

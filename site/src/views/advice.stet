@@ -1,0 +1,46 @@
+// The meter's line of advice: why a vowel is refused, what looks wrong, or what to do next.
+import ../analysis/measurement { Measurement, shortest_vowel_ms }
+import ../speech/span { time_text }
+import ../state/bench
+import ../state/saved
+
+pub view Advice() {
+  <p class="advice" role="status">
+    match bench.outcome {
+      :refused(:too_short) => <span class="danger">
+        "Too short to measure. This vowel lasts {bench.word.nucleus.milliseconds()} ms, and a measurement needs {shortest_vowel_ms}."
+      </span>
+      :refused(:too_few_formants) => <span class="danger">
+        "The tracker can't find three formants here. Move the window, or fit more."
+      </span>
+      :measured(_) if not bench.doubts.is_empty() => <span class="warning">
+        "A sudden jump in {bench.doubts.map(it => it.label).join(" and ")} is probably a tracking mistake. Move the window clear of the flags."
+      </span>
+      :measured(reading) => if outlier_story() is some(story) {
+        <span class="warning">{story}</span>
+      } else {
+        "{plain_advice(reading)}"
+      }
+    }
+  </p>
+}
+
+// Says what's odd about the reading, if it's the one that's on the chart as an outlier.
+fn outlier_story() -> Text? {
+  token =
+    try saved.tokens.first_where(token => token.measurement == bench.found and token.is_outlier())
+  (name, usual) = if token.f1_strays() { ("F1", token.usual.f1) } else { ("F2", token.usual.f2) }
+  vowel = "{token.word.speaker.label}’s {token.word.syllable.vowel.symbol}"
+  "An outlier: {vowel} usually has {name} near {usual} Hz. Are the dots on the bands, and was the right word said?"
+}
+
+fn plain_advice(reading: Measurement) -> Text {
+  if bench.accepted is some(entry) {
+    formants = "F1 {entry.formants.f1} Hz, F2 {entry.formants.f2} Hz"
+    "On the chart: {formants}, measured at {time_text(entry.at())}."
+  } else if bench.word.delivery == :whispered {
+    "This word is whispered, so it has formants but no pitch."
+  } else {
+    "The window is at {time_text(reading.at())}. Drag it to where the bands are steady, or click there, and then accept."
+  }
+}
