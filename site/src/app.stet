@@ -23,6 +23,24 @@ claim never uses Storage.set except [
   saved.redo_change,
 ]
 
+// Only the keyboard and these views' buttons can set one off, so nothing that follows the pointer,
+// the wheel or the camera can. Each of them claims in turn that it leaves the camera alone.
+claim never uses Storage.set except [
+  commands.press,
+  meter.Verdict,
+  chart_panel.MeasureTheRest,
+  results_table.StartOver,
+  masthead.UndoAndRedo,
+]
+
+// No key writes what's saved unless it stands for one of these three commands.
+claim before commands.change_notebook(_) {
+  commands.command_for returned some(:accept | :undo | :redo)
+}
+
+// The notebook is emptied only after a yes.
+claim before saved.clear() { dialog.confirm returned true }
+
 view Page() {
   <div class="lab" on.keydown={commands.press(event)}>
     <Masthead/>

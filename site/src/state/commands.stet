@@ -1,6 +1,7 @@
 // What the keyboard can do. The help sheet is drawn from the same table.
 import browser
 import widgets/shortcuts { Keys }
+import ../picture/viewport
 import ./bench
 import ./camera
 import ./player
@@ -32,17 +33,23 @@ pub const all: List<shortcuts.Command<Command>> =
 var listener = shortcuts.Listener()
 pub var shows_help = false
 
+pub fn open_help() { @shows_help = true }
+
 pub fn close_help() { @shows_help = false }
 
 pub fn press(event: KeyEvent) {
+  claim never uses Storage.set except [change_notebook]
+
   // Space has to go on pressing a button that has the focus.
   if event.key == " " and document.active_element?.matches("button, input") == true { return }
-  if @listener.press(event, all) is some(command) { run(command) }
+  if command_for(event) is some(command) { run(command) }
 }
 
-pub fn run(command: Command) {
+fn command_for(event: KeyEvent) -> Command? { @listener.press(event, all) }
+
+fn run(command: Command) {
   match command {
-    :accept => bench.accept()
+    :accept | :undo | :redo => change_notebook(command)
     :next_word => bench.go_to_word(bench.word.index + 1)
     :previous_word => bench.go_to_word(bench.word.index - 1)
     :next_flag => bench.go_to_next_flag()
@@ -57,8 +64,19 @@ pub fn run(command: Command) {
     :scroll_earlier => camera.pan(-0.5)
     :sharpness =>
       camera.set_sharpness(if camera.sharpness == :timing { :frequency } else { :timing })
+    :help => open_help()
+  }
+}
+
+// The keyboard's only way to write what's saved. A claim in app.stet says which keys lead here.
+fn change_notebook(command: Command) {
+  claim never uses viewport.Viewport.new
+  claim never uses camera.set_sharpness
+
+  match command {
+    :accept => bench.accept()
     :undo => saved.undo_change()
     :redo => saved.redo_change()
-    :help => @shows_help = true
+    else => panic("that command doesn't change the notebook")
   }
 }

@@ -2,11 +2,13 @@
 import icons { Icon }
 import widgets/tabs
 import widgets/toasts
+import ../picture/viewport
 import ../analysis/measurement
 import ../results/vowel_space { Token }
 import ../speech/phones { Speaker }
 import ../speech/script
 import ../state/bench
+import ../state/camera
 import ../state/recording
 import ../state/saved
 import ./chart { Chart }
@@ -65,13 +67,20 @@ pub view ChartPanel() {
           " measured "
           <small>"({@too_short} more are too short)"</small>
         </p>
-        <button class="small" disabled={@tokens.size == @measurable} on.click={measure_the_rest()}>
-          <Icon name={icons.wand_sparkles}/>"Measure the rest"
-        </button>
+        <MeasureTheRest/>
       </div>
       <Outliers outliers={@tokens.filter(token => token.is_outlier())}/>
     </tabs.Panel>
   </section>
+}
+
+view MeasureTheRest() {
+  claim never uses viewport.Viewport.new
+  claim never uses camera.set_sharpness
+
+  <button class="small" disabled={@tokens.size == @measurable} on.click={measure_the_rest()}>
+    <Icon name={icons.wand_sparkles}/>"Measure the rest"
+  </button>
 }
 
 view Outliers(outliers: [Token]) {

@@ -1,4 +1,6 @@
 import icons { Icon }
+import ../picture/viewport
+import ../state/camera
 import ../state/commands
 import ../state/saved
 import ./icon_button { IconButton }
@@ -8,21 +10,28 @@ pub view Masthead() {
     <h1>"Vowel Lab"</h1>
     <p>"Find the dark bands in each vowel, measure them, and watch the chart take shape."</p>
     <div class="actions">
-      <IconButton
-        label="Undo"
-        icon={icons.undo_2}
-        disabled={not saved.can_undo}
-        on.click={saved.undo_change()}
-      />
-      <IconButton
-        label="Redo"
-        icon={icons.redo_2}
-        disabled={not saved.can_redo}
-        on.click={saved.redo_change()}
-      />
-      <button class="ghost" on.click={commands.run(:help)}>
+      <UndoAndRedo/>
+      <button class="ghost" on.click={commands.open_help()}>
         <Icon name={icons.book_open}/>"Help"
       </button>
     </div>
   </header>
+}
+
+view UndoAndRedo() {
+  claim never uses viewport.Viewport.new
+  claim never uses camera.set_sharpness
+
+  <IconButton
+    label="Undo"
+    icon={icons.undo_2}
+    disabled={not saved.can_undo}
+    on.click={saved.undo_change()}
+  />
+  <IconButton
+    label="Redo"
+    icon={icons.redo_2}
+    disabled={not saved.can_redo}
+    on.click={saved.redo_change()}
+  />
 }

@@ -1,9 +1,11 @@
 // The panel under the scope, which shows what the window measures and accepts it.
 import icons { Icon }
+import ../picture/viewport
 import ../analysis/formants { FormantCount }
 import ../analysis/reading { Hertz }
 import ../analysis/track { Quantity }
 import ../state/bench
+import ../state/camera
 import ../state/player
 import ../state/saved
 import ./advice { Advice }
@@ -35,22 +37,29 @@ pub view Meter() {
     </dl>
     <CountStepper/>
     <Advice/>
-    <div class="verdict">
-      <button class="primary" disabled={not bench.can_accept} on.click={bench.accept()}>
-        <Icon name={icons.check}/>
-        if bench.accepted is none {
-          "Accept"
-        } else if bench.accepted == bench.found {
-          "Accepted"
-        } else {
-          "Replace"
-        }
-      </button>
-      if bench.accepted is not none {
-        <button class="ghost" on.click={saved.remove(bench.word.index)}>"Remove"</button>
-      }
-    </div>
+    <Verdict/>
   </section>
+}
+
+view Verdict() {
+  claim never uses viewport.Viewport.new
+  claim never uses camera.set_sharpness
+
+  <div class="verdict">
+    <button class="primary" disabled={not bench.can_accept} on.click={bench.accept()}>
+      <Icon name={icons.check}/>
+      if bench.accepted is none {
+        "Accept"
+      } else if bench.accepted == bench.found {
+        "Accepted"
+      } else {
+        "Replace"
+      }
+    </button>
+    if bench.accepted is not none {
+      <button class="ghost" on.click={saved.remove(bench.word.index)}>"Remove"</button>
+    }
+  </div>
 }
 
 view Reading(quantity: Quantity, value: Hertz?) {

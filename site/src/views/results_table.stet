@@ -3,7 +3,9 @@ import browser
 import icons { Icon }
 import extra/data_table { DataTable, column }
 import widgets/dialog
+import ../picture/viewport
 import ../results/sheet { Row }
+import ../state/camera
 import ../state/recording
 import ../state/saved
 import ./revisit { revisit }
@@ -54,12 +56,17 @@ pub view ResultsTable() {
         <button disabled={@rows.is_empty()} on.click={download()}>
           <Icon name={icons.download}/>"Download CSV"
         </button>
-        <button class="ghost" disabled={@rows.is_empty()} on.click={ask_to_clear()}>
-          "Start over"
-        </button>
+        <StartOver/>
       }
     </DataTable>
   </section>
+}
+
+view StartOver() {
+  claim never uses viewport.Viewport.new
+  claim never uses camera.set_sharpness
+
+  <button class="ghost" disabled={@rows.is_empty()} on.click={ask_to_clear()}>"Start over"</button>
 }
 
 view WordCell(row: Row) {
