@@ -2,6 +2,8 @@
 import widgets/dialog
 import widgets/toasts
 import widgets/tooltips
+import ./analysis/pitch
+import ./analysis/reading
 import ./state/commands
 import ./state/saved
 import ./views/chart_panel { ChartPanel }
@@ -40,6 +42,9 @@ claim before commands.change_notebook(_) {
 
 // The notebook is emptied only after a yes.
 claim before saved.clear() { dialog.confirm returned true }
+
+// Every pitch is checked against the labels.
+claim never uses pitch.pitch_of except [reading.pitch_in]
 
 view Page() {
   <div class="lab" on.keydown={commands.press(event)}>

@@ -49,6 +49,9 @@ pub fn measure(samples: [F64], word: Word, at: Int, count: FormantCount) -> Meas
   claim (fails Refusal.too_short) == (word.nucleus.size() < 50 * samples_per_ms)
   claim if succeeds { result.word == word.index and result.vowel == word.nucleus }
   claim if succeeds and word.delivery == :whispered { result.pitch is none }
+  claim if succeeds {
+    result.pitch == reading.pitch_in(samples, word, result.window)
+  }
 
   window = window_near(word.nucleus, at) else fail Refusal.too_short
   formants =

@@ -22,6 +22,8 @@ pub fn pitch_of(samples: [F64]) -> F64? {
 }
 
 pub fn is_silent(samples: [F64]) -> Bool {
+  claim if (every sample in samples { sample == 0.0 }) { result }
+
   var energy = 0.0
   for sample in samples { energy += sample * sample }
   energy <= silence * F64(samples.size)

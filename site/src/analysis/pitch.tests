@@ -20,6 +20,11 @@ test "silence has no pitch, and nor has a hum that's too faint to be a voice" {
   expect pitch_of(buzz(120.0, 0.002)) is none
 }
 
+test "silence ends 50 dB under full scale" {
+  expect is_silent(List.filled(640, 0.0031)) and is_silent(List.filled(640, -0.0031))
+  expect not is_silent(List.filled(640, 0.0032))
+}
+
 test "noise has no pitch" (seed: u16) {
   var noise = Noise(seed)
   expect pitch_of(List.filled_by(640, _ => noise.next())) is none

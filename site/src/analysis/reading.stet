@@ -40,6 +40,7 @@ pub fn pitch_in(samples: [F64], word: Word, window: Span) -> Hertz? {
     }
   }
 
+  claim if result is not none { word.is_voiced_throughout(window.start, window.end) }
   claim if pitch.is_silent(samples[window.start..window.end]) { result is none }
 
   if not (try word.voiced_span()).covers(window) { return none }

@@ -2,7 +2,7 @@
 import ../speech/span { Span, samples_per_ms }
 import ../speech/word { Word }
 import ./formants { FormantCount }
-import ./reading { Formants, Hertz, window_around }
+import ./reading { Formants, Hertz, window_around, window_size }
 
 // Frames are centered on the multiples of this.
 pub const frame_step = 10 * samples_per_ms
@@ -18,6 +18,8 @@ pub table Quantity | label: Str | most_percent: Int {
 pub data Frame { key at: Size, pitch: Hertz?, formants: Formants? }
 
 pub fn Frame.value(self, quantity: Quantity) -> Hertz? {
+  claim if quantity == :pitch { result == @pitch }
+
   match quantity {
     :pitch => @pitch
     :f1 => @formants?.f1
@@ -29,6 +31,15 @@ pub fn Frame.value(self, quantity: Quantity) -> Hertz? {
 pub data Point { key at: Size, value: Hertz }
 
 pub fn points(frames: [Frame], quantity: Quantity) -> List<Point> {
+  // A dot is drawn for each frame that has this value, and for no other.
+  claim every point in result {
+    any frame in frames {
+      frame.at == point.at and frame.value(quantity) == point.value
+    }
+  }
+
+  claim result.size == frames.count(frame => frame.value(quantity) is not none)
+
   frames.filter_map(frame => Point { at: frame.at, value: try frame.value(quantity) })
 }
 
@@ -36,17 +47,37 @@ pub data Jump { quantity: Quantity, from: Point, to: Point }
 
 pub fn Jump.at(self) -> Size { (@from.at + @to.at) / 2 }
 
-pub data Track { frames: List<Frame>, jumps: List<Jump> }
+pub type Track {
+  pub readonly word: Word,
+  pub readonly frames: List<Frame>,
+  pub readonly jumps: List<Jump>,
+}
+  // However a track is made or smoothed, a frame has a pitch only if the voice is on for the 20 ms
+  // on each side of it, and has formants only if all of that is inside the vowel.
+  claim every frame in @frames {
+    frame.pitch is none or @word.is_voiced_throughout(frame.at - 320, frame.at + 320)
+  }
+  claim every frame in @frames {
+    frame.formants is none or @word.nucleus.start + 320 <= frame.at <= @word.nucleus.end - 320
+  }
 
-// Formants are tracked only where the whole window is inside the vowel.
 pub fn track(samples: [F64], word: Word, count: FormantCount) -> Track {
+  claim result.word == word
+
+  // Nothing fills in a pitch where `pitch_in` found none, as it does in silence.
+  claim every frame in result.frames {
+    frame.at >= window_size / 2
+      and frame.at + window_size / 2 <= samples.size
+      and frame.pitch == reading.pitch_in(samples, word, window_around(frame.at))
+  }
+
   var frames = List<Frame>()
   for step in word.span.start.ceil_div(frame_step)..word.span.end / frame_step {
     frames.push(frame_at(samples, word, step * frame_step, count))
   }
 
   jumps = Quantity.all.flat_map(quantity => jumps_in(points(frames, quantity), quantity))
-  Track { frames, jumps: jumps.sorted_by(jump => jump.at()) }
+  Track { word, frames, jumps: jumps.sorted_by(jump => jump.at()) }
 }
 
 fn frame_at(samples: [F64], word: Word, at: Size, count: FormantCount) -> Frame {

@@ -1,3 +1,4 @@
+import ../speech/poses
 import ../speech/script
 import ../speech/synthesis
 import ./pitch
@@ -6,24 +7,32 @@ fn usual_track(samples: [F64], word: Word) -> Track {
   track(samples, word, word.speaker.formant_count)
 }
 
+// This is early in the first word's vowel.
+const first_frame = 6400
+
 fn pitch_frames(pitches: [Hertz?]) -> List<Frame> {
-  List.filled_by(pitches.size, i => Frame { at: i * frame_step, pitch: pitches[i], formants: none })
+  List.filled_by(pitches.size, i => Frame {
+    at: first_frame + i * frame_step,
+    pitch: pitches[i],
+    formants: none,
+  })
 }
 
 test "a halved pitch is flagged going down and coming back, even across a missing frame" {
   frames = pitch_frames([120, 118, 59, 58, none, 114, 112])
   jumps = jumps_in(points(frames, :pitch), :pitch)
-  expect jumps.map(jump => (jump.at(), jump.from.value, jump.to.value))
+  expect jumps.map(jump => (jump.at() - first_frame, jump.from.value, jump.to.value))
     == [(240, 118, 59), (640, 58, 114)]
 
-  halved = Track { frames, jumps }
+  halved = Track { word: script.words[0], frames, jumps }
   expect frames.map(frame => halved.doubts_at(frame.at).size) == [0, 0, 1, 1, 0, 0, 0]
 }
 
 test "a steady glide isn't flagged, however far it goes" {
   frames = pitch_frames([100, 120, 144, 172, 206])
   jumps = jumps_in(points(frames, :pitch), :pitch)
-  expect jumps.is_empty() and Track { frames, jumps }.doubts_at(0).is_empty()
+  expect jumps.is_empty()
+    and Track { word: script.words[0], frames, jumps }.doubts_at(first_frame).is_empty()
 }
 
 test "a jump is the same size upward and downward" {
@@ -86,4 +95,49 @@ test "a pure tone in a voiceless consonant gets no pitch, though the same tone i
   expect reading.pitch_in(tone, word, window_around(word.nucleus.start + 320)) == 200
   expect reading.pitch_in(tone, word, window_around(word.nucleus.start + 319)) is none
   expect reading.pitch_in(tone, word, window_around(word.span.end - 319)) is none
+}
+
+// This goes by the symbols that the student sees, and not by the table that the labels come from.
+fn touches_no_voice(word: Word, start: Int, end: Int) -> Bool {
+  voiceless = word.labels().filter(label => "h f s ʃ p t k".contains(label.symbol))
+  word.delivery == :whispered
+    or start < word.span.start
+    or end > word.span.end
+    or voiceless.any(label => start < label.span.end and label.span.start < end)
+}
+
+test "over an unbroken hum, a frame has a pitch just where its whole window is labeled as voiced" {
+  hum = List.filled_by(script.length, i => 0.5 * (F64(i % 80) * 0.0785398).sin())
+  for word in script.words {
+    frames = usual_track(hum, word).frames
+    expect frames[0].at - word.span.start < 160 and word.span.end - frames[frames.size - 1].at < 320
+    for i, frame in frames {
+      expect frame.at == frames[0].at + 160 * i
+      expect frame.pitch
+        == if touches_no_voice(word, frame.at - 320, frame.at + 320) { none } else { some(200) }
+    }
+  }
+}
+
+test "in the recording, no frame has a pitch where the synthesizer's voice is off" {
+  samples = synthesis.recording()
+  for word in script.words {
+    all = poses.poses(word)
+    for point in points(usual_track(samples, word).frames, :pitch) {
+      expect not touches_no_voice(word, point.at - 320, point.at + 320)
+
+      // The end of a /b/, /d/ or /g/ is labeled as voiced, though the voice has stopped by then.
+      next = all.partition_point(pose => pose.at <= point.at)
+      expect all[next - 1].toward(all[next], point.at).voice > 0.0
+    }
+  }
+}
+
+test "a dropout in a voiced vowel has no pitch, though the frames on both sides do" {
+  word = script.words[0]
+  var samples = synthesis.recording()
+  samples[7360..8320].fill(0.0)
+  pitched = points(usual_track(samples, word).frames, :pitch).map(point => point.at)
+  expect pitched.has(7040) and pitched.has(8640)
+  expect not pitched.any(at => 7680 <= at <= 8000)
 }

@@ -37,6 +37,18 @@ pub fn Word.labels(self) -> List<Label> {
   ]
 }
 
+// Whether the labels say that the voice is on at this sample. It's off in a pause. This is worked
+// out apart from `labels` and `voiced_span`, since the claims about pitch check those against it.
+pub spec fn Word.is_voiced_at(self, at: Int) -> Bool {
+  if @delivery == :whispered or at < @span.start or at >= @span.end { return false }
+  if at < @nucleus.start { return @syllable.onset.is_voiced }
+  at < @nucleus.end or @syllable.coda.is_voiced
+}
+
+pub spec fn Word.is_voiced_throughout(self, start: Int, end: Int) -> Bool {
+  every at in start..end { @is_voiced_at(at) }
+}
+
 // The stretch in which the vocal folds vibrate. A whisper has none.
 pub fn Word.voiced_span(self) -> Span? {
   if @delivery == :whispered { return none }

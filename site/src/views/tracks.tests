@@ -3,7 +3,7 @@ import ../speech/poses
 import ../speech/script
 import ../speech/span { Span }
 import ../speech/synthesis
-import ./driving { edges, opening, opening_x, path_points, word_of }
+import ./driving { choose, edges, opening, opening_x, path_points, word_of }
 
 with test_tabs
 
@@ -40,8 +40,21 @@ test "there are no pitch dots in the pauses or over an h" {
   pitches = dots(tab, ".dots.pitch", 330.0)
   expect pitches.size > 60
   for (at, _) in pitches {
-    expect script.word_at(at).nucleus.start < at < script.word_at(at).span.end
+    // A dot stands for the 320 samples on each side of it, and is drawn to within three.
+    expect script.word_at(at).nucleus.start + 317 <= at <= script.word_at(at).span.end - 317
   }
+}
+
+test "a whispered word has formant dots but no pitch dots, though its neighbors have both" {
+  tab = open_tab("/")
+  choose(tab, word_of(:tom, "shoot"))
+  wait(200ms)
+  (left, right) = edges(tab, css(".words .label", text: "shoot"))
+  width = tab.bounding_box(css(".scope")).width
+  formants = path_points(tab, ".dots.f2").map(dot => dot.0 / 100.0 * width)
+  pitches = path_points(tab, ".dots.pitch").map(dot => dot.0 / 100.0 * width)
+  expect formants.count(x => left < x < right) > 10 and not pitches.any(x => left < x < right)
+  expect pitches.any(x => x < left) and pitches.any(x => x > right)
 }
 
 test "a squeak is flagged on the spectrogram, and a creak on the pitch track" {
