@@ -28,6 +28,15 @@ pub Measurement is Json
 
 pub fn Measurement.at(self) -> Size { @window.middle() }
 
+// Whether `measure` could have made this for that word, as far as the labels can tell.
+pub fn Measurement.agrees_with(self, word: Word) -> Bool {
+  @word == word.index
+    and @vowel == word.nucleus
+    and @window.end - @window.start == window_size
+    and (@window.start + window_size / 2) % frame_step == 0
+    and (@pitch is none or word.delivery != :whispered)
+}
+
 pub fn is_too_short(vowel: Span) -> Bool { vowel.milliseconds() < shortest_vowel_ms }
 
 // The window that's nearest to `at`, of those that lie inside the vowel. It's centered on a frame,
@@ -48,6 +57,7 @@ pub fn measure(samples: [F64], word: Word, at: Int, count: FormantCount) -> Meas
 
   claim (fails Refusal.too_short) == (word.nucleus.size() < 50 * samples_per_ms)
   claim if succeeds { result.word == word.index and result.vowel == word.nucleus }
+  claim if succeeds { result.agrees_with(word) }
   claim if succeeds and word.delivery == :whispered { result.pitch is none }
   claim if succeeds {
     result.pitch == reading.pitch_in(samples, word, result.window)

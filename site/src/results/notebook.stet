@@ -5,6 +5,8 @@ import ../speech/script { word_count }
 
 pub type Notebook { pub readonly entries: Map<Int, Measurement> }
   claim every word, entry in @entries { entry.word == word and 0 <= word < word_count }
+  // What's saved may have been edited, so this is also tested as it's loaded.
+  claim every word, entry in @entries { entry.agrees_with(script.words[word]) }
 
 pub Notebook is Json
 
@@ -12,7 +14,7 @@ pub fn Notebook.new() -> Notebook { Notebook { entries: Map() } }
 
 // Replaces the word's earlier measurement, if it has one.
 pub fn Notebook.accept(edit self, entry: Measurement) {
-  require entry.word < word_count
+  require entry.word < word_count and entry.agrees_with(script.words[entry.word])
 
   claim @entries.get(entry.word) == entry
   claim every word: Int {
@@ -24,7 +26,9 @@ pub fn Notebook.accept(edit self, entry: Measurement) {
 
 // Adds the measurements of words that have none, so the student's own choices are never replaced.
 pub fn Notebook.fill_in(edit self, entries: [Measurement]) {
-  require every entry in entries { entry.word < word_count }
+  require every entry in entries {
+    entry.word < word_count and entry.agrees_with(script.words[entry.word])
+  }
 
   claim every word, entry in old @entries { @entries.get(word) == entry }
   claim every entry in entries { @entries.has(entry.word) }
@@ -48,4 +52,17 @@ pub fn Notebook.in_order(self) -> List<Measurement> {
   claim is_permutation(result, @entries.values())
 
   @entries.values().sorted_by(entry => entry.word)
+}
+
+// However a measurement got into a notebook, it keeps the rules by the recording's own labels.
+pub proof fn keeps_to_the_labels(notebook: Notebook, index: Int, entry: Measurement) {
+  require notebook.entries.get(index) == entry
+
+  claim script.words[index].nucleus.start
+    <= entry.window.start
+    < entry.window.end
+    <= script.words[index].nucleus.end
+  claim script.words[index].nucleus.end - script.words[index].nucleus.start >= 800
+  claim entry.pitch is none
+    or script.words[index].is_voiced_throughout(entry.window.start, entry.window.end)
 }

@@ -16,6 +16,9 @@ pub live tokens = vowel_space.tokens(@in_order)
 pub live can_undo = @history.can_undo()
 pub live can_redo = @history.can_redo()
 
+// A tab that's open when the saved text is spoiled goes on with the notebook that it had.
+pub live could_not_load = @slot.is_unreadable and @entries.is_empty()
+
 pub fn accept(entry: Measurement) { change(notebook => notebook.accept(entry)) }
 
 pub fn fill_in(more: List<Measurement>) { change(notebook => notebook.fill_in(more)) }

@@ -85,7 +85,11 @@ view MeasureTheRest() {
 
 view Outliers(outliers: [Token]) {
   <div class="outliers">
-    if @tokens.is_empty() {
+    if saved.could_not_load {
+      <p role="alert">
+        "The measurements that were saved here are damaged, or don’t fit this recording, so they aren’t shown."
+      </p>
+    } else if @tokens.is_empty() {
       <p>
         "The faint letters are textbook values. Accept a measurement, and it lands here as a dot. Click anywhere on the chart to hear the vowel there."
       </p>

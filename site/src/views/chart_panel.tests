@@ -1,6 +1,6 @@
-import test_tabs { BrowserTab, css, open_blank_tab, open_tab, role }
+import test_tabs { BrowserTab, css, open_blank_tab, open_tab, role, wait }
 import ../results/made_up { made_up }
-import ./driving { click_moment, number, open_with, readings, window_at, word_of }
+import ./driving { click_moment, number, open_with, readings, stored, window_at, word_of }
 
 with test_tabs
 
@@ -98,4 +98,24 @@ test "the page still works if what was saved can't be read" {
   tab.visit("/")
   tab.click("Accept")
   expect tab.count(css(".dot")) == 1
+}
+
+test "a measurement that's been given to a clipped or a whispered word isn't shown" {
+  set_time_limit(120s)
+  index = word_of(:tom, each("sit", "shoot")).index
+  tab = open_tab("/")
+  tab.click("Accept")
+  expect tab.count(css(".dot")) == 1 and not tab.has_text(css(".outliers"), "damaged")
+  edited = (stored(tab) else "").replace(`[0,{"word":0,`, "[{index},\{\"word\":{index},")
+  tab.store(:local, "vowel-lab-notebook", edited)
+  wait(100ms)
+  expect tab.texts(css("tbody .link")) == ["heed"] and not tab.has_text(css(".outliers"), "damaged")
+  tab.reload()
+  expect tab.count(css(".dot")) == 0 and tab.has_text(css(".results"), "There are none yet.")
+  expect tab.has_text(css(".outliers"), "damaged")
+
+  // The student can go on, and the text isn't thrown away.
+  tab.click("Accept")
+  expect tab.count(css(".dot")) == 1 and not tab.has_text(css(".outliers"), "damaged")
+  expect tab.stored(:local, "vowel-lab-notebook.unread") == edited
 }
