@@ -28,17 +28,23 @@ pub fn remove(word: Int) { change(notebook => notebook.remove(word)) }
 pub fn clear() { change(notebook => notebook = Notebook()) }
 
 fn change(make_change: pure fn(edit Notebook)) {
-  before = copy @slot.value
+  before = newest()
   @slot.change(make_change)
   if @slot.value != before { @history.record(before) }
 }
 
 pub fn undo_change() {
-  var notebook = copy @slot.value
+  var notebook = newest()
   if @history.undo(edit notebook) { @slot.set(notebook) }
 }
 
 pub fn redo_change() {
-  var notebook = copy @slot.value
+  var notebook = newest()
   if @history.redo(edit notebook) { @slot.set(notebook) }
+}
+
+// Another tab may have saved something that this one hasn't heard of yet, which ends the history.
+fn newest() -> Notebook {
+  @slot.read_again()
+  @slot.value
 }

@@ -1,0 +1,47 @@
+import json
+import test_tabs { BrowserTab, css, open_tab, role }
+import ../results/made_up { made_up }
+import ../views/driving { stored }
+
+with test_tabs
+
+fn listed(tab: BrowserTab) -> List<Text> { tab.texts(css("tbody .link")) }
+
+// Another tab saves Tom's "had", and this one hasn't heard of it yet.
+fn save_elsewhere(tab: BrowserTab) {
+  var theirs = json.try_decode<Notebook>(stored(tab) else "") else panic("nothing is saved")
+  theirs.accept(made_up(:tom, "had", 660, 1720))
+  tab.store(:local, "vowel-lab-notebook", json.encode(theirs), is_heard: false)
+}
+
+test "neither Undo nor Redo erases another tab's work, even before this one has heard of it" {
+  set_time_limit(120s)
+  tab = open_tab("/")
+  for key in ["a", "n", "a", "ctrl+z"] { tab.press(key) }
+  save_elsewhere(tab)
+  tab.click(each("Undo", "Redo"))
+  expect listed(tab) == ["heed", "had"] and tab.is_disabled("Undo") and tab.is_disabled("Redo")
+}
+
+test "undoing a change that followed another tab's takes back just that change" {
+  tab = open_tab("/")
+  tab.press("a")
+  save_elsewhere(tab)
+  tab.press("n")
+  tab.press("a")
+  expect listed(tab) == ["heed", "hid", "had"]
+  tab.click("Undo")
+  expect listed(tab) == ["heed", "had"] and tab.is_disabled("Undo")
+}
+
+test "when storage is full the student is told, and keeps their work until it can be saved" {
+  tab = open_tab("/")
+  tab.press("a")
+  tab.set_storage_full(true)
+  for key in ["n", "a", "n", "a", "ctrl+z"] { tab.press(key) }
+  expect listed(tab) == ["heed", "hid"] and tab.has_text(role(:alert), "couldn't be saved")
+  tab.set_storage_full(false)
+  tab.press("a")
+  tab.reload()
+  expect listed(tab) == ["heed", "hid", "head"]
+}
