@@ -45,6 +45,11 @@ pub fn window_near(vowel: Span, at: Int) -> Span? {
   claim (result is none) == (vowel.size() < shortest_vowel_ms * samples_per_ms)
   claim if result is some(window) { vowel.covers(window) and window.size() == window_size }
 
+  // It's within half a frame of the moment that was asked for, unless that's too near an edge.
+  claim if result is some(window) and vowel.start + 400 <= at < vowel.end - 400 {
+    (window.start + 320 - at).abs() <= 80
+  }
+
   if is_too_short(vowel) { return none }
   first = (vowel.start + window_size / 2).ceil_div(frame_step)
   last = (vowel.end - window_size / 2) / frame_step
@@ -55,12 +60,23 @@ pub fn window_near(vowel: Span, at: Int) -> Span? {
 pub fn measure(samples: [F64], word: Word, at: Int, count: FormantCount) -> Measurement {
   require word.nucleus.end <= samples.size
 
+  // A vowel that's long enough is refused only if its window has no three formants.
   claim (fails Refusal.too_short) == (word.nucleus.size() < 50 * samples_per_ms)
+  claim if window_near(word.nucleus, at) is some(window) {
+    succeeds == (reading.formants_in(samples[window.start..window.end], count) is not none)
+  }
+
   claim if succeeds { result.word == word.index and result.vowel == word.nucleus }
   claim if succeeds { result.agrees_with(word) }
   claim if succeeds and word.delivery == :whispered { result.pitch is none }
+
+  // What it records is what it used, so the student can return to just that reading.
   claim if succeeds {
-    result.pitch == reading.pitch_in(samples, word, result.window)
+    result.window == window_near(word.nucleus, at)
+      and result.count == count
+      and result.pitch == reading.pitch_in(samples, word, result.window)
+      and result.formants
+        == reading.formants_in(samples[result.window.start..result.window.end], count)
   }
 
   window = window_near(word.nucleus, at) else fail Refusal.too_short
@@ -93,4 +109,12 @@ pub proof fn uses_only_the_vowel(
   require every i in word.nucleus.start..word.nucleus.end { identical(one[i], other[i]) }
 
   claim outcome(one, word, at, count) == outcome(other, word, at, count)
+}
+
+// The same goes for the measurements that "Measure the rest" takes.
+pub proof fn midpoint_uses_only_the_vowel(one: [F64], other: [F64], word: Word) {
+  require word.nucleus.end <= one.size and word.nucleus.end <= other.size
+  require every i in word.nucleus.start..word.nucleus.end { identical(one[i], other[i]) }
+
+  claim at_midpoint(one, word) == at_midpoint(other, word)
 }

@@ -71,6 +71,11 @@ pub fn track(samples: [F64], word: Word, count: FormantCount) -> Track {
       and frame.pitch == reading.pitch_in(samples, word, window_around(frame.at))
   }
 
+  // Each jump in each of the four quantities is among the track's.
+  claim every quantity: Quantity {
+    every jump in jumps_in(points(result.frames, quantity), quantity) { result.jumps.has(jump) }
+  }
+
   var frames = List<Frame>()
   for step in word.span.start.ceil_div(frame_step)..word.span.end / frame_step {
     frames.push(frame_at(samples, word, step * frame_step, count))
@@ -102,6 +107,19 @@ pub fn is_jump(quantity: Quantity, from: Hertz, to: Hertz) -> Bool {
 // Neighbors are compared even across a frame that has no value, since a tracker often loses its
 // way for a moment just as it jumps.
 fn jumps_in(points: [Point], quantity: Quantity) -> List<Jump> {
+  // Every jump between neighbors is found, and nothing else is.
+  claim every i in 1..points.size {
+    result.has(Jump { quantity, from: points[i - 1], to: points[i] })
+      or not is_jump(quantity, points[i - 1].value, points[i].value)
+  }
+
+  claim every jump in result {
+    is_jump(quantity, jump.from.value, jump.to.value)
+      and (any i in 1..points.size {
+        jump == Jump { quantity, from: points[i - 1], to: points[i] }
+      })
+  }
+
   var jumps = List<Jump>()
   for i in 1..points.size {
     (from, to) = (points[i - 1], points[i])

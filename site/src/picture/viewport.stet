@@ -27,6 +27,9 @@ pub fn Viewport.moment_at(self, place: F64) -> Int { @span.start + share(@span.s
 // Slides by this many of its own widths.
 pub fn Viewport.panned(self, widths: F64) -> Viewport {
   claim result.span.size() == @span.size()
+  claim if 0 <= @moment_at(widths) <= script.length - @span.size() {
+    result.span.start == @moment_at(widths)
+  }
 
   Viewport(@moment_at(widths), @span.size())
 }

@@ -32,6 +32,7 @@ pub fn Notebook.fill_in(edit self, entries: [Measurement]) {
 
   claim every word, entry in old @entries { @entries.get(word) == entry }
   claim every entry in entries { @entries.has(entry.word) }
+  claim every word, entry in @entries { (old @entries).has(word) or entries.has(entry) }
 
   for entry in entries {
     if not @entries.has(entry.word) { @entries[entry.word] = entry }

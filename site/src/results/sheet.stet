@@ -21,6 +21,12 @@ pub data Row {
 pub Row is fields.Fields
 
 pub fn row_of(token: Token) -> Row {
+  // A row gives the measurement's own figures, so a vowel that has no pitch isn't given one.
+  claim result.index == token.word.index and result.pitch == token.measurement.pitch
+  claim result.f1 == token.measurement.formants.f1
+    and result.f2 == token.measurement.formants.f2
+    and result.f3 == token.measurement.formants.f3
+
   (word, entry) = (token.word, token.measurement)
   Row {
     index: word.index,

@@ -29,15 +29,16 @@ pub fn tokens(entries: [Measurement]) -> List<Token> {
   // Each measurement lands on the chart once, outlier or not.
   claim result.size == entries.size
   claim every i in 0..entries.size { result[i].measurement == entries[i] }
+  claim every i in 0..entries.size { result[i].word == script.words.get(entries[i].word) }
 
-  entries.map(entry => {
-    word = script.words[entry.word]
-    Token {
-      word,
-      measurement: entry,
-      usual: usual_spot(entries, word.speaker, word.syllable.vowel),
-    }
-  })
+  entries.map(entry => token_of(entry, entries))
+}
+
+fn token_of(entry: Measurement, peers: [Measurement]) -> Token {
+  claim result.measurement == entry and result.word == script.words.get(entry.word)
+
+  word = script.words[entry.word]
+  Token { word, measurement: entry, usual: usual_spot(peers, word.speaker, word.syllable.vowel) }
 }
 
 // The median of the speaker's measurements of this vowel, or the textbook's value until there are

@@ -20,6 +20,15 @@ pub fn Span.overlaps(self, other: Span) -> Bool { @start < other.end and other.s
 
 pub fn Span.milliseconds(self) -> Size { @size() / samples_per_ms }
 
+// The rules' claims and their code share these helpers, so this says what they mean.
+pub proof fn helpers_count_samples(span: Span, other: Span, at: Int) {
+  claim span.start + span.size() == span.end
+  claim span.has(at) == (0 <= at - span.start < span.size())
+  claim if other.size() > 0 {
+    span.covers(other) == (span.has(other.start) and span.has(other.end - 1))
+  }
+}
+
 pub fn seconds(samples: Int) -> F64 { F64(samples) / F64(sample_rate) }
 
 pub fn time_text(at: Int) -> Text { "{seconds(at).to_fixed(2)} s" }
