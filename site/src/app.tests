@@ -1,4 +1,4 @@
-import test_tabs { css, open_tab, role }
+import test_tabs { css, open_tab, role, wait }
 import ./views/driving { choose, stored, window_at, word_of }
 
 with test_tabs
@@ -35,6 +35,29 @@ test "the keys that change the view leave the notebook alone" {
   tab.press("0")
   expect tab.is_disabled("Zoom out") and tab.is_visible("Zoom in to see the tracks")
   expect before is not none and stored(tab) == before
+}
+
+test "the keys for flags, sound and help each do their job, and save nothing" {
+  tab = open_tab("/")
+  tab.set_frame_rate(10)
+  wait(500ms)
+  tab.press("f")
+  expect tab.is_visible("“head”")
+  tab.press("h")
+  expect tab.is_visible("Stop")
+  tab.press("space")
+  expect tab.is_visible("Play")
+  tab.press("?")
+  expect tab.count(role(:dialog)) == 1 and stored(tab) is none
+}
+
+test "a zoom stays where the student has scrolled to, and moving the window brings it back" {
+  tab = open_tab("/")
+  tab.press("shift+right")
+  tab.press("i")
+  expect tab.texts(css(".words .label")) == ["head", "had"] and tab.count(css(".window")) == 0
+  tab.press("right")
+  expect tab.texts(css(".words .label"))[0] == "heed" and tab.count(css(".window")) == 1
 }
 
 test "a key can't accept a vowel that's refused, and typing a search runs no command" {

@@ -40,6 +40,12 @@ test "a jump is the same size upward and downward" {
   expect is_jump(:f2, 1000, 1201) and is_jump(:f2, 1201, 1000)
 }
 
+test "each quantity may change by just its own share" {
+  for (quantity, most) in [(Quantity.pitch, 250), (:f1, 260), (:f2, 240), (:f3, 230)] {
+    expect not is_jump(quantity, 200, most) and is_jump(quantity, 200, most + 1)
+  }
+}
+
 test "the middle of every creak and squeak is doubted, and the middle of no other vowel is" {
   samples = synthesis.recording()
   for word in script.words {

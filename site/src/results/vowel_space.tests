@@ -1,4 +1,5 @@
 import ../analysis/measurement
+import ../analysis/reading { Hertz }
 import ../speech/synthesis
 import ./made_up { made_up }
 
@@ -12,6 +13,21 @@ expect median([10, 1, 4, 8]) == 6
 test "a vowel's first two measurements are judged by the textbook" {
   expect outliers([made_up(:tom, "heed", 351, 2290), made_up(:tom, "seat", 352, 2290)]) == ["seat"]
   expect outliers([made_up(:tom, "heed", 270, 2748), made_up(:tom, "seat", 270, 2749)]) == ["seat"]
+}
+
+test "a formant that's too low strays by the same ratio as one that's too high" {
+  expect outliers([made_up(:tom, "heed", 208, 2290), made_up(:tom, "seat", 207, 2290)]) == ["seat"]
+  expect outliers([made_up(:tom, "heed", 270, 1909), made_up(:tom, "seat", 270, 1908)]) == ["seat"]
+}
+
+test "one wild measurement never makes outliers of the good ones" (f1: Hertz, f2: Hertz) {
+  good = [
+    made_up(:tom, "heed", 260, 2250), made_up(:tom, "beak", 290, 2350),
+    made_up(:tom, "team", 275, 2200),
+  ]
+  found = outliers(good[..each(0..=3)] + [made_up(:tom, "seat", f1, f2)])
+  expect found.all(word => word == "seat")
+  if f1 > 400 or f2 < 1800 { expect found == ["seat"] }
 }
 
 test "from the third on, they're judged by each other" {

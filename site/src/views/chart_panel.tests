@@ -1,5 +1,8 @@
+import json
 import test_tabs { BrowserTab, css, open_blank_tab, open_tab, role, wait }
 import ../results/made_up { made_up }
+import ../results/notebook { Notebook }
+import ../speech/synthesis
 import ./driving { click_moment, number, open_with, readings, stored, window_at, word_of }
 
 with test_tabs
@@ -118,4 +121,40 @@ test "a measurement that's been given to a clipped or a whispered word isn't sho
   tab.click("Accept")
   expect tab.count(css(".dot")) == 1 and not tab.has_text(css(".outliers"), "damaged")
   expect tab.stored(:local, "vowel-lab-notebook.unread") == edited
+}
+
+test "the page saves just what measuring the recording gives, for all three speakers" {
+  set_time_limit(120s)
+  samples = synthesis.recording()
+  tab = open_tab("/")
+  tab.set_frame_rate(4)
+  tab.click("Ines")
+  tab.press_in(css(".window"), "right")
+  tab.click("Fewer formants")
+  tab.click("Accept")
+  by_hand = measurement.measure(samples, word_of(:ines, "heed"), window_at(tab), 6)
+  tab.click("Everyone")
+  tab.click("Measure the rest")
+
+  notebook = json.try_decode<Notebook>(stored(tab) else "") else panic("nothing is saved")
+  for word in script.words {
+    found = notebook.entries.get(word.index)
+    if word.index == by_hand.word {
+      expect found == by_hand
+    } else if word.delivery == :clipped {
+      expect found is none
+    } else {
+      expect found
+        == measurement.measure(samples, word, word.nucleus.middle(), word.speaker.formant_count)
+    }
+  }
+}
+
+test "Enter on an outlier returns to its moment, and the advice names the formant that strays" {
+  stray =
+    measurement.at_midpoint(synthesis.recording(), word_of(:tom, "feed")) else panic("it's long")
+  tab = open_with([stray, made_up(:tom, "heed", 290, 1500), made_up(:tom, "seat", 290, 1600)])
+  tab.press_in(css(".outlier .dot"), "enter")
+  expect window_at(tab) == stray.at() and tab.is_visible("“feed”")
+  expect tab.has_text(css(".advice"), "An outlier: Tom’s i usually has F2 near 1600 Hz.")
 }

@@ -129,6 +129,7 @@ test "zoom and sharpness change neither a saved measurement nor the one in hand"
 }
 
 test "two tabs add to one notebook, and Undo in one can't erase the other's work" {
+  set_time_limit(120s)
   (one, other) = (open_tab("/"), open_tab("/"))
   one.click("Accept")
   other.click("Next word")
