@@ -17,6 +17,8 @@ pub Formants is Json
 pub fn window_around(at: Size) -> Span {
   require at >= window_size / 2
 
+  claim result.start == at - 320 and result.end == at + 320
+
   Span { start: at - window_size / 2, end: at + window_size / 2 }
 }
 

@@ -34,6 +34,21 @@ test "the dots lie on the formants and the pitch that the synthesizer was given"
   expect pitches.all(dot => dot.1.is_near(synthesis.pitch_at(hid, dot.0), 2.0))
 }
 
+test "the dots are the tracks' points, each at its own moment, and there are no others" {
+  tab = open_tab("/")
+  wait(200ms)
+  samples = synthesis.recording()
+  frames = script.words[..3].flat_map(word => track.track(samples, word, 8).frames)
+  for quantity in Quantity.all {
+    drawn = dots(tab, ".dots.{quantity.name}", if quantity == :pitch { 330.0 } else { 5000.0 })
+    tracked = track.points(frames, quantity)
+    expect drawn.size == tracked.size
+    for i, point in tracked {
+      expect (drawn[i].0 - point.at).abs() <= 3 and drawn[i].1 == F64(point.value)
+    }
+  }
+}
+
 test "there are no pitch dots in the pauses or over an h" {
   tab = open_tab("/")
   wait(100ms)
