@@ -20,28 +20,36 @@ Measurements stay in the browser, can be undone, and download as CSV. **Help** h
 ## The rules that it keeps
 
 **Silent and unvoiced stretches never get a pitch.**
-- Proved, of the function that finds every pitch: it gives none unless each sample of its 40 ms window is in a sound of that word that's labeled as voiced, and none if the window is silent. A whispered vowel is measured with no pitch.
-- Only tested: the level that counts as silence, that the labels agree with the synthesized sound, that the pitch track is drawn in the right place, and that a voiced vowel does get its true pitch.
+- Proved: a frame of a track, or a measurement, has a pitch only if each sample of its 40 ms window is in a sound of that word that's labeled as voiced. It has none if the window is all zeros, or is what `is_silent` calls silence. A whispered vowel has no pitch, even in a notebook that's been loaded. Each point of the pitch track is a frame's, and a row of the table has its measurement's pitch.
+- Checked by the compiler: nothing calls the pitch finder except the function that consults the labels.
+- Only tested: the level that counts as silence, which consonants are voiced, that the labels agree with the synthesized sound, that the dots and the cells are drawn from those values, and that a voiced vowel does get its true pitch.
 
 **A measurement uses only samples inside the vowel's labeled boundaries, and a vowel that's too short is refused.**
-- Proved: two recordings that agree inside a vowel give the same measurement or the same refusal, whatever is outside it. A vowel is refused as too short exactly when it's under 50 ms. Every measurement's window lies inside the boundaries that are saved with it, which is also checked when it's loaded.
-- Only tested: that every other vowel in the recording can be measured, and how accurately. At the midpoint of each plain vowel, F1 to F3 are within 0.3 of the speaker's pitch of what the synthesizer was given, which is about 35 Hz for the man and 75 Hz for the child.
+- Proved: two recordings that agree inside a vowel give the same measurement or the same refusal, whatever is outside it, both by hand and in Measure the rest. A vowel is refused as too short exactly when it's under 50 ms, and otherwise only if the formant finder gives no three formants. A measurement records the window that it used, which is within 5 ms of the chosen moment unless that's within 25 ms of the vowel's edge. A track has formants only where the whole window is inside the vowel.
+- Proved of every notebook: each measurement's window lies inside the labeled vowel of the word that it's filed under, and that vowel lasts at least 50 ms.
+- Checked at run time, which that proof rests on: a measurement is compared with its word's labels as it's added to the notebook, and again as it's loaded. If one doesn't agree, none of the notebook is loaded, and the page says so. The text is kept under `vowel-lab-notebook.unread` at the next save.
+- Not checked: a saved measurement isn't measured again on loading, so a figure in hertz that's been edited by hand is believed.
+- Only tested: that the page measures the right recording and word, that every other vowel in it can be measured, and how accurately. At the midpoint of each plain vowel, F1 to F3 are within 0.3 of the speaker's pitch of what the synthesizer was given, which is about 35 Hz for the man and 75 Hz for the child.
 
 **Zoom and sharpness never change a saved measurement.**
-- Checked by the compiler: the functions that zoom or set the sharpness, and all of the toolbar, can't write to storage. Nothing else in the page can either, except through accept, measure the rest, remove, start over, undo and redo. The function that measures isn't given the zoom or the sharpness.
-- Only tested: that the keys for zoom and sharpness set off none of those six.
+- Checked by the compiler: storage is written only by accept, measure the rest, remove, start over, undo and redo. Those can be set off only from the keyboard, or from the four small views that hold their buttons. So nothing that the toolbar, the scope, the overview or the chart does can write it, and nor can a task outside those views. In turn, those views and the keyboard's accept, undo and redo never work out a new zoom or call the function that sets the sharpness. The function that measures isn't given either.
+- Proved: a key writes storage only if it stands for accept, undo or redo.
+- Only tested: which command each key stands for, that those four views save only when their buttons are pressed, and that looking leaves the reading in hand alone. A page test tries the keys, the buttons, the wheel, a drag, a pinch and the overview, while there's something to accept, to undo and to redo.
 
 Also proved:
-- Accepting or removing one word's measurement leaves the others alone, and filling in the rest replaces none.
-- Each measurement becomes one point for the chart, and the chart's ranges include every point. Drawing them is only tested.
+- Accepting or removing one word's measurement leaves the others alone. Filling in the rest replaces none, and adds only those that it's given.
+- Start over empties the notebook only after a yes.
+- Each measurement becomes one point for the chart, under its own word, and the chart's ranges include every point. Drawing them is only tested.
 - The view never leaves the recording.
-- A value that halves or doubles counts as a jump, and a change of up to 10% doesn't. Finding the jumps along a track is only tested.
+- A value that halves or doubles counts as a jump, and a change of up to 10% doesn't. A track lists every jump in its pitch and its three formants. The exact thresholds, the flags and the warnings are only tested.
 
-The outliers, the pictures, the table and the CSV are only tested. Page tests read them back, and compare them with what the synthesizer was given or with made-up measurements. No test listens to the playback, and the Ctrl-scroll zoom has none, since the test browser can't send it.
+The proofs are of calls that return, and don't rule out a panic. Those about keys and Start over rest on Stet's experimental model of a page.
+
+The outliers, the pictures, the table, the CSV, Undo and the sharing between tabs are only tested. Page tests read them back, and compare them with what the synthesizer was given or with made-up measurements. A browser has no lock on its storage, so if two tabs save within a few milliseconds, one change may be lost. No test listens to the playback, and the Ctrl-scroll zoom has none, since the test browser can't send it, though the compiler's check covers it.
 
 ## What the brief left open
 
-- A jump is a change between neighboring frames, 10 ms apart, of over 25% in pitch, 30% in F1, 20% in F2 or 15% in F3.
+- A jump is a change of over 25% in pitch, 30% in F1, 20% in F2 or 15% in F3, from one frame that has a value to the next. Frames are 10 ms apart. Here and for outliers, the percentage is of the smaller value.
 - An outlier is over 30% in F1 or 20% in F2 from the median of that speaker's vowel. Until there are three measurements of it, the textbook value stands in: Peterson and Barney's average for men, scaled up for the woman and the child.
 - A flagged reading gets a warning, but can be accepted, since the student is the judge. A vowel is also refused where three formants can't be found.
 - A word has at most one measurement. The labels can't be edited.
