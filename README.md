@@ -25,7 +25,7 @@ Measurements stay in the browser, can be undone, and download as CSV. **Help** h
 - Only tested: the level that counts as silence, which consonants are voiced, that the labels agree with the synthesized sound, that the dots and the cells are drawn from those values, and that a voiced vowel does get its true pitch.
 
 **A measurement uses only samples inside the vowel's labeled boundaries, and a vowel that's too short is refused.**
-- Proved: two recordings that agree inside a vowel give the same measurement or the same refusal, whatever is outside it, both by hand and in Measure the rest. A vowel is refused as too short exactly when it's under 50 ms, and otherwise only if the formant finder gives no three formants. A measurement records the window that it used, which is within 5 ms of the chosen moment unless that's within 25 ms of the vowel's edge. A track has formants only where the whole window is inside the vowel.
+- Proved: two recordings that agree inside a vowel give the same measurement or the same refusal, whatever is outside it, both by hand and in Measure the rest. A vowel is refused as too short exactly when it's under 50 ms, and otherwise only if the formant finder gives no three formants. A measurement records the window that it used, whose middle is within 5 ms of the chosen moment unless that's within 25 ms of the vowel's edge. A track has formants only where the whole window is inside the vowel.
 - Proved of every notebook: each measurement's window lies inside the labeled vowel of the word that it's filed under, and that vowel lasts at least 50 ms.
 - Checked at run time, which that proof rests on: a measurement is compared with its word's labels as it's added to the notebook, and again as it's loaded. If one doesn't agree, none of the notebook is loaded, and the page says so. The text is kept under `vowel-lab-notebook.unread` at the next save.
 - Not checked: a saved measurement isn't measured again on loading, so a figure in hertz that's been edited by hand is believed.
@@ -41,7 +41,7 @@ Also proved:
 - Start over empties the notebook only after a yes.
 - Each measurement becomes one point for the chart, under its own word, and the chart's ranges include every point. Drawing them is only tested.
 - The view never leaves the recording.
-- A value that halves or doubles counts as a jump, and a change of up to 10% doesn't. A track lists every jump in its pitch and its three formants. The exact thresholds, the flags and the warnings are only tested.
+- A value that halves or doubles counts as a jump, and a change of up to 10% doesn't. A track lists every jump between neighboring points. Picking those points out in order, the exact thresholds, the flags and the warnings are only tested.
 
 The proofs are of calls that return, and don't rule out a panic. Those about keys and Start over rest on Stet's experimental model of a page.
 
