@@ -45,3 +45,16 @@ test "when storage is full the student is told, and keeps their work until it ca
   tab.reload()
   expect listed(tab) == ["heed", "hid", "head"]
 }
+
+test "after a save has failed, neither Undo nor Redo erases what another tab saves" {
+  set_time_limit(120s)
+  tab = open_tab("/")
+  tab.press("a")
+  tab.set_storage_full(true)
+  for key in ["n", "a", "n", "a", "ctrl+z"] { tab.press(key) }
+  tab.set_storage_full(false)
+  save_elsewhere(tab)
+  theirs = stored(tab)
+  tab.click(each("Undo", "Redo"))
+  expect stored(tab) == theirs and tab.has_text(role(:alert), "couldn't be saved")
+}
