@@ -35,13 +35,17 @@ fn change(make_change: pure fn(edit Notebook)) {
 
 pub fn undo_change() {
   var notebook = newest()
-  if @history.undo(edit notebook) { @slot.set(notebook) }
+  if @history.undo(edit notebook) { put_back(notebook) }
 }
 
 pub fn redo_change() {
   var notebook = newest()
-  if @history.redo(edit notebook) { @slot.set(notebook) }
+  if @history.redo(edit notebook) { put_back(notebook) }
 }
+
+// A slot whose last save failed doesn't take in another tab's work. Its `change` then refuses to
+// save over that work, where its `set` would erase it.
+fn put_back(earlier: Notebook) { @slot.change(notebook => notebook = earlier) }
 
 // Another tab may have saved something that this one hasn't heard of yet, which ends the history.
 fn newest() -> Notebook {

@@ -55,6 +55,15 @@ test "after a save has failed, neither Undo nor Redo erases what another tab sav
   tab.set_storage_full(false)
   save_elsewhere(tab)
   theirs = stored(tab)
-  tab.click(each("Undo", "Redo"))
-  expect stored(tab) == theirs and tab.has_text(role(:alert), "couldn't be saved")
+  step = each("Undo", "Redo")
+  tab.click(step)
+  expect stored(tab) == theirs
+
+  // Undo leaves this tab with nothing unsaved, so it takes in the other's work.
+  if step == "Undo" {
+    expect listed(tab) == ["heed", "had"] and tab.count(role(:alert)) == 0
+  } else {
+    expect listed(tab) == ["heed", "hid", "head"]
+      and tab.has_text(role(:alert), "couldn't be saved")
+  }
 }
