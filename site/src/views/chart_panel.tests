@@ -158,3 +158,20 @@ test "Enter on an outlier returns to its moment, and the advice names the forman
   expect window_at(tab) == stray.at() and tab.is_visible("“feed”")
   expect tab.has_text(css(".advice"), "An outlier: Tom’s i usually has F2 near 1600 Hz.")
 }
+
+test "one damaged measurement doesn't take the others with it" {
+  set_time_limit(120s)
+  tab = open_tab("/")
+  for key in ["a", "n", "a", "n", "a"] { tab.press(key) }
+  damaged = (stored(tab) else "").replace(`"word":1,`, `"word":"one",`)
+  tab.store(:local, "vowel-lab-notebook", damaged)
+  tab.reload()
+  expect tab.texts(css("tbody .link")) == ["heed", "head"]
+    and tab.has_text(css(".outliers"), "damaged")
+
+  for key in ["n", "n", "n", "a"] { tab.press(key) }
+  tab.reload()
+  expect tab.texts(css("tbody .link")) == ["heed", "head", "had"]
+    and not tab.has_text(css(".outliers"), "damaged")
+  expect tab.stored(:local, "vowel-lab-notebook.unread") == damaged
+}
