@@ -55,6 +55,9 @@ pub fn Notebook.in_order(self) -> List<Measurement> {
   @entries.values().sorted_by(entry => entry.word)
 }
 
+// What can be read of a saved notebook.
+pub fn salvage(text: Str) -> Notebook { json.try_decode<Notebook>(text) else Notebook() }
+
 // However a measurement got into a notebook, it keeps the rules by the recording's own labels.
 pub proof fn keeps_to_the_labels(notebook: Notebook, index: Int, entry: Measurement) {
   require notebook.entries.get(index) == entry

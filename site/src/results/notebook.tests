@@ -80,3 +80,39 @@ test "every vowel's measurement loads again, from either edge of the vowel" {
   expect notebook.entries.size == 174
   expect json.try_decode<Notebook>(json.encode(notebook)) == notebook
 }
+
+type Damage =
+  | misfiled
+  | off_the_script
+  | moved
+  | mistyped
+  | out_of_range
+  | incomplete
+  | not_an_entry
+
+fn entry_text(entry: Measurement, damage: Damage?) -> Text {
+  (word, body) = (entry.word, json.encode(entry))
+  kind = damage else return "[{word},{body}]"
+  match kind {
+    :misfiled => "[{word + 1},{body}]"
+    :off_the_script => "[900,{body.replace("\"word\":{word},", "\"word\":900,")}]"
+    :moved => "[{word},{body.replace("\"start\":{entry.window.start}", "\"start\":0")}]"
+    :mistyped => "[{word},{body.replace(`"count":8`, `"count":"8"`)}]"
+    :out_of_range => "[{word},{body.replace(`"f3":4000`, `"f3":0`)}]"
+    :incomplete => "[{word},{body.replace(`"formants"`, `"peaks"`)}]"
+    :not_an_entry => "null"
+  }
+}
+
+test "whichever entries are damaged, just the others are salvaged" (damages: [Damage?; 10]) {
+  var texts = List<Text>(), sound = List<Measurement>()
+  for i, damage in damages {
+    entry = made_up(:tom, script.words[i].syllable.spelling, 300 + i, 2000)
+    texts.push(entry_text(entry, damage))
+    if damage is none { sound.push(entry) }
+  }
+
+  expect salvage("\{\"entries\":[{texts.join(",")}]}").in_order() == sound
+}
+
+expect salvage(each("", "[]", `{"entries":7}`, `{"entries":[[0,`)).entries.is_empty()
