@@ -55,8 +55,20 @@ pub fn Notebook.in_order(self) -> List<Measurement> {
   @entries.values().sorted_by(entry => entry.word)
 }
 
-// What can be read of a saved notebook.
-pub fn salvage(text: Str) -> Notebook { json.try_decode<Notebook>(text) else Notebook() }
+data Unchecked is Json { entries: List<json.RawJson> }
+
+// The entries of a saved notebook that are sound. Each is read as a notebook of its own, so that it
+// meets the same checks, and a damaged one takes no other with it.
+pub fn salvage(text: Str) -> Notebook {
+  unchecked = json.try_decode<Unchecked>(text) else return Notebook()
+  var notebook = Notebook()
+  for entry in unchecked.entries {
+    alone = json.try_decode<Notebook>(json.fill(`{"entries":[?]}`, entry)) else continue
+    notebook.fill_in(alone.entries.values())
+  }
+
+  notebook
+}
 
 // However a measurement got into a notebook, it keeps the rules by the recording's own labels.
 pub proof fn keeps_to_the_labels(notebook: Notebook, index: Int, entry: Measurement) {

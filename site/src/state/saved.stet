@@ -7,8 +7,13 @@ import ../results/vowel_space
 
 var history = undo.History<Notebook>.new(max_steps: 200)
 
+const storage_key = "vowel-lab-notebook"
+
+// This stands in for a text that can't be read as a whole, until the next save.
+var salvaged = notebook.salvage(Storage.get(:local, storage_key) else "")
+
 // Undo would erase what another tab has saved, so a change from one ends the history.
-live slot = storage.slot("vowel-lab-notebook", Notebook(), on.outside_change: @history.clear())
+live slot = storage.slot(storage_key, @salvaged, on.outside_change: @history.clear())
 
 pub live entries = @slot.value.entries
 pub live in_order = @slot.value.in_order()
@@ -17,7 +22,7 @@ pub live can_undo = @history.can_undo()
 pub live can_redo = @history.can_redo()
 
 // A tab that's open when the saved text is spoiled goes on with the notebook that it had.
-pub live could_not_load = @slot.is_unreadable and @entries.is_empty()
+pub live is_damaged = @slot.is_unreadable and @slot.found is none
 
 pub fn accept(entry: Measurement) { change(notebook => notebook.accept(entry)) }
 

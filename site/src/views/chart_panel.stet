@@ -85,11 +85,12 @@ view MeasureTheRest() {
 
 view Outliers(outliers: [Token]) {
   <div class="outliers">
-    if saved.could_not_load {
+    if saved.is_damaged {
       <p role="alert">
-        "The measurements that were saved here are damaged, or don’t fit this recording, so they aren’t shown."
+        "Some of what was saved here is damaged, or doesn’t fit this recording, so it’s been left out."
       </p>
-    } else if @tokens.is_empty() {
+    }
+    if @tokens.is_empty() {
       <p>
         "The faint letters are textbook values. Accept a measurement, and it lands here as a dot. Click anywhere on the chart to hear the vowel there."
       </p>
