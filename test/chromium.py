@@ -1,0 +1,76 @@
+"""Drives the built site in a real Chromium, for what a page test can't do."""
+import contextlib, functools, http.server, json, os, shutil, signal, subprocess, sys, tempfile
+import threading, time
+
+
+class QuietHandler(http.server.SimpleHTTPRequestHandler):
+    def log_message(self, *_):
+        pass
+
+
+@contextlib.contextmanager
+def new_profile():
+    """Serves the site, and gives a folder for the browser to keep its data in."""
+    handler = functools.partial(QuietHandler, directory=os.environ["SITE"])
+    with http.server.ThreadingHTTPServer(("127.0.0.1", int(os.environ["PORT"])), handler) as server:
+        threading.Thread(target=server.serve_forever, daemon=True).start()
+        with tempfile.TemporaryDirectory(ignore_cleanup_errors=True) as profile:
+            yield profile
+        server.shutdown()
+
+
+@contextlib.contextmanager
+def open_page(profile):
+    """Starts the browser and opens the page. At the end, the browser is killed without warning."""
+    program = os.environ.get("CHROME_PATH") or shutil.which("chromium")
+    if not program:
+        sys.exit("Put Chromium on PATH, or set CHROME_PATH.")
+
+    flags = ["--headless", "--remote-debugging-pipe", "--disable-background-networking",
+             "--window-size=1280,940", f"--user-data-dir={profile}"]
+    if os.geteuid() == 0:
+        flags.append("--no-sandbox")
+
+    # Chromium reads commands from descriptor 3, and replies on 4.
+    browser = subprocess.Popen(
+        ["sh", "-c", 'exec "$@" 3<&0 4>&1 </dev/null >/dev/null 2>&1', "sh", program, *flags],
+        stdin=subprocess.PIPE, stdout=subprocess.PIPE, bufsize=0, start_new_session=True)
+    try:
+        yield Page(browser)
+    finally:
+        os.killpg(browser.pid, signal.SIGKILL)
+        browser.wait()
+
+
+class Page:
+    def __init__(self, browser):
+        self.browser, self.unread, self.last_id, self.session = browser, b"", 0, {}
+        target = self.call("Target.createTarget", url=f"http://127.0.0.1:{os.environ['PORT']}/")
+        self.session = self.call("Target.attachToTarget", flatten=True, **target)
+        self.expect("document.querySelectorAll('.meter').length", 1)
+
+    def call(self, method, **params):
+        self.last_id += 1
+        command = {"id": self.last_id, "method": method, "params": params, **self.session}
+        self.browser.stdin.write(json.dumps(command).encode() + b"\0")
+        while True:
+            while b"\0" not in self.unread:
+                self.unread += self.browser.stdout.read(65536) or sys.exit("Chromium stopped.")
+            message, self.unread = self.unread.split(b"\0", 1)
+            reply = json.loads(message)
+            if reply.get("id") == self.last_id:
+                return reply["result"]
+
+    def evaluate(self, script):
+        return self.call("Runtime.evaluate", expression=script, returnByValue=True)["result"].get("value")
+
+    def expect(self, script, wanted):
+        deadline = time.monotonic() + 30
+        while (found := self.evaluate(script)) != wanted:
+            if time.monotonic() > deadline:
+                sys.exit(f"{script} is {found!r}, and should be {wanted!r}.")
+            time.sleep(0.1)
+
+    def press(self, key):
+        for kind in ["keyDown", "keyUp"]:
+            self.call("Input.dispatchKeyEvent", type=kind, key=key)

@@ -1,0 +1,18 @@
+#!/usr/bin/env -S python3 -B
+"""Measurements outlast a browser that crashes or is killed."""
+import time
+from chromium import new_profile, open_page
+
+listed = "[...document.querySelectorAll('tbody .link')].map(link => link.textContent)"
+
+with new_profile() as profile:
+    with open_page(profile) as page:
+        for key in "anana":
+            page.press(key)
+        page.expect(listed, ["heed", "hid", "head"])
+
+        # Chromium waits at least five seconds before it writes localStorage to disk.
+        time.sleep(3)
+
+    with open_page(profile) as page:
+        page.expect(listed, ["heed", "hid", "head"])
