@@ -9,18 +9,18 @@ class QuietHandler(http.server.SimpleHTTPRequestHandler):
 
 
 @contextlib.contextmanager
-def new_profile():
-    """Serves the site, and gives a folder for the browser to keep its data in."""
+def served_site():
+    """Gives the site's address, and a folder for the browser to keep its data in."""
     handler = functools.partial(QuietHandler, directory=os.environ["SITE"])
-    with http.server.ThreadingHTTPServer(("127.0.0.1", int(os.environ["PORT"])), handler) as server:
+    with http.server.ThreadingHTTPServer(("127.0.0.1", 0), handler) as server:
         threading.Thread(target=server.serve_forever, daemon=True).start()
         with tempfile.TemporaryDirectory(ignore_cleanup_errors=True) as profile:
-            yield profile
+            yield f"http://127.0.0.1:{server.server_port}/", profile
         server.shutdown()
 
 
 @contextlib.contextmanager
-def open_page(profile):
+def open_page(address, profile):
     """Starts the browser and opens the page. At the end, the browser is killed without warning."""
     program = os.environ.get("CHROME_PATH") or shutil.which("chromium")
     if not program:
@@ -36,16 +36,16 @@ def open_page(profile):
         ["sh", "-c", 'exec "$@" 3<&0 4>&1 </dev/null >/dev/null 2>&1', "sh", program, *flags],
         stdin=subprocess.PIPE, stdout=subprocess.PIPE, bufsize=0, start_new_session=True)
     try:
-        yield Page(browser)
+        yield Page(browser, address)
     finally:
         os.killpg(browser.pid, signal.SIGKILL)
         browser.wait()
 
 
 class Page:
-    def __init__(self, browser):
+    def __init__(self, browser, address):
         self.browser, self.unread, self.last_id, self.session = browser, b"", 0, {}
-        target = self.call("Target.createTarget", url=f"http://127.0.0.1:{os.environ['PORT']}/")
+        target = self.call("Target.createTarget", url=address)
         self.session = self.call("Target.attachToTarget", flatten=True, **target)
         self.expect("document.querySelectorAll('.meter').length", 1)
 
@@ -62,7 +62,8 @@ class Page:
                 return reply["result"]
 
     def evaluate(self, script):
-        return self.call("Runtime.evaluate", expression=script, returnByValue=True)["result"].get("value")
+        reply = self.call("Runtime.evaluate", expression=script, returnByValue=True)
+        return reply["result"].get("value")
 
     def expect(self, script, wanted):
         deadline = time.monotonic() + 30

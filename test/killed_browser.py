@@ -1,12 +1,12 @@
 #!/usr/bin/env -S python3 -B
 """Measurements outlast a browser that crashes or is killed."""
 import time
-from chromium import new_profile, open_page
+from chromium import open_page, served_site
 
 listed = "[...document.querySelectorAll('tbody .link')].map(link => link.textContent)"
 
-with new_profile() as profile:
-    with open_page(profile) as page:
+with served_site() as (address, profile):
+    with open_page(address, profile) as page:
         for key in "anana":
             page.press(key)
         page.expect(listed, ["heed", "hid", "head"])
@@ -14,5 +14,5 @@ with new_profile() as profile:
         # Chromium waits at least five seconds before it writes localStorage to disk.
         time.sleep(3)
 
-    with open_page(profile) as page:
+    with open_page(address, profile) as page:
         page.expect(listed, ["heed", "hid", "head"])

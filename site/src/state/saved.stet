@@ -1,4 +1,5 @@
 // The notebook of accepted measurements, which the browser keeps between visits.
+import json
 import storage
 import extra/undo
 import ../analysis/measurement { Measurement }
@@ -9,11 +10,14 @@ var history = undo.History<Notebook>.new(max_steps: 200)
 
 const storage_key = "vowel-lab-notebook"
 
-// This stands in for a text that can't be read as a whole, until the next save.
-var salvaged = notebook.salvage(Storage.get(:local, storage_key) else "")
+// The area `:unsent` outlasts a crash. Earlier versions of the page saved in `:local`.
+var opening_text = Storage.get(:unsent, storage_key) else Storage.get(:local, storage_key)
+
+// Until the next save, this stands in for a text that's damaged or is in the old area.
+live salvaged = notebook.salvage(@opening_text else "")
 
 // Undo would erase what another tab has saved, so a change from one ends the history.
-live slot = storage.slot(storage_key, @salvaged, on.outside_change: @history.clear())
+live slot = storage.slot(storage_key, @salvaged, area: :unsent, on.outside_change: @history.clear())
 
 pub live entries = @slot.value.entries
 pub live in_order = @slot.value.in_order()
@@ -22,7 +26,8 @@ pub live can_undo = @history.can_undo()
 pub live can_redo = @history.can_redo()
 
 // A tab that's open when the saved text is spoiled goes on with the notebook that it had.
-pub live is_damaged = @slot.is_unreadable and @slot.found is none
+pub live is_damaged =
+  @slot.found is none and @opening_text is some(text) and json.try_decode<Notebook>(text) is none
 
 pub fn accept(entry: Measurement) { change(notebook => notebook.accept(entry)) }
 

@@ -1,5 +1,5 @@
 import json
-import test_tabs { BrowserTab, css, open_tab, role }
+import test_tabs { BrowserTab, css, open_blank_tab, open_tab, role }
 import ../results/made_up { made_up }
 import ../views/driving { stored }
 
@@ -11,7 +11,7 @@ fn listed(tab: BrowserTab) -> List<Text> { tab.texts(css("tbody .link")) }
 fn save_elsewhere(tab: BrowserTab) {
   var theirs = json.try_decode<Notebook>(stored(tab) else "") else panic("nothing is saved")
   theirs.accept(made_up(:tom, "had", 660, 1720))
-  tab.store(:local, "vowel-lab-notebook", json.encode(theirs), is_heard: false)
+  tab.store(:unsent, "vowel-lab-notebook", json.encode(theirs), is_heard: false)
 }
 
 test "neither Undo nor Redo erases another tab's work, even before this one has heard of it" {
@@ -66,4 +66,38 @@ test "after a save has failed, neither Undo nor Redo erases what another tab sav
     expect listed(tab) == ["heed", "hid", "head"]
       and tab.has_text(role(:alert), "couldn't be saved")
   }
+}
+
+// Opens the page in a browser where a version that saved in `:local` has been used.
+fn open_after_old_version(text: Str) -> BrowserTab {
+  tab = open_blank_tab()
+  tab.store(:local, "vowel-lab-notebook", text)
+  tab.visit("/")
+  tab
+}
+
+fn old_text() -> Text {
+  var old_notebook = Notebook()
+  old_notebook.fill_in([made_up(:tom, "hid", 390, 1990), made_up(:tom, "had", 660, 1720)])
+  json.encode(old_notebook)
+}
+
+test "a notebook from the old area is carried on, and doesn't come back once it's emptied" {
+  set_time_limit(120s)
+  tab = open_after_old_version(old_text())
+  expect listed(tab) == ["hid", "had"] and tab.count(role(:alert)) == 0
+  for key in ["a", "ctrl+z", "ctrl+shift+z"] { tab.press(key) }
+  tab.reload()
+  expect listed(tab) == ["heed", "hid", "had"]
+  tab.click("Start over")
+  tab.click("Remove all")
+  tab.reload()
+  expect tab.count(css(".dot")) == 0 and tab.stored(:local, "vowel-lab-notebook") == old_text()
+}
+
+test "a damaged notebook in the old area is salvaged too" {
+  tab = open_after_old_version(old_text().replace(`"f1":660`, `"f1":0`))
+  expect listed(tab) == ["hid"] and tab.has_text(role(:alert), "damaged")
+  tab.press("a")
+  expect listed(tab) == ["heed", "hid"] and tab.count(role(:alert)) == 0
 }

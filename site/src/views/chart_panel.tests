@@ -1,9 +1,11 @@
 import json
-import test_tabs { BrowserTab, css, open_blank_tab, open_tab, role, wait }
+import test_tabs { BrowserTab, css, open_tab, role, wait }
 import ../results/made_up { made_up }
 import ../results/notebook { Notebook }
 import ../speech/synthesis
-import ./driving { click_moment, number, open_with, readings, stored, window_at, word_of }
+import ./driving {
+  click_moment, number, open_with, open_with_text, readings, stored, window_at, word_of,
+}
 
 with test_tabs
 
@@ -96,9 +98,7 @@ test "a student measures the rest, and then mends one outlier and removes anothe
 }
 
 test "the page still works if what was saved can't be read" {
-  tab = open_blank_tab()
-  tab.store(:local, "vowel-lab-notebook", `{"entries":[[900,{"word":900}]]}`)
-  tab.visit("/")
+  tab = open_with_text(`{"entries":[[900,{"word":900}]]}`)
   tab.click("Accept")
   expect tab.count(css(".dot")) == 1
 }
@@ -110,7 +110,7 @@ test "a measurement that's been given to a clipped or a whispered word isn't sho
   tab.click("Accept")
   expect tab.count(css(".dot")) == 1 and not tab.has_text(css(".outliers"), "damaged")
   edited = (stored(tab) else "").replace(`[0,{"word":0,`, "[{index},\{\"word\":{index},")
-  tab.store(:local, "vowel-lab-notebook", edited)
+  tab.store(:unsent, "vowel-lab-notebook", edited)
   wait(100ms)
   expect tab.texts(css("tbody .link")) == ["heed"] and not tab.has_text(css(".outliers"), "damaged")
   tab.reload()
@@ -120,7 +120,7 @@ test "a measurement that's been given to a clipped or a whispered word isn't sho
   // The student can go on, and the text isn't thrown away.
   tab.click("Accept")
   expect tab.count(css(".dot")) == 1 and not tab.has_text(css(".outliers"), "damaged")
-  expect tab.stored(:local, "vowel-lab-notebook.unread") == edited
+  expect tab.stored(:unsent, "vowel-lab-notebook.unread") == edited
 }
 
 test "the page saves just what measuring the recording gives, for all three speakers" {
@@ -164,7 +164,7 @@ test "one damaged measurement doesn't take the others with it" {
   tab = open_tab("/")
   for key in ["a", "n", "a", "n", "a"] { tab.press(key) }
   damaged = (stored(tab) else "").replace(`"word":1,`, `"word":"one",`)
-  tab.store(:local, "vowel-lab-notebook", damaged)
+  tab.store(:unsent, "vowel-lab-notebook", damaged)
   tab.reload()
   expect tab.texts(css("tbody .link")) == ["heed", "head"]
     and tab.has_text(css(".outliers"), "damaged")
@@ -173,5 +173,5 @@ test "one damaged measurement doesn't take the others with it" {
   tab.reload()
   expect tab.texts(css("tbody .link")) == ["heed", "head", "had"]
     and not tab.has_text(css(".outliers"), "damaged")
-  expect tab.stored(:local, "vowel-lab-notebook.unread") == damaged
+  expect tab.stored(:unsent, "vowel-lab-notebook.unread") == damaged
 }

@@ -1,6 +1,6 @@
 // Helpers for the page tests, which point and read back by moments in the recording.
 import json
-import test_tabs { BrowserTab, css, open_blank_tab }
+import test_tabs { BrowserTab, css, open_tab }
 import ../analysis/measurement { Measurement }
 import ../results/notebook { Notebook }
 import ../speech/phones { Speaker }
@@ -70,14 +70,19 @@ pub fn window_at(tab: BrowserTab) -> Int {
   (tab.attribute(css(".window"), "aria-valuenow") else "").to_int() else panic("there's no window")
 }
 
-pub fn stored(tab: BrowserTab) -> Text? { tab.stored(:local, "vowel-lab-notebook") }
+pub fn stored(tab: BrowserTab) -> Text? { tab.stored(:unsent, "vowel-lab-notebook") }
 
 // Opens the page with these measurements saved from an earlier visit.
 pub fn open_with(entries: [Measurement]) -> BrowserTab {
   var notebook = Notebook()
   notebook.fill_in(entries)
-  tab = open_blank_tab()
-  tab.store(:local, "vowel-lab-notebook", json.encode(notebook))
-  tab.visit("/")
+  open_with_text(json.encode(notebook))
+}
+
+// A test can write to `:unsent` only through a page that's open.
+pub fn open_with_text(text: Str) -> BrowserTab {
+  tab = open_tab("/")
+  tab.store(:unsent, "vowel-lab-notebook", text)
+  tab.reload()
   tab
 }
