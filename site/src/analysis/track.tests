@@ -147,3 +147,10 @@ test "a dropout in a voiced vowel has no pitch, though the frames on both sides 
   expect pitched.has(7040) and pitched.has(8640)
   expect not pitched.any(at => 7680 <= at <= 8000)
 }
+
+test "the release of the d in \"heed\" is a puff with no voice, and is behind no pitch" {
+  heed = script.words[0]
+  pitched = points(usual_track(synthesis.recording(), heed).frames, :pitch)
+  expect pitched.any(point => point.at > heed.nucleus.end)
+  expect pitched.all(point => point.at + 320 <= heed.span.end - 640)
+}
