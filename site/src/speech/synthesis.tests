@@ -47,3 +47,17 @@ test "no place on a chart makes a sound that's too loud" {
   sound = lone_vowel(each(Speaker.all), each(150.0, 1500.0, 7900.0), each(150.0, 1500.0, 7900.0))
   expect sound.all(sample => sample.abs() < 0.61)
 }
+
+test "the synthesizer's voice is on for just the stretch of each word that counts as voiced" {
+  for word in script.words {
+    all = poses.poses(word)
+    voiced = word.voiced_span()
+    for at in word.span.start..word.span.end {
+      next = all.partition_point(pose => pose.at <= at)
+
+      // The voice swells from nothing, so it's still 0 at the stretch's first sample.
+      is_inside = voiced is some(span) and span.start < at < span.end
+      expect (all[next - 1].toward(all[next], at).voice > 0.0) == is_inside
+    }
+  }
+}

@@ -37,12 +37,14 @@ pub fn Word.labels(self) -> List<Label> {
   ]
 }
 
-// Whether the labels say that the voice is on at this sample. It's off in a pause. This is worked
-// out apart from `labels` and `voiced_span`, since the claims about pitch check those against it.
+// Whether the voice is on at this sample. It's off in a pause, and for the last 40 ms of a final
+// stop, which is released with a puff. This is worked out apart from `labels` and `voiced_span`,
+// since the claims about pitch check those against it.
 pub spec fn Word.is_voiced_at(self, at: Int) -> Bool {
   if @delivery == :whispered or at < @span.start or at >= @span.end { return false }
   if at < @nucleus.start { return @syllable.onset.is_voiced }
-  at < @nucleus.end or @syllable.coda.is_voiced
+  if at < @nucleus.end { return true }
+  @syllable.coda.is_voiced and (@syllable.coda.manner != :stop or at < @span.end - 640)
 }
 
 pub spec fn Word.is_voiced_throughout(self, start: Int, end: Int) -> Bool {
