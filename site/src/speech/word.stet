@@ -1,6 +1,9 @@
 // One labeled syllable of the recording: a consonant, a vowel and a consonant.
 import ./phones { Consonant, Speaker, Vowel }
-import ./span { Span }
+import ./span { Span, samples_per_ms }
+
+// A final stop ends in a puff of this length, which has no voice even if the stop does.
+const release_size = 40 * samples_per_ms
 
 // What can go wrong in a recording session. A squeak is a noise in the room, and a misread word is
 // said with another vowel than the one that its label gives.
@@ -54,8 +57,10 @@ pub spec fn Word.is_voiced_throughout(self, start: Int, end: Int) -> Bool {
 // The stretch in which the vocal folds vibrate. A whisper has none.
 pub fn Word.voiced_span(self) -> Span? {
   if @delivery == :whispered { return none }
+  coda = @syllable.coda
+  voice_end = if coda.manner == :stop { @span.end - release_size } else { @span.end }
   Span {
     start: if @syllable.onset.is_voiced { @span.start } else { @nucleus.start },
-    end: if @syllable.coda.is_voiced { @span.end } else { @nucleus.end },
+    end: if coda.is_voiced { max(voice_end, @nucleus.end) } else { @nucleus.end },
   }
 }
