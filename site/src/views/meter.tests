@@ -145,3 +145,15 @@ test "too few formants to fit is refused, and the stepper stops at its limit" {
   expect tab.is_disabled("Fewer formants") and tab.is_disabled("Accept")
   expect advice(tab).starts_with("The tracker can't find three formants here.")
 }
+
+test "when most of a vowel is mistracked, the warning is still on the wrong readings" {
+  tab = open_tab("/")
+  turn = word_of(:tom, "turn")
+  choose(tab, turn)
+  for _ in 0..2 { tab.click("Fewer formants") }
+  expect hertz(readings(tab)[2]) > 2.0 * poses.target(turn).f3
+  expect tab.texts(css(".doubted dt")) == ["F3"]
+  tab.press("left")
+  expect hertz(readings(tab)[2]).is_near(poses.target(turn).f3, 80.0)
+  expect tab.count(css(".doubted")) == 0
+}
