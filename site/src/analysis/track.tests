@@ -153,3 +153,25 @@ test "the release of the d in \"heed\" is a puff with no voice, and is behind no
   expect pitched.any(point => point.at > heed.nucleus.end)
   expect pitched.all(point => point.at + 320 <= heed.span.end - 640)
 }
+
+test "however many formants are fitted, it's the wrong side of a jump that's doubted" {
+  set_time_limit(120s)
+  samples = synthesis.recording()
+  count: FormantCount = each(3..=12)
+  for word in script.words.filter(word => word.delivery == :plain) {
+    (tracked, given) = (track(samples, word, count), poses.target(word))
+    for (quantity, truth) in [
+      (Quantity.f1, given.f1),
+      (Quantity.f2, given.f2),
+      (Quantity.f3, given.f3),
+    ] {
+      has_jump = tracked.jumps.any(jump => jump.quantity == quantity)
+      for point in points(tracked.frames, quantity) {
+        is_doubted = tracked.doubts_at(point.at).has(quantity)
+        ratio = max(F64(point.value), truth) / min(F64(point.value), truth)
+        if ratio < 1.1 or not has_jump { expect not is_doubted }
+        if ratio > 1.5 and has_jump { expect is_doubted }
+      }
+    }
+  }
+}
