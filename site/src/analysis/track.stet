@@ -130,13 +130,14 @@ fn jumps_in(points: [Point], quantity: Quantity) -> List<Jump> {
 }
 
 // The quantities that are probably mistracked in the frame at `at`: they jump somewhere in this
-// word, and here they're a jump away from where they spend most of it.
-pub fn Track.doubts_at(self, at: Size) -> List<Quantity> {
+// word, and here they're a jump away from where they spend most of `usual`. That's the word's track
+// with its speaker's own number of formants, since with another, most of a track may be wrong.
+pub fn Track.doubts_at(self, at: Size, usual: Track) -> List<Quantity> {
   frame = @frames.first_where(frame => frame.at == at) else return []
   Quantity.all.filter(quantity => {
     value = frame.value(quantity) else return false
-    values = @frames.filter_map(other => other.value(quantity)).sorted()
-    @jumps.any(jump => jump.quantity == quantity)
-      and is_jump(quantity, values[values.size / 2], value)
+    values = usual.frames.filter_map(other => other.value(quantity)).sorted()
+    median = values.get(values.size / 2) else return false
+    @jumps.any(jump => jump.quantity == quantity) and is_jump(quantity, median, value)
   })
 }

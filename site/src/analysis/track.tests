@@ -25,14 +25,14 @@ test "a halved pitch is flagged going down and coming back, even across a missin
     == [(240, 118, 59), (640, 58, 114)]
 
   halved = Track { word: script.words[0], frames, jumps }
-  expect frames.map(frame => halved.doubts_at(frame.at).size) == [0, 0, 1, 1, 0, 0, 0]
+  expect frames.map(frame => halved.doubts_at(frame.at, halved).size) == [0, 0, 1, 1, 0, 0, 0]
 }
 
 test "a steady glide isn't flagged, however far it goes" {
   frames = pitch_frames([100, 120, 144, 172, 206])
   jumps = jumps_in(points(frames, :pitch), :pitch)
-  expect jumps.is_empty()
-    and Track { word: script.words[0], frames, jumps }.doubts_at(first_frame).is_empty()
+  glide = Track { word: script.words[0], frames, jumps }
+  expect jumps.is_empty() and glide.doubts_at(first_frame, glide).is_empty()
 }
 
 test "a jump is the same size upward and downward" {
@@ -49,7 +49,8 @@ test "each quantity may change by just its own share" {
 test "the middle of every creak and squeak is doubted, and the middle of no other vowel is" {
   samples = synthesis.recording()
   for word in script.words {
-    doubts = usual_track(samples, word).doubts_at(word.nucleus.middle() / frame_step * frame_step)
+    tracked = usual_track(samples, word)
+    doubts = tracked.doubts_at(word.nucleus.middle() / frame_step * frame_step, tracked)
     match word.delivery {
       :creaky => expect doubts == [:pitch]
       :squeak => expect doubts.has(:f1) or doubts.has(:f2)
@@ -67,7 +68,7 @@ test "inside every plain vowel, the pitch is the synthesizer's, unless it's doub
       expect frame.formants is not none
       found = frame.pitch else panic("a plain vowel has a pitch throughout")
       given = synthesis.pitch_at(word, frame.at)
-      if tracked.doubts_at(frame.at).has(:pitch) {
+      if tracked.doubts_at(frame.at, tracked).has(:pitch) {
         doubted += 1
       } else {
         expect F64(found).is_near(given, given * 0.02)
@@ -159,7 +160,8 @@ test "however many formants are fitted, it's the wrong side of a jump that's dou
   samples = synthesis.recording()
   count: FormantCount = each(3..=12)
   for word in script.words.filter(word => word.delivery == :plain) {
-    (tracked, given) = (track(samples, word, count), poses.target(word))
+    (tracked, usual) = (track(samples, word, count), usual_track(samples, word))
+    given = poses.target(word)
     for (quantity, truth) in [
       (Quantity.f1, given.f1),
       (Quantity.f2, given.f2),
@@ -167,7 +169,7 @@ test "however many formants are fitted, it's the wrong side of a jump that's dou
     ] {
       has_jump = tracked.jumps.any(jump => jump.quantity == quantity)
       for point in points(tracked.frames, quantity) {
-        is_doubted = tracked.doubts_at(point.at).has(quantity)
+        is_doubted = tracked.doubts_at(point.at, usual).has(quantity)
         ratio = max(F64(point.value), truth) / min(F64(point.value), truth)
         if ratio < 1.1 or not has_jump { expect not is_doubted }
         if ratio > 1.5 and has_jump { expect is_doubted }

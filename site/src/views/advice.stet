@@ -14,7 +14,7 @@ pub view Advice() {
         "The tracker can't find three formants here. Move the window, or fit more."
       </span>
       :measured(_) if not bench.doubts.is_empty() => <span class="warning">
-        "A sudden jump in {bench.doubts.map(it => it.label).join(" and ")} is probably a tracking mistake. Move the window clear of the flags."
+        "A sudden jump in {bench.doubts.map(it => it.label).join(" and ")} is probably a tracking mistake. {remedy()}"
       </span>
       :measured(reading) => if outlier_story() is some(story) {
         <span class="warning">{story}</span>
@@ -23,6 +23,15 @@ pub view Advice() {
       }
     }
   </p>
+}
+
+fn remedy() -> Text {
+  usual = bench.word.speaker.formant_count
+  if bench.formant_count == usual or bench.doubts == [:pitch] {
+    "Move the window clear of the flags."
+  } else {
+    "Move the window, or fit {usual} formants."
+  }
 }
 
 // Says what's odd about the reading, if it's the one that's on the chart as an outlier.

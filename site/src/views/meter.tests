@@ -152,7 +152,7 @@ test "when most of a vowel is mistracked, the warning is still on the wrong read
   choose(tab, turn)
   for _ in 0..2 { tab.click("Fewer formants") }
   expect hertz(readings(tab)[2]) > 2.0 * poses.target(turn).f3
-  expect tab.texts(css(".doubted dt")) == ["F3"]
+  expect tab.texts(css(".doubted dt")) == ["F3"] and advice(tab).ends_with("or fit 8 formants.")
   tab.press("left")
   expect hertz(readings(tab)[2]).is_near(poses.target(turn).f3, 80.0)
   expect tab.count(css(".doubted")) == 0

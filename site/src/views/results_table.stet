@@ -85,5 +85,5 @@ view PitchCell(row: Row) {
 fn has_doubtful_pitch(word: Int) -> Bool {
   entry = saved.entries.get(word) else return false
   track = recording.tracks.get(word) else return false
-  track.doubts_at(entry.at()).has(:pitch)
+  track.doubts_at(entry.at(), track).has(:pitch)
 }
