@@ -1,6 +1,6 @@
 import test_tabs { BrowserTab, css, open_tab }
 import ../speech/poses
-import ./driving { edges, opening_x, path_points, word_of }
+import ./driving { click_moment, edges, opening_x, path_points, window_at, word_of }
 
 with test_tabs
 
@@ -95,4 +95,23 @@ test "a touch that's interrupted lets go of the recording" {
   left_at = edges(tab, css(".label", text: "ɪ"))
   tab.point_at(css(".scope"), 200.0, 30.0)
   expect edges(tab, css(".label", text: "ɪ")) == left_at
+}
+
+test "a pinch that starts on the measuring window zooms, and leaves the window where it is" {
+  tab = open_tab("/")
+  (middle, before) = (window_at(tab), edges(tab, css(".chosen-vowel")))
+  x = opening_x(tab, middle)
+  tab.finger_down(css(".scope"), x, 30.0, finger: 1)
+  tab.finger_down(css(".scope"), x + 100.0, 30.0, finger: 2)
+  tab.finger_move(css(".scope"), x + 200.0, 30.0, finger: 2)
+  expect window_at(tab) == middle
+  after = edges(tab, css(".chosen-vowel"))
+  expect (after.1 - after.0).is_near(2.0 * (before.1 - before.0), 2.0)
+}
+
+test "a click just beside the window's middle moves it there" {
+  tab = open_tab("/")
+  next = window_at(tab) + 480
+  click_moment(tab, next)
+  expect window_at(tab) == next
 }
