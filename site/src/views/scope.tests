@@ -115,3 +115,44 @@ test "a click just beside the window's middle moves it there" {
   click_moment(tab, next)
   expect window_at(tab) == next
 }
+
+type Gesture = click | drag | pinch
+
+test "from any part of the window, a gesture does just its own job" {
+  set_time_limit(180s)
+  tab = open_tab("/")
+  tab.set_frame_rate(4)
+  for _ in 0..3 { tab.press("i") }
+  (scope, gesture) = (css(".scope"), each(Gesture.all))
+  for part in [0.05, 0.95, 0.3, 0.7] {
+    (middle, (left, right)) = (window_at(tab), edges(tab, css(".window")))
+    (x, frame) = (left + part * (right - left), (right - left) / 4.0)
+    match gesture {
+      :click => {
+        tab.point_at(scope, x, 30.0)
+        tab.pointer_down()
+        tab.pointer_up()
+        expect F64(window_at(tab) - middle).is_near(640.0 * (part - 0.5), 80.0)
+      }
+      :drag => {
+        tab.point_at(scope, x, 30.0)
+        tab.pointer_down()
+        tab.point_at(scope, x + frame, 30.0)
+        tab.pointer_up()
+        expect window_at(tab) == middle + 160
+      }
+      :pinch => {
+        tab.finger_down(scope, x, 30.0, finger: 1)
+        tab.finger_down(scope, x + 100.0, 30.0, finger: 2)
+        tab.finger_move(scope, x + 125.0, 30.0, finger: 2)
+        tab.finger_up(finger: 2)
+
+        // The finger that's left carries the picture, and doesn't take hold of the window again.
+        tab.finger_move(scope, x - 20.0, 30.0, finger: 1)
+        tab.finger_up(finger: 1)
+        pinched = edges(tab, css(".window"))
+        expect window_at(tab) == middle and (pinched.1 - pinched.0).is_near(5.0 * frame, 2.0)
+      }
+    }
+  }
+}
