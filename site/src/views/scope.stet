@@ -11,28 +11,34 @@ import ./tracks
 pub view Scope() {
   var pointers = gestures.Pointers.new()
 
-  // A drag that starts on the measuring window slides that, and any other moves the picture.
-  var is_sliding = false
+  // A drag that starts on the measuring window slides that, and any other moves the picture. This
+  // is where the window's middle has been dragged to, from 0 to 1 across.
+  var dragged_to: F64? = none
+
+  fn press(event: PointerEvent) {
+    @pointers.press(event)
+    if @pointers.count() > 1 { @dragged_to = none }
+  }
 
   fn move(event: PointerEvent) {
-    if @pointers.move(event) is some(motion) {
-      camera.follow(motion, event.width)
-    } else if @is_sliding {
-      bench.slide_to(moment_under(event))
-    }
+    motion = @pointers.move(event) else return
+    before = @dragged_to else return camera.follow(motion, event.width)
+    place = before + motion.dx / event.width
+    @dragged_to = place
+    bench.slide_to(camera.shown.moment_at(place))
   }
 
   <div
     class="scope"
-    on.pointerdown={if event.button == 0 and not @is_sliding { @pointers.press(event) }}
+    on.pointerdown={if event.button == 0 { press(event) }}
     on.pointermove={move(event)}
     on.pointerup={
       if @pointers.lift(event) { bench.point_at(moment_under(event)) }
-      @is_sliding = false
+      @dragged_to = none
     }
     on.pointercancel={
       @pointers.cancel(event)
-      @is_sliding = false
+      @dragged_to = none
     }
     on.wheel={turn_wheel(event)}
   >
@@ -46,7 +52,10 @@ pub view Scope() {
     }
     <Stretch span={bench.word.nucleus} class="chosen-vowel"></Stretch>
     if bench.window is some(window) {
-      <MeasuringWindow window={window} on.grab={@is_sliding = @pointers.count() == 0}/>
+      <MeasuringWindow
+        window={window}
+        on.grab={@dragged_to = camera.shown.place_of(window.middle())}
+      />
     }
   </div>
 }
