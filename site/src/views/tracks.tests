@@ -117,3 +117,17 @@ test "the frequency scales are level with what they name" {
     expect (label.y + label.height / 2.0).is_near(frame.y + frame.height * (1.0 - part), 1.0)
   }
 }
+
+test "however far in the scope is zoomed, Next flag always shows a flag" {
+  set_time_limit(180s)
+  tab = open_tab("/")
+  wait(4s)
+  for _ in 0..5 { tab.press("i") }
+  expect tab.is_disabled("Zoom in")
+  for _ in 0..tab.count(css(".overview .flagged")) {
+    tab.press("f")
+    expect tab.count(css(".flag")) > 0
+  }
+
+  expect tab.is_visible("“kid”")
+}
