@@ -79,4 +79,10 @@ pub fn go_to_next_flag() {
     else @flagged_words.first()
     else return
   go_to_word(next.index)
+
+  // Up close, the whole word doesn't fit on the screen.
+  jumps = @word_track.jumps
+  if jumps.first() is some(first) and not jumps.any(jump => camera.shown.span.has(jump.at())) {
+    camera.center_on(first.at())
+  }
 }
