@@ -1,5 +1,6 @@
-import test_tabs { css, open_tab, role, wait }
-import ./views/driving { choose, stored, window_at, word_of }
+import test_tabs { becomes_true, css, open_tab, role, wait }
+import ./results/made_up { made_up }
+import ./views/driving { choose, open_with, stored, window_at, word_of }
 
 with test_tabs
 
@@ -108,4 +109,44 @@ test "a session of random clicks and keys never breaks the page" {
   tab = open_tab("/")
   tab.set_frame_rate(4)
   tab.run_random_steps(60)
+}
+
+test "the keyboard can read a flag, and what the number of formants means" {
+  tab = open_tab("/")
+  wait(200ms)
+  tab.focus(css(".flag:first-child"))
+  expect becomes_true(1s, () => tab.count(role(:tooltip), showing: "F1 jumps from 538 to 912") == 1)
+  tab.focus(css(".stepper [data-tip]:first-child"))
+  expect becomes_true(1s, () => tab.count(role(:tooltip), showing: "Tom has 8.") == 1)
+}
+
+test "Space presses an outlier, as it does any button" {
+  stray = made_up(:tom, "turn", 1500, 3000)
+  tab = open_with([stray])
+  tab.press_in(css(".outlier .dot"), "space")
+  expect window_at(tab) == stray.at() and tab.is_visible("Play")
+}
+
+test "the arrow keys move the ruler over the spectrogram" {
+  tab = open_tab("/")
+  for key in ["up", "up", "up", "down"] { tab.press_in(css("canvas"), key) }
+  expect tab.texts(css(".ruler")) == ["1100 Hz at 0.49 s"]
+  frame = tab.bounding_box(css("canvas"))
+  expect tab.bounding_box(css(".ruler")).y.is_near(frame.y + frame.height * 0.78, 1.0)
+  tab.press("right")
+  expect tab.texts(css(".ruler")) == ["1100 Hz at 0.50 s"]
+  tab.focus("Accept")
+  expect tab.count(css(".ruler")) == 0
+}
+
+test "the arrow keys sing their way about the chart, and stop at its edge" {
+  tab = open_tab("/")
+  midpoint = window_at(tab)
+  tab.press_in(css(".plot"), "space")
+  expect tab.texts(css(".sung text")) == ["F1 442, F2 1342"]
+  for key in ["right", "right", "left", "up"] { tab.press(key) }
+  expect tab.texts(css(".sung text")) == ["F1 414, F2 1249"]
+  for _ in 0..12 { tab.press("up") }
+  expect tab.texts(css(".sung text")) == ["F1 223, F2 1249"]
+  expect window_at(tab) == midpoint and tab.is_visible("Play")
 }
