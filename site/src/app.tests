@@ -150,3 +150,10 @@ test "the arrow keys sing their way about the chart, and stop at its edge" {
   expect tab.texts(css(".sung text")) == ["F1 223, F2 1249"]
   expect window_at(tab) == midpoint and tab.is_visible("Play")
 }
+
+test "Tab reaches everything that has a tooltip, except the dots that the table lists" {
+  tab = open_with([made_up(:tom, "heed", 270, 2300), made_up(:tom, "turn", 1500, 3000)])
+  wait(200ms)
+  expect tab.count(css(".flag[data-tip]")) == 2
+  expect tab.count(css(`[data-tip]:not(button, [tabindex="0"], .dot)`)) == 0
+}
