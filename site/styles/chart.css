@@ -64,6 +64,7 @@
 @keyframes land { from { transform: scale(3.5); opacity: 0 } }
 
 .sung { opacity: 0; animation: fade 1.8s ease-in }
+.plot:focus-visible ~ .sung { opacity: 1 }
 .sung circle { fill: var(--mark); fill-opacity: 0.2; stroke: var(--mark) }
 .sung text { fill: var(--foreground); font-size: 12px; text-anchor: middle }
 @keyframes fade { from { opacity: 1 } }

@@ -11,10 +11,22 @@ pub view Chart(speakers: [Speaker], tokens: [Token]) {
   live axes = chart_axes.axes_for(speakers, tokens.map(token => token.spot()))
   var sung: Spot? = none
 
-  fn sing(event: PointerEvent) {
-    spot = @axes.spot_at(event.x * width / event.width, event.y * height / event.height)
+  // Where on the plot that was, which is where the arrow keys go on from.
+  var place = (width / 2.0, height / 2.0)
+
+  fn sing_at(x: F64, y: F64) {
+    spot = @axes.spot_at(x, y)
     player.sing(bench.word.speaker, spot.f1, spot.f2)
     @sung = spot
+    @place = (x, y)
+  }
+
+  fn sing_by_key(event: KeyEvent) {
+    if event.shift or event.ctrl or event.alt or event.meta { return }
+    (dx, dy) = step_for(event.key) else return
+    event.prevent_default()
+    event.stop_propagation()
+    sing_at((@place.0 + dx).clamp(0.0, width), (@place.1 + dy).clamp(0.0, height))
   }
 
   <svg
@@ -29,8 +41,11 @@ pub view Chart(speakers: [Speaker], tokens: [Token]) {
       width={width}
       height={height}
       rx="6"
-      role="presentation"
-      on.click={sing(event)}
+      role="button"
+      tabindex="0"
+      aria-label="Hear a place on the chart, and choose it with the arrow keys"
+      on.click={sing_at(event.x * width / event.width, event.y * height / event.height)}
+      on.keydown={sing_by_key(event)}
     />
     <Grid axes={@axes}/>
     for speaker in speakers { <VowelSpace speaker={speaker} axes={@axes}/> }
@@ -55,6 +70,15 @@ pub view Chart(speakers: [Speaker], tokens: [Token]) {
       </g>
     }
   </svg>
+}
+
+table step_for(key: Str) -> (F64, F64)? {
+  "ArrowLeft" => (-20.0, 0.0)
+  "ArrowRight" => (20.0, 0.0)
+  "ArrowUp" => (0.0, -20.0)
+  "ArrowDown" => (0.0, 20.0)
+  "Enter" or " " => (0.0, 0.0)
+  else => none
 }
 
 view Grid(axes: Axes) {
@@ -122,6 +146,7 @@ view Dot(token: Token, axes: Axes) {
       data-tip={@name}
       on.click={revisit(@word.index)}
       on.keydown.enter={revisit(@word.index)}
+      on.keydown.space.prevent={revisit(@word.index)}
     />
   </g>
 }

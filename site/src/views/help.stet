@@ -36,6 +36,9 @@ pub view Help() {
       <p class="muted">
         "Drag the picture to move along it. Pinch, or turn the wheel with Ctrl held, to zoom. Click an empty part of the chart to hear the vowel that belongs there."
       </p>
+      <p class="muted">
+        "Without a mouse, Tab to the spectrogram and move a ruler with ↑ and ↓, or Tab to the chart and hear it with the arrow keys."
+      </p>
     </div>
     <shortcuts.Sheet commands={commands.all}/>
   </dialog.Dialog>

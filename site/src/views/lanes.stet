@@ -4,6 +4,7 @@ import ../picture/spectrogram { top_hertz }
 import ../picture/waveform
 import ../speech/script
 import ../speech/span { time_text }
+import ../state/bench
 import ../state/camera
 import ../state/recording
 import ../state/saved
@@ -26,6 +27,11 @@ pub view Spectrogram() {
   // Where the mouse is, from 0 to 1 across and down.
   var pointer: (F64, F64)? = none
 
+  // Where the arrow keys have put the ruler, in hertz, while the picture has the focus.
+  var ruled: Int? = none
+
+  fn move_ruler(step: Int) { @ruled = ((@ruled else 1000) + step).clamp(0, top_hertz) }
+
   task repaint {
     restart on camera.shown, camera.sharpness
 
@@ -38,9 +44,21 @@ pub view Spectrogram() {
     on.pointermove={@pointer = (event.x / event.width, event.y / event.height)}
     on.pointerleave={@pointer = none}
   >
-    <canvas id="spectrogram" role="img" aria-label="Spectrogram"></canvas>
+    <canvas
+      id="spectrogram"
+      role="img"
+      tabindex="0"
+      aria-label="Spectrogram"
+      on.keydown.up.prevent={move_ruler(50)}
+      on.keydown.down.prevent={move_ruler(-50)}
+      on.blur={@ruled = none}
+    ></canvas>
     <tracks.FormantDots/>
-    if @pointer is some((across, down)) { <Ruler across={across} down={down}/> }
+    if @ruled is some(hertz) {
+      <Ruler at={bench.focus} down={1.0 - F64(hertz) / F64(top_hertz)}/>
+    } else if @pointer is some((across, down)) {
+      <Ruler at={camera.shown.moment_at(across)} down={down}/>
+    }
     <SliceView/>
     for hertz in 1000..top_hertz by 1000 {
       <span class="scale" style.bottom="{100 * hertz / top_hertz}%">"{hertz / 1000} kHz"</span>
@@ -49,11 +67,11 @@ pub view Spectrogram() {
 }
 
 // Lets a student read a band's frequency by eye, to check the tracker.
-view Ruler(across: F64, down: F64) {
+view Ruler(at: Int, down: F64) {
   live hertz = (F64(top_hertz) * (1.0 - down) / 10.0).round() * 10.0
 
   <div class="ruler" style.top="{100.0 * down}%">
-    <span>"{@hertz.to_fixed(0)} Hz at {time_text(camera.shown.moment_at(across))}"</span>
+    <span>"{@hertz.to_fixed(0)} Hz at {time_text(at)}"</span>
   </div>
 }
 

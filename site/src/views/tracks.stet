@@ -84,6 +84,7 @@ view Flag(jump: Jump) {
     <span
       class="flag"
       role="img"
+      tabindex="0"
       aria-label={@story}
       data-tip={@story}
       style.left="{percent_across(jump.at())}%"
