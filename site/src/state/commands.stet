@@ -41,7 +41,10 @@ pub fn press(event: KeyEvent) {
   claim never uses Storage.set except [change_notebook]
 
   // Space has to go on pressing a button that has the focus.
-  if event.key == " " and document.active_element?.matches("button, input, [role=button]") == true { return }
+  if event.key == " " and document.active_element?.matches("button, input, [role=button]") == true {
+    return
+  }
+
   if command_for(event) is some(command) { run(command) }
 }
 

@@ -73,12 +73,12 @@ pub view Chart(speakers: [Speaker], tokens: [Token]) {
 }
 
 table step_for(key: Str) -> (F64, F64)? {
-  "ArrowLeft" => (-20.0, 0.0)
-  "ArrowRight" => (20.0, 0.0)
-  "ArrowUp" => (0.0, -20.0)
-  "ArrowDown" => (0.0, 20.0)
+  "ArrowLeft"    => (-20.0, 0.0)
+  "ArrowRight"   => (20.0, 0.0)
+  "ArrowUp"      => (0.0, -20.0)
+  "ArrowDown"    => (0.0, 20.0)
   "Enter" or " " => (0.0, 0.0)
-  else => none
+  else           => none
 }
 
 view Grid(axes: Axes) {

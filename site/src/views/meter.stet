@@ -75,7 +75,10 @@ view CountStepper() {
   live count = bench.formant_count
 
   <div class="stepper" role="group" aria-label="Formants to fit">
-    <span tabindex="0" data-tip="How many resonances the tracker fits below 8 kHz, in this word. {bench.word.speaker.label} has {bench.word.speaker.formant_count}.">
+    <span
+      tabindex="0"
+      data-tip="How many resonances the tracker fits below 8 kHz, in this word. {bench.word.speaker.label} has {bench.word.speaker.formant_count}."
+    >
       "Formants to fit"
     </span>
     <IconButton
