@@ -94,6 +94,11 @@ pub fn outcome(samples: [F64], word: Word, at: Int, count: FormantCount) -> Outc
 
 // What a script would do, with nobody looking. Returns none if the vowel is refused.
 pub fn at_midpoint(samples: [F64], word: Word) -> Measurement? {
+  claim match outcome(samples, word, word.nucleus.middle(), word.speaker.formant_count) {
+    :measured(by_hand) => result == by_hand
+    :refused(_) => result is none
+  }
+
   measure(samples, word, word.nucleus.middle(), word.speaker.formant_count) catch _ { return none }
 }
 

@@ -71,7 +71,19 @@ pub fn track(samples: [F64], word: Word, count: FormantCount) -> Track {
       and frame.pitch == reading.pitch_in(samples, word, window_around(frame.at))
   }
 
-  // Each jump in each of the four quantities is among the track's.
+  // A frame inside the vowel has the formants of its own window, just as a measurement there would.
+  claim every frame in result.frames {
+    if word.nucleus.start + 320 <= frame.at <= word.nucleus.end - 320 {
+      frame.formants == reading.formants_in(samples[frame.at - 320..frame.at + 320], count)
+    }
+  }
+
+  // The frames are 10 ms apart, and reach from one end of the word to the other.
+  claim every i, frame in result.frames { 0 <= frame.at - word.span.start - 160 * i < 160 }
+  claim 160 * result.frames.size > word.span.size() - 320
+
+  // Each jump in each of the four quantities is among the track's, and it has no false ones.
+  claim every jump in result.jumps { is_jump(jump.quantity, jump.from.value, jump.to.value) }
   claim every quantity: Quantity {
     every jump in jumps_in(points(result.frames, quantity), quantity) { result.jumps.has(jump) }
   }
