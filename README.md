@@ -15,44 +15,53 @@ It's written in Stet, whose pages are experimental. It has been tried only in Ch
 4. **Measure the rest** takes the chart's remaining vowels at their midpoints, unchecked. Click a ringed outlier to return to its moment and see what went wrong. The recording has squeaks, creaks, whispers, clipped vowels and misread words to find.
 5. Click an empty part of the chart to hear the vowel there.
 
-Measurements stay in the browser, can be undone, and download as CSV. **Help** has a short lesson and the keys.
+Measurements stay in the browser, can be undone, and download as CSV. **Help** has a short lesson and the keys, and all of this can be done without a mouse.
 
 ## The rules that it keeps
 
 **Silent and unvoiced stretches never get a pitch.**
-- Proved: a frame of a track, or a measurement, has a pitch only if each sample of its 40 ms window is in a sound of that word that's labeled as voiced. It has none if the window is all zeros, or is what `is_silent` calls silence. A whispered vowel has no pitch, even in a notebook that's been loaded. Each point of the pitch track is a frame's, and a row of the table has its measurement's pitch.
+- Proved: a frame of a track, or a measurement, has a pitch only if each sample of its 40 ms window is in a sound of that word that's labeled as voiced, and none is in the last 40 ms of a final b, d or g, which is a puff of air. It has none if the window is all zeros, or is what `is_silent` calls silence. A whispered vowel has no pitch, even in a notebook that's been loaded. Each point of the pitch track is a frame's, and a row of the table has its measurement's pitch.
 - Checked by the compiler: nothing calls the pitch finder except the function that consults the labels.
-- Only tested: the level that counts as silence, which consonants are voiced, that the labels agree with the synthesized sound, that the dots and the cells are drawn from those values, and that a voiced vowel does get its true pitch.
+- Only tested: the level that counts as silence, which consonants are voiced, that each word's voiced stretch is just where the synthesizer's voice is on, that the dots and the cells are drawn from those values, and that a voiced vowel does get its true pitch.
 
 **A measurement uses only samples inside the vowel's labeled boundaries, and a vowel that's too short is refused.**
-- Proved: two recordings that agree inside a vowel give the same measurement or the same refusal, whatever is outside it, both by hand and in Measure the rest. A vowel is refused as too short exactly when it's under 50 ms, and otherwise only if the formant finder gives no three formants. A measurement records the window that it used, whose middle is within 5 ms of the chosen moment unless that's within 25 ms of the vowel's edge. A track has formants only where the whole window is inside the vowel.
+- Proved: two recordings that agree inside a vowel give the same measurement or the same refusal, whatever is outside it, both by hand and in Measure the rest. A vowel is refused as too short exactly when it's under 50 ms, and otherwise only if the formant finder gives no three formants. A measurement records the window that it used, whose middle is within 5 ms of the chosen moment unless that's within 25 ms of the vowel's edge. Measure the rest gives what measuring at the midpoint by hand would, with the speaker's own number of formants. A track has formants only where the whole window is inside the vowel, and they come from that window alone.
 - Proved of every notebook: each measurement's window lies inside the labeled vowel of the word that it's filed under, and that vowel lasts at least 50 ms.
-- Checked at run time, which that proof rests on: a measurement is compared with its word's labels as it's added to the notebook, and again as it's loaded. If one doesn't agree, none of the notebook is loaded, and the page says so. The text is kept under `vowel-lab-notebook.unread` at the next save.
+- Checked at run time, which that proof rests on: a measurement is compared with its word's labels as it's added to the notebook, and again as it's loaded. One that doesn't agree is left out, and the page says so. The damaged text is kept under `vowel-lab-notebook.unread` at the next save. That the others are still loaded is only tested.
 - Not checked: a saved measurement isn't measured again on loading, so a figure in hertz that's been edited by hand is believed.
 - Only tested: that the page measures the right recording and word, that every other vowel in it can be measured, and how accurately. At the midpoint of each plain vowel, F1 to F3 are within 0.3 of the speaker's pitch of what the synthesizer was given, which is about 35 Hz for the man and 75 Hz for the child.
 
 **Zoom and sharpness never change a saved measurement.**
 - Checked by the compiler: storage is written only by accept, measure the rest, remove, start over, undo and redo. Those can be set off only from the keyboard, or from the four small views that hold their buttons. So nothing that the toolbar, the scope, the overview or the chart does can write it, and nor can a task outside those views. In turn, those views and the keyboard's accept, undo and redo never work out a new zoom or call the function that sets the sharpness. The function that measures isn't given either.
 - Proved: a key writes storage only if it stands for accept, undo or redo.
-- Only tested: which command each key stands for, that those four views save only when their buttons are pressed, and that looking leaves the reading in hand alone. A page test tries the keys, the buttons, the wheel, a drag, a pinch and the overview, while there's something to accept, to undo and to redo.
+- Only tested: which command each key stands for, that those four views save only when their buttons are pressed, and that looking leaves the reading in hand alone. A page test tries the keys, the buttons, the wheel, a drag, a pinch and the overview, while there's something to accept, to undo and to redo, and a script tries Ctrl-scroll.
 
 Also proved:
 - Accepting or removing one word's measurement leaves the others alone. Filling in the rest replaces none, and adds only those that it's given.
 - Start over empties the notebook only after a yes.
 - Each measurement becomes one point for the chart, under its own word, and the chart's ranges include every point. Drawing them is only tested.
 - The view never leaves the recording.
-- A value that halves or doubles counts as a jump, and a change of up to 10% doesn't. A track lists every jump between neighboring points. Picking those points out in order, the exact thresholds, the flags and the warnings are only tested.
+- A value that halves or doubles counts as a jump, and a change of up to 10% doesn't. A track has a frame every 10 ms through its word, lists every jump between neighboring points, and lists no change that's too small to be one. Picking those points out in order, the exact thresholds, the flags and the warnings are only tested.
 
 The proofs are of calls that return, and don't rule out a panic. Those about keys and Start over rest on Stet's experimental model of a page.
 
-The outliers, the pictures, the table, the CSV, Undo and the sharing between tabs are only tested. Page tests read them back, and compare them with what the synthesizer was given or with made-up measurements. A browser has no lock on its storage, so if two tabs save within a few milliseconds, one change may be lost. No test listens to the playback, and the Ctrl-scroll zoom has none, since the test browser can't send it, though the compiler's check covers it.
+The outliers, the pictures, the table, the CSV, Undo and the sharing between tabs are only tested. Page tests read them back, and compare them with what the synthesizer was given or with made-up measurements. The scripts in test/ drive a real Chromium. One kills it, and finds the measurements again. The other checks the length, rate and level of the sound that's played, though no test listens to it.
 
 ## What the brief left open
 
 - A jump is a change of over 25% in pitch, 30% in F1, 20% in F2 or 15% in F3, from one frame that has a value to the next. Frames are 10 ms apart. Here and for outliers, the percentage is of the smaller value.
 - An outlier is over 30% in F1 or 20% in F2 from the median of that speaker's vowel. Until there are three measurements of it, the textbook value stands in: Peterson and Barney's average for men, scaled up for the woman and the child.
-- A flagged reading gets a warning, but can be accepted, since the student is the judge. A vowel is also refused where three formants can't be found.
+- A reading gets a warning if its track jumps somewhere in the word, and it's a jump away from the word's median, as tracked with the speaker's own number of formants. It can still be accepted, since the student is the judge. A vowel is also refused where three formants can't be found.
 - A word has at most one measurement. The labels can't be edited.
+- The notebook is kept in Stet's `:unsent` area, which outlasts a crash. One that an earlier version saved in `:local` is carried over by the first save. That copy is left as it was, so an earlier version doesn't see later work, and what it saves after that isn't picked up.
+- If a save fails, the page says so and keeps the work on the screen. If another tab saves meanwhile, this one won't save over it, and its own work can only be downloaded.
+
+## Questions for the owner
+
+- **Should a saved measurement be measured again on loading?** Today a figure that's edited in the browser's storage is believed, in the table and the CSV too, though the meter shows the true reading and offers Replace. Measuring again would catch that, but any change to the tracker would then alter or drop honest measurements.
+- **Should the CSV mark a doubtful pitch?** The table marks the 60 Hz in Tom's "hod" as a jump, but the CSV gives it plainly. A new column would change the file's layout.
+- **Should there be a warning where a whole vowel is mistracked?** With a poor number of formants, a track can be wrong without ever jumping. It then has no flag or warning, and shows only as dots that miss the bands, or as an outlier.
+- **Does it matter that two tabs can save at the same instant?** A browser has no lock on its storage, so one change may then be lost. The page saves only on a click or a key, and it took a script to do that in both tabs at once. A record for each word would rule it out, but Undo would have to be rewritten.
 
 ## The code
 
@@ -65,6 +74,6 @@ The outliers, the pictures, the table, the CSV, Undo and the sharing between tab
 | state/ | The vars, and what changes them |
 | views/ | The markup, and most of the page tests |
 
-The first four have no vars or views. To check it all, run `stet prove --thorough` and `stet test --thorough --scripts`, which needs Chromium.
+The first four have no vars or views. To check it all, run `stet prove --thorough` and `stet test --thorough --scripts`, which needs Chromium and Python 3.10 or later.
 
 It uses Stet's look, data_table, gestures, undo, icons, dialog, toasts, tabs, tooltips and shortcuts. It leaves out three parts that might have fit. extra/zoomable scales a finished picture both ways, but here only time zooms, and the spectrogram is worked out again. widgets/range_slider has thumbs that never overlap, which is too coarse for a tenth of a second in three minutes. With extra/panes there would be little to gain, since the chart has a fixed shape and moves under the scope on a narrow screen.
