@@ -60,6 +60,16 @@ pub fn choose(tab: BrowserTab, word: Word) {
   tab.pointer_up()
 }
 
+// Steps the number of formants to fit.
+pub fn fit(tab: BrowserTab, count: Int) {
+  now = tab.texts(css("output"))[0].to_int() else panic("the stepper shows a number")
+  for _ in count..now { tab.click("Fewer formants") }
+  for _ in now..count { tab.click("More formants") }
+}
+
+// The names of the figures that the meter marks.
+pub fn doubted(tab: BrowserTab) -> List<Text> { tab.texts(css(".readings .doubted dt")) }
+
 // F1, F2, F3 and the pitch, as the meter shows them.
 pub fn readings(tab: BrowserTab) -> List<Text> { tab.texts(css(".readings dd")) }
 

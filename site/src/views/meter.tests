@@ -2,7 +2,7 @@ import test_tabs { BrowserTab, css, open_tab, wait }
 import ../speech/poses
 import ../speech/synthesis
 import ./driving {
-  choose, click_moment, edges, hertz, opening_x, readings, stored, window_at, word_of,
+  choose, click_moment, doubted, edges, fit, hertz, opening_x, readings, stored, window_at, word_of,
 }
 
 with test_tabs
@@ -156,4 +156,53 @@ test "when most of a vowel is mistracked, the warning is still on the wrong read
   tab.press("left")
   expect hertz(readings(tab)[2]).is_near(poses.target(turn).f3, 80.0)
   expect tab.count(css(".doubted")) == 0
+}
+
+test "a vowel that's mistracked throughout gets a warning but no flag, and can still be accepted" {
+  tab = open_tab("/")
+  fit(tab, 4)
+  expect window_at(tab) == 7840 and readings(tab) == ["2513 Hz", "3224 Hz", "4635 Hz", "114 Hz"]
+  expect doubted(tab) == ["F1", "F2", "F3"]
+  expect advice(tab)
+    == "F1, F2 and F3 are far from what’s usual in this word, and probably mistracked. To check, fit 8 formants."
+
+  // The only flags are the two on the squeak in "head".
+  wait(200ms)
+  expect tab.count(css(".flag")) == 2
+  tab.click("Accept")
+  expect tab.is_disabled("Accepted") and doubted(tab) == ["F1", "F2", "F3"]
+}
+
+test "a good reading gets no warning, whichever number of formants gave it" {
+  set_time_limit(120s)
+  tab = open_tab("/")
+  for count in [8, 7, 12] {
+    fit(tab, count)
+    expect doubted(tab).is_empty() and advice(tab).starts_with("The window is at 0.49 s.")
+  }
+
+  choose(tab, word_of(:tom, "hawed"))
+  fit(tab, 6)
+  expect readings(tab)[..3] == ["632 Hz", "869 Hz", "2584 Hz"]
+  expect doubted(tab).is_empty() and advice(tab).starts_with("The window is at 5.80 s.")
+}
+
+test "only the formant that's mistracked is doubted, and the advice offers that speaker's number" {
+  tab = open_tab("/")
+  choose(tab, word_of(:ines, "heard"))
+  fit(tab, 5)
+  expect window_at(tab) == 1_198_240 and readings(tab)[..3] == ["693 Hz", "1764 Hz", "4430 Hz"]
+  expect doubted(tab) == ["F3"]
+  expect advice(tab)
+    == "F3 is far from what’s usual in this word, and probably mistracked. To check, fit 7 formants."
+}
+
+test "where only some of the doubted tracks jump, the advice says that of just those" {
+  tab = open_tab("/")
+  choose(tab, word_of(:tom, "fish"))
+  fit(tab, 5)
+  tab.press("left")
+  expect doubted(tab) == ["F1", "F3", "Pitch"]
+  expect advice(tab)
+    == "A sudden jump in Pitch is probably a tracking mistake. F1 and F3 are far from what’s usual in this word, and probably mistracked. To check, fit 8 formants."
 }
