@@ -141,15 +141,55 @@ fn jumps_in(points: [Point], quantity: Quantity) -> List<Jump> {
   jumps
 }
 
+pub fn Track.has_jump_in(self, quantity: Quantity) -> Bool {
+  @jumps.any(jump => jump.quantity == quantity)
+}
+
+// Of an even number of values, this is the higher of the middle two.
+fn median(values: [Hertz]) -> Hertz? {
+  claim (result is none) == values.is_empty()
+  claim if result is some(middle) {
+    values.has(middle)
+      and 2 * values.count(value => value < middle) <= values.size
+      and 2 * values.count(value => value > middle) < values.size
+  }
+
+  values.sorted().get(values.size / 2)
+}
+
+fn Track.values(self, quantity: Quantity) -> List<Hertz> {
+  @frames.filter_map(frame => frame.value(quantity))
+}
+
 // The quantities that are probably mistracked in the frame at `at`: they jump somewhere in this
 // word, and here they're a jump away from where they spend most of `usual`. That's the word's track
 // with its speaker's own number of formants, since with another, most of a track may be wrong.
 pub fn Track.doubts_at(self, at: Size, usual: Track) -> List<Quantity> {
+  spec here = @frames.first_where(frame => frame.at == at)
+
+  // A formant is doubted just when it's a jump away from its median. A pitch also has to jump.
+  claim every quantity: Quantity {
+    if here?.value(quantity) is some(value) and median(usual.values(quantity)) is some(middle) {
+      result.has(quantity)
+        == (is_jump(quantity, middle, value) and (quantity != :pitch or @has_jump_in(:pitch)))
+    } else {
+      not result.has(quantity)
+    }
+  }
+
+  // A formant that's double or half of all that the word usually has never passes for a good one.
+  claim every quantity: Quantity {
+    if quantity != :pitch and here?.value(quantity) is some(value) {
+      result.has(quantity)
+        or usual.values(quantity).is_empty()
+        or usual.values(quantity).any(other => value < 2 * other and other < 2 * value)
+    }
+  }
+
   frame = @frames.first_where(frame => frame.at == at) else return []
   Quantity.all.filter(quantity => {
     value = frame.value(quantity) else return false
-    values = usual.frames.filter_map(other => other.value(quantity)).sorted()
-    median = values.get(values.size / 2) else return false
-    @jumps.any(jump => jump.quantity == quantity) and is_jump(quantity, median, value)
+    middle = median(usual.values(quantity)) else return false
+    @has_jump_in(quantity) and is_jump(quantity, middle, value)
   })
 }

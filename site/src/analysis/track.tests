@@ -155,7 +155,7 @@ test "the release of the d in \"heed\" is a puff with no voice, and is behind no
   expect pitched.all(point => point.at + 320 <= heed.span.end - 640)
 }
 
-test "however many formants are fitted, it's the wrong side of a jump that's doubted" {
+test "however many formants are fitted, a wrong one is doubted and a right one isn't" {
   set_time_limit(120s)
   samples = synthesis.recording()
   count: FormantCount = each(3..=12)
@@ -167,12 +167,11 @@ test "however many formants are fitted, it's the wrong side of a jump that's dou
       (Quantity.f2, given.f2),
       (Quantity.f3, given.f3),
     ] {
-      has_jump = tracked.jumps.any(jump => jump.quantity == quantity)
       for point in points(tracked.frames, quantity) {
         is_doubted = tracked.doubts_at(point.at, usual).has(quantity)
         ratio = max(F64(point.value), truth) / min(F64(point.value), truth)
-        if ratio < 1.1 or not has_jump { expect not is_doubted }
-        if ratio > 1.5 and has_jump { expect is_doubted }
+        if ratio < 1.1 { expect not is_doubted }
+        if ratio > 1.5 { expect is_doubted }
       }
     }
   }
