@@ -161,9 +161,9 @@ fn Track.values(self, quantity: Quantity) -> List<Hertz> {
   @frames.filter_map(frame => frame.value(quantity))
 }
 
-// The quantities that are probably mistracked in the frame at `at`: they jump somewhere in this
-// word, and here they're a jump away from where they spend most of `usual`. That's the word's track
-// with its speaker's own number of formants, since with another, most of a track may be wrong.
+// The quantities that are probably mistracked in the frame at `at`, since they're a jump away from
+// where they spend most of `usual`. That's the word's track with its speaker's own number of
+// formants, since with another, all of a track may be wrong. A voice may glide a long way, though.
 pub fn Track.doubts_at(self, at: Size, usual: Track) -> List<Quantity> {
   spec here = @frames.first_where(frame => frame.at == at)
 
@@ -190,6 +190,6 @@ pub fn Track.doubts_at(self, at: Size, usual: Track) -> List<Quantity> {
   Quantity.all.filter(quantity => {
     value = frame.value(quantity) else return false
     middle = median(usual.values(quantity)) else return false
-    @has_jump_in(quantity) and is_jump(quantity, middle, value)
+    is_jump(quantity, middle, value) and (quantity != :pitch or @has_jump_in(:pitch))
   })
 }

@@ -1,5 +1,6 @@
 // The meter's line of advice: why a vowel is refused, what looks wrong, or what to do next.
 import ../analysis/measurement { Measurement, shortest_vowel_ms }
+import ../analysis/track { Quantity }
 import ../speech/span { time_text }
 import ../state/bench
 import ../state/saved
@@ -13,9 +14,7 @@ pub view Advice() {
       :refused(:too_few_formants) => <span class="danger">
         "The tracker can't find three formants here. Move the window, or fit more."
       </span>
-      :measured(_) if not bench.doubts.is_empty() => <span class="warning">
-        "A sudden jump in {bench.doubts.map(it => it.label).join(" and ")} is probably a tracking mistake. {remedy()}"
-      </span>
+      :measured(_) if not bench.doubts.is_empty() => <span class="warning">{doubts_story()}</span>
       :measured(reading) => if outlier_story() is some(story) {
         <span class="warning">{story}</span>
       } else {
@@ -25,7 +24,30 @@ pub view Advice() {
   </p>
 }
 
-fn remedy() -> Text {
+// A track that's wrong throughout has no jump, and so no flag to move away from.
+fn doubts_story() -> Text {
+  jumping = bench.doubts.filter(quantity => bench.word_track.has_jump_in(quantity))
+  steady = bench.doubts.filter(quantity => not jumping.has(quantity))
+  of_jumps = if jumping.is_empty() {
+    ""
+  } else {
+    "A sudden jump in {names(jumping)} is probably a tracking mistake. "
+  }
+
+  if steady.is_empty() { return of_jumps + remedy_for_jumps() }
+  subject = "{names(steady)} {if steady.size == 1 { "is" } else { "are" }}"
+  remedy = "To check, fit {bench.word.speaker.formant_count} formants."
+  "{of_jumps}{subject} far from what’s usual in this word, and probably mistracked. {remedy}"
+}
+
+// As in "F1, F2 and F3".
+fn names(quantities: [Quantity]) -> Text {
+  labels = quantities.map(quantity => quantity.label)
+  if labels.size < 3 { return labels.join(" and ") }
+  "{labels[..labels.size - 1].join(", ")} and {labels[labels.size - 1]}"
+}
+
+fn remedy_for_jumps() -> Text {
   usual = bench.word.speaker.formant_count
   if bench.formant_count == usual or bench.doubts == [:pitch] {
     "Move the window clear of the flags."
