@@ -1,8 +1,20 @@
-import test_tabs { css, open_tab, wait }
+import test_tabs { BrowserTab, css, open_tab, wait }
 import ../results/made_up { made_up }
-import ./driving { choose, open_with, window_at, word_of }
+import ./driving { choose, fit, open_with, window_at, word_of }
 
 with test_tabs
+
+fn csv_file(tab: BrowserTab) -> List<u8> {
+  tab.click("Download CSV")
+  tab.downloads().last()?.body else panic("nothing was downloaded")
+}
+
+// The CSV's lines, after its header.
+fn csv_lines(tab: BrowserTab) -> List<Text> {
+  csv_file(tab).utf8_lossy().lines()[1..].map(line => "{line}")
+}
+
+fn cells(line: Str) -> List<Text> { line.split(',').list().map(cell => "{cell}") }
 
 test "the table and the CSV list each measurement, in the recording's order" {
   (heed, hid) = (made_up(:tom, "heed", 280, 2250), made_up(:ines, "hid", 900, 2300))
@@ -18,9 +30,9 @@ test "the table and the CSV list each measurement, in the recording's order" {
   tab.click("Download CSV")
   expect tab.downloads()[0].body.starts_with("\u{feff}")
   expect tab.downloads()[0].text().lines() == [
-    "speaker,word,vowel,time_s,length_ms,pitch_hz,f1_hz,f2_hz,f3_hz,outlier",
-    "Tom,heed,i,{heed_time},{heed_ms},120,280,2250,4000,no",
-    "Ines,hid,ɪ,{hid_time},{hid_ms},120,900,2300,4000,yes",
+    "speaker,word,vowel,time_s,length_ms,pitch_hz,f1_hz,f2_hz,f3_hz,outlier,formants_fitted,doubted",
+    "Tom,heed,i,{heed_time},{heed_ms},120,280,2250,4000,no,8,",
+    "Ines,hid,ɪ,{hid_time},{hid_ms},120,900,2300,4000,yes,8,",
   ]
 
   tab.click("Go to Ines’s hid")
@@ -41,8 +53,45 @@ test "a pitch that was measured in a creak is marked" {
   tab.click("Accept")
   choose(tab, word_of(:tom, "hod"))
   tab.click("Accept")
-  wait(200ms)
-  expect tab.texts(css("tbody td:nth-child(7)")) == ["114", "jump 60"]
+  expect tab.texts(css("tbody td:nth-child(7)")) == ["114", "doubted 60"]
+  expect csv_lines(tab)[1] == "Tom,hod,ɑ,4.69,392,60,749,1076,2457,no,8,pitch"
+}
+
+test "doubted formants are marked until their measurement is replaced, and keep their values" {
+  tab = open_tab("/")
+  fit(tab, 4)
+  tab.click("Accept")
+  fit(tab, 8)
+  expect tab.texts(css("tbody td"))[3..7] == ["doubted 2513", "doubted 3224", "doubted 4635", "114"]
+  expect csv_lines(tab) == ["Tom,heed,i,0.49,294,114,2513,3224,4635,yes,4,f1 f2 f3"]
+  expect tab.count(css(".outlier .dot")) == 1
+
+  tab.click("Replace")
+  fit(tab, 4)
+  expect tab.texts(css("tbody td"))[3..7] == ["305", "2209", "2959", "114"]
+  expect csv_lines(tab) == ["Tom,heed,i,0.49,294,114,305,2209,2959,no,8,"]
+}
+
+test "of everyone's midpoints just eleven are doubted, even in a CSV from the moment of opening" {
+  set_time_limit(120s)
+  tab = open_tab("/")
+  tab.click("Everyone")
+  tab.click("Measure the rest")
+  records = csv_lines(tab).map(line => cells(line))
+  expect records.size == 174 and records.all(row => row.size == 12)
+  expect records.filter(row => row[11] != "").map(row => "{row[0]} {row[1]}: {row[11]}") == [
+    "Tom head: f1", "Tom hod: pitch", "Tom bird: pitch", "Tom fish: pitch f1", "Ines hid: f1",
+    "Ines hawed: pitch", "Ines knob: pitch", "Ines net: f2", "Pip set: f2 f3", "Pip bob: pitch",
+    "Pip kid: f2 f3",
+  ]
+  expect records.all(row => ["Tom 8", "Ines 7", "Pip 6"].has("{row[0]} {row[10]}"))
+  expect records.any(row => row[..2] == ["Tom", "bed"] and row[9..] == ["yes", "8", ""])
+
+  // By now every word has been tracked in the background, and just after a reload few have.
+  wait(4s)
+  settled = csv_file(tab)
+  tab.reload()
+  expect csv_file(tab) == settled and csv_lines(tab).map(line => cells(line)) == records
 }
 
 test "starting over asks first, and can be undone" {
