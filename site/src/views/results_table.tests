@@ -1,6 +1,9 @@
 import test_tabs { BrowserTab, css, open_tab, wait }
 import ../results/made_up { made_up }
-import ./driving { choose, fit, open_with, window_at, word_of }
+import ../speech/script
+import ../speech/synthesis
+import ./driving { choose, doubted, fit, open_with, stored, window_at, word_of }
+import ../analysis/measurement
 
 with test_tabs
 
@@ -105,4 +108,49 @@ test "starting over asks first, and can be undone" {
   expect tab.has_text(css(".results"), "There are none yet.")
   tab.click("Undo")
   expect tab.count(css(".dot")) == 1
+}
+
+// The figures that each row of the table marks, as the CSV would list them.
+fn table_marks(tab: BrowserTab) -> List<Text> {
+  columns = [("pitch", 6), ("f1", 3), ("f2", 4), ("f3", 5)]
+  tab.texts(css("tbody td")).chunks(9).map(row => {
+    marked = columns.filter(((_, place)) => row[place].starts_with("doubted "))
+    marked.map(((name, _)) => name).join(" ")
+  })
+}
+
+fn meter_marks(tab: BrowserTab) -> Text {
+  marked = doubted(tab).map(label => label.lower_ascii())
+  ["pitch", "f1", "f2", "f3"].filter(name => marked.has(name)).join(" ")
+}
+
+test "the meter, the table and the CSV doubt the same figures, whatever is being looked at" {
+  set_time_limit(180s)
+
+  // These were saved on an earlier visit, with every number of formants and at several windows.
+  samples = synthesis.recording()
+  words = script.words.filter(word => word.delivery is :creaky | :squeak or word.index % 12 == 0)
+  entries = words.filter_map(word => {
+    at = word.nucleus.middle() + 320 * (word.index % 3 - 1)
+    measurement.measure(samples, word, at, 3 + (word.index + word.index / 12) % 10) catch _ {
+      return none
+    }
+  })
+
+  tab = open_with(entries)
+  tab.set_frame_rate(4)
+  before = (stored(tab), csv_file(tab))
+  listed = csv_lines(tab).map(line => cells(line))
+  expect listed.map(row => row[10]) == entries.map(entry => "{entry.count}")
+  marks = listed.map(row => row[11])
+  expect table_marks(tab) == marks and marks.has("")
+  for name in ["pitch", "f1", "f2", "f3"] { expect marks.any(mark => mark.contains(name)) }
+
+  for i, row in listed {
+    tab.click("Go to {row[0]}’s {row[1]}")
+    expect meter_marks(tab) == marks[i] and tab.is_disabled("Accepted")
+    fit(tab, if entries[i].count < 8 { entries[i].count + 1 } else { entries[i].count - 1 })
+    tab.press(["i", "right", "o"][i % 3])
+    expect table_marks(tab) == marks and (stored(tab), csv_file(tab)) == before
+  }
 }
