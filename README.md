@@ -52,6 +52,7 @@ The outliers, the pictures, the table, the CSV, Undo and the sharing between tab
 - A jump is a change of over 25% in pitch, 30% in F1, 20% in F2 or 15% in F3, from one frame that has a value to the next. Frames are 10 ms apart. Here and for outliers, the percentage is of the smaller value.
 - An outlier is over 30% in F1 or 20% in F2 from the median of that speaker's vowel. Until there are three measurements of it, the textbook value stands in: Peterson and Barney's average for men, scaled up for the woman and the child.
 - F1, F2 or F3 is doubted whenever it's a jump away from the word's median, as tracked with the speaker's own number of formants. A pitch is doubted if it's that far from its median and its track also jumps somewhere in the word. The meter marks each doubted figure, and the advice names it, speaking of a jump only if its track has one. Flags mark only jumps. A doubted reading can still be accepted, since the student is the judge. A vowel is also refused where three formants can't be found.
+- The table puts "doubted" in the cell of each figure that the meter doubts at that measurement's window and number of formants. The CSV's last two columns give that number, as `formants_fitted`, and those figures, as `doubted`: any of `pitch`, `f1`, `f2` and `f3`, in that order, with a space between. A doubted figure keeps its value, and counts for the chart and the outliers. Doubts aren't saved but worked out from the recording, so older measurements have them too.
 - A word has at most one measurement. The labels can't be edited.
 - The notebook is kept in Stet's `:unsent` area, which outlasts a crash. One that an earlier version saved in `:local` is carried over by the first save. That copy is left as it was, so an earlier version doesn't see later work, and what it saves after that isn't picked up.
 - If a save fails, the page says so and keeps the work on the screen. If another tab saves meanwhile, this one won't save over it, and its own work can only be downloaded.
@@ -59,7 +60,6 @@ The outliers, the pictures, the table, the CSV, Undo and the sharing between tab
 ## Questions for the owner
 
 - **Should a saved measurement be measured again on loading?** Today a figure that's edited in the browser's storage is believed, in the table and the CSV too, though the meter shows the true reading and offers Replace. Measuring again would catch that, but any change to the tracker would then alter or drop honest measurements.
-- **Should the CSV mark a doubtful pitch?** The table marks the 60 Hz in Tom's "hod" as a jump, but the CSV gives it plainly. A new column would change the file's layout.
 - **Does it matter that two tabs can save at the same instant?** A browser has no lock on its storage, so one change may then be lost. The page saves only on a click or a key, and it took a script to do that in both tabs at once. A record for each word would rule it out, but Undo would have to be rewritten.
 
 ## The code

@@ -4,7 +4,9 @@ import widgets/toasts
 import widgets/tooltips
 import ./analysis/pitch
 import ./analysis/reading
+import ./analysis/track
 import ./state/commands
+import ./state/recording
 import ./state/saved
 import ./views/chart_panel { ChartPanel }
 import ./views/help { Help }
@@ -45,6 +47,9 @@ claim before saved.clear() { dialog.confirm returned true }
 
 // Every pitch is checked against the labels.
 claim never uses pitch.pitch_of except [reading.pitch_in]
+
+// One function gives the meter, the table and the CSV their doubts.
+claim never uses track.doubts except [recording.doubts_about]
 
 view Page() {
   <div class="lab" on.keydown={commands.press(event)}>

@@ -4,7 +4,7 @@ import ../speech/span { Span, samples_per_ms }
 import ../speech/word { Word }
 import ./formants { FormantCount }
 import ./reading { Formants, Hertz, window_size }
-import ./track { frame_step }
+import ./track { Frame, Quantity, Track, frame_step }
 
 // A vowel of this length always has room for a window that's centered on a frame.
 pub const shortest_vowel_ms = 50
@@ -35,6 +35,12 @@ pub fn Measurement.agrees_with(self, word: Word) -> Bool {
     and @window.end - @window.start == window_size
     and (@window.start + window_size / 2) % frame_step == 0
     and (@pitch is none or word.delivery != :whispered)
+}
+
+// This goes by what the recording has at the measurement's window and number of formants, so a
+// figure that's been edited by hand isn't judged.
+pub fn Measurement.doubts(self, samples: [F64], usual: Track) -> List<Quantity> {
+  track.doubts(track.frame_at(samples, usual.word, @at(), @count), usual)
 }
 
 pub fn is_too_short(vowel: Span) -> Bool { vowel.milliseconds() < shortest_vowel_ms }
@@ -122,4 +128,19 @@ pub proof fn midpoint_uses_only_the_vowel(one: [F64], other: [F64], word: Word) 
   require every i in word.nucleus.start..word.nucleus.end { identical(one[i], other[i]) }
 
   claim at_midpoint(one, word) == at_midpoint(other, word)
+}
+
+// What's doubted of a measurement that was really taken is its own figures.
+pub proof fn doubts_its_own_figures(
+  samples: [F64],
+  usual: Track,
+  at: Int,
+  count: FormantCount,
+  taken: Measurement,
+) {
+  require usual.word.nucleus.end <= samples.size
+  require outcome(samples, usual.word, at, count) == :measured(taken)
+
+  claim taken.doubts(samples, usual)
+    == track.doubts(Frame { at: taken.at(), pitch: taken.pitch, formants: taken.formants }, usual)
 }

@@ -97,7 +97,7 @@ pub fn track(samples: [F64], word: Word, count: FormantCount) -> Track {
   Track { word, frames, jumps: jumps.sorted_by(jump => jump.at()) }
 }
 
-fn frame_at(samples: [F64], word: Word, at: Size, count: FormantCount) -> Frame {
+pub fn frame_at(samples: [F64], word: Word, at: Size, count: FormantCount) -> Frame {
   window = window_around(at)
   formants = if word.nucleus.covers(window) {
     reading.formants_in(samples[window.start..window.end], count)
@@ -161,17 +161,15 @@ fn Track.values(self, quantity: Quantity) -> List<Hertz> {
   @frames.filter_map(frame => frame.value(quantity))
 }
 
-// The quantities that are probably mistracked in the frame at `at`, since they're a jump away from
-// where they spend most of `usual`. That's the word's track with its speaker's own number of
-// formants, since with another, all of a track may be wrong. A voice may glide a long way, though.
-pub fn Track.doubts_at(self, at: Size, usual: Track) -> List<Quantity> {
-  spec here = @frames.first_where(frame => frame.at == at)
-
+// The frame's quantities that are probably mistracked, since they're a jump away from where they
+// spend most of `usual`. That's the word's track with its speaker's own number of formants, since
+// with another, all of a track may be wrong. The pitch is the same with any number.
+pub fn doubts(frame: Frame, usual: Track) -> List<Quantity> {
   // A formant is doubted just when it's a jump away from its median. A pitch also has to jump.
   claim every quantity: Quantity {
-    if here?.value(quantity) is some(value) and median(usual.values(quantity)) is some(middle) {
+    if frame.value(quantity) is some(value) and median(usual.values(quantity)) is some(middle) {
       result.has(quantity)
-        == (is_jump(quantity, middle, value) and (quantity != :pitch or @has_jump_in(:pitch)))
+        == (is_jump(quantity, middle, value) and (quantity != :pitch or usual.has_jump_in(:pitch)))
     } else {
       not result.has(quantity)
     }
@@ -179,17 +177,16 @@ pub fn Track.doubts_at(self, at: Size, usual: Track) -> List<Quantity> {
 
   // A formant that's double or half of all that the word usually has never passes for a good one.
   claim every quantity: Quantity {
-    if quantity != :pitch and here?.value(quantity) is some(value) {
+    if quantity != :pitch and frame.value(quantity) is some(value) {
       result.has(quantity)
         or usual.values(quantity).is_empty()
         or usual.values(quantity).any(other => value < 2 * other and other < 2 * value)
     }
   }
 
-  frame = @frames.first_where(frame => frame.at == at) else return []
   Quantity.all.filter(quantity => {
     value = frame.value(quantity) else return false
     middle = median(usual.values(quantity)) else return false
-    is_jump(quantity, middle, value) and (quantity != :pitch or @has_jump_in(:pitch))
+    is_jump(quantity, middle, value) and (quantity != :pitch or usual.has_jump_in(:pitch))
   })
 }

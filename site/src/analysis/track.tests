@@ -25,14 +25,14 @@ test "a halved pitch is flagged going down and coming back, even across a missin
     == [(240, 118, 59), (640, 58, 114)]
 
   halved = Track { word: script.words[0], frames, jumps }
-  expect frames.map(frame => halved.doubts_at(frame.at, halved).size) == [0, 0, 1, 1, 0, 0, 0]
+  expect frames.map(frame => doubts(frame, halved).size) == [0, 0, 1, 1, 0, 0, 0]
 }
 
 test "a steady glide isn't flagged, however far it goes" {
   frames = pitch_frames([100, 120, 144, 172, 206])
   jumps = jumps_in(points(frames, :pitch), :pitch)
   glide = Track { word: script.words[0], frames, jumps }
-  expect jumps.is_empty() and glide.doubts_at(first_frame, glide).is_empty()
+  expect jumps.is_empty() and doubts(frames[0], glide).is_empty()
 }
 
 test "a jump is the same size upward and downward" {
@@ -50,11 +50,12 @@ test "the middle of every creak and squeak is doubted, and the middle of no othe
   samples = synthesis.recording()
   for word in script.words {
     tracked = usual_track(samples, word)
-    doubts = tracked.doubts_at(word.nucleus.middle() / frame_step * frame_step, tracked)
+    middle = word.nucleus.middle() / frame_step * frame_step
+    doubted = doubts(frame_at(samples, word, middle, word.speaker.formant_count), tracked)
     match word.delivery {
-      :creaky => expect doubts == [:pitch]
-      :squeak => expect doubts.has(:f1) or doubts.has(:f2)
-      else => expect doubts.is_empty()
+      :creaky => expect doubted == [:pitch]
+      :squeak => expect doubted.has(:f1) or doubted.has(:f2)
+      else => expect doubted.is_empty()
     }
   }
 }
@@ -68,7 +69,7 @@ test "inside every plain vowel, the pitch is the synthesizer's, unless it's doub
       expect frame.formants is not none
       found = frame.pitch else panic("a plain vowel has a pitch throughout")
       given = synthesis.pitch_at(word, frame.at)
-      if tracked.doubts_at(frame.at, tracked).has(:pitch) {
+      if doubts(frame, tracked).has(:pitch) {
         doubted += 1
       } else {
         expect F64(found).is_near(given, given * 0.02)
@@ -167,9 +168,10 @@ test "however many formants are fitted, a wrong one is doubted and a right one i
       (Quantity.f2, given.f2),
       (Quantity.f3, given.f3),
     ] {
-      for point in points(tracked.frames, quantity) {
-        is_doubted = tracked.doubts_at(point.at, usual).has(quantity)
-        ratio = max(F64(point.value), truth) / min(F64(point.value), truth)
+      for frame in tracked.frames {
+        value = F64(frame.value(quantity) else continue)
+        is_doubted = doubts(frame, usual).has(quantity)
+        ratio = max(value, truth) / min(value, truth)
         if ratio < 1.1 { expect not is_doubted }
         if ratio > 1.5 { expect is_doubted }
       }

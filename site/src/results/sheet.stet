@@ -1,6 +1,8 @@
 // The measurements as rows, for the table and for a spreadsheet.
 import csv
 import fields
+import ../analysis/measurement { Measurement }
+import ../analysis/track { Quantity }
 import ../speech/span { seconds }
 import ./vowel_space { Token }
 
@@ -44,13 +46,14 @@ pub fn row_of(token: Token) -> Row {
 }
 
 // A vowel with no pitch gets an empty cell, since a zero would be averaged in.
-pub fn to_csv(rows: [Row]) -> Text {
+pub fn to_csv(tokens: [Token], doubts_about: fn(Measurement) -> List<Quantity>) -> Text {
   var writer = csv.Writer.for_people(',')
   writer.write_row([
     "speaker", "word", "vowel", "time_s", "length_ms", "pitch_hz", "f1_hz", "f2_hz", "f3_hz",
-    "outlier",
+    "outlier", "formants_fitted", "doubted",
   ])
-  for row in rows {
+  for token in tokens {
+    row = row_of(token)
     pitch = row.pitch.map(hertz => "{hertz}") else ""
     writer.write_row([
       row.speaker,
@@ -63,6 +66,8 @@ pub fn to_csv(rows: [Row]) -> Text {
       "{row.f2}",
       "{row.f3}",
       if row.is_outlier { "yes" } else { "no" },
+      "{token.measurement.count}",
+      doubts_about(token.measurement).map(quantity => quantity.name).join(" "),
     ])
   }
 

@@ -18,15 +18,9 @@ pub live word: Word = script.words[@word_index]
 pub live window = measurement.window_near(@word.nucleus, @cursor)
 pub live focus: Int = @window?.middle() else @word.nucleus.middle()
 pub live word_track = track.track(recording.samples, @word, @formant_count)
-live usual_track = track.track(recording.samples, @word, @word.speaker.formant_count)
 pub live outcome = measurement.outcome(recording.samples, @word, @cursor, @formant_count)
 pub live found: Measurement? = if @outcome is :measured(reading) { reading } else { none }
-
-pub live doubts = if @window is some(window) {
-  @word_track.doubts_at(window.middle(), @usual_track)
-} else {
-  []
-}
+pub live doubts = if @found is some(found) { recording.doubts_about(found) } else { [] }
 
 pub live accepted: Measurement? = saved.entries.get(@word_index)
 pub live can_accept = @found is not none and @found != @accepted

@@ -1,5 +1,6 @@
 // The sound, which is made once as the page opens, and its tracks.
-import ../analysis/track { Track }
+import ../analysis/measurement { Measurement }
+import ../analysis/track { Quantity, Track }
 import ../speech/script
 import ../speech/synthesis
 import ../speech/word { Word }
@@ -13,9 +14,17 @@ pub var tracks = Map<Int, Track>()
 // Tracking it all takes a second or so, so it's done a word at a time, nearest to the view first.
 task track_words {
   while next_untracked() is some(word) {
-    @tracks[word.index] = track.track(@samples, word, word.speaker.formant_count)
+    @tracks[word.index] = usual_track(word)
     _ = await Window.next_frame()
   }
+}
+
+fn usual_track(word: Word) -> Track { track.track(@samples, word, word.speaker.formant_count) }
+
+// A word that the task hasn't reached is tracked here, so the answer is the same at any moment.
+pub fn doubts_about(entry: Measurement) -> List<Quantity> {
+  if @tracks.get(entry.word) is some(usual) { return entry.doubts(@samples, usual) }
+  entry.doubts(@samples, usual_track(script.words[entry.word]))
 }
 
 fn next_untracked() -> Word? {

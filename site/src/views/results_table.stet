@@ -1,7 +1,7 @@
 // Every accepted measurement, in a table that can be sorted and downloaded.
 import browser
 import icons { Icon }
-import extra/data_table { DataTable, column }
+import extra/data_table { column }
 import widgets/dialog
 import ../picture/viewport
 import ../results/sheet { Row }
@@ -19,7 +19,10 @@ action ask_to_clear() {
   if await dialog.confirm(question, accept: "Remove all", is_destructive: true) { saved.clear() }
 }
 
-fn download() { Files.download(File([sheet.to_csv(@rows)], "vowels.csv")) }
+fn download() {
+  text = sheet.to_csv(saved.tokens, entry => recording.doubts_about(entry))
+  Files.download(File([text], "vowels.csv"))
+}
 
 pub view ResultsTable() {
   live columns = [
@@ -38,27 +41,23 @@ pub view ResultsTable() {
 
   <section class="results">
     <h2>"Your measurements"</h2>
-    <DataTable
-      table={@table}
-      label="Measurements"
-      cards={false}
-      empty="There are none yet. Those that you accept are kept in this browser."
-    >
-      view cell(row, field) {
-        match field {
-          "word" => <WordCell row={row}/>
-          "seconds" => "{row.seconds.to_fixed(2)}"
-          "pitch" => <PitchCell row={row}/>
-          else => "{@table.cell_text(row, field)}"
-        }
-      }
-      view buttons() {
+    <div class="stack">
+      <data_table.Toolbar table={@table}>
         <button disabled={@rows.is_empty()} on.click={download()}>
           <Icon name={icons.download}/>"Download CSV"
         </button>
         <StartOver/>
-      }
-    </DataTable>
+      </data_table.Toolbar>
+      <data_table.Table
+        table={@table}
+        label="Measurements"
+        cards={false}
+        empty="There are none yet. Those that you accept are kept in this browser."
+      >
+        view row(index, row) { <MarkedRow table={@table} index={index} shown={row}/> }
+      </data_table.Table>
+      <data_table.Footer table={@table}/>
+    </div>
   </section>
 }
 
@@ -69,21 +68,30 @@ view StartOver() {
   <button class="ghost" disabled={@rows.is_empty()} on.click={ask_to_clear()}>"Start over"</button>
 }
 
+// Doubts may need their word tracked, so they're worked out once, and only for the rows on show.
+view MarkedRow(table: data_table.table<Row>, index: Size, shown: data_table.Row<Row>) {
+  live entry = saved.entries.get(shown.record.index)
+  live doubts = if @entry is some(entry) { recording.doubts_about(entry) } else { [] }
+
+  <data_table.TableRow table={table} index={index} row={shown}>
+    view cell(row, field) {
+      if @doubts.any(quantity => quantity.name == field) {
+        <span class="badge warning">"doubted"</span>
+        " "
+      }
+      match field {
+        "word" => <WordCell row={row}/>
+        "seconds" => "{row.seconds.to_fixed(2)}"
+        "pitch" if row.pitch is none => "none"
+        else => "{table.cell_text(row, field)}"
+      }
+    }
+  </data_table.TableRow>
+}
+
 view WordCell(row: Row) {
   <button class="link" aria-label="Go to {row.speaker}’s {row.word}" on.click={revisit(row.index)}>
     {row.word}
   </button>
   if row.is_outlier { " " <span class="badge warning">"outlier"</span> }
-}
-
-// The chart shows up a mistracked formant, but not a mistracked pitch, so that's marked here.
-view PitchCell(row: Row) {
-  if has_doubtful_pitch(row.index) { <span class="badge warning">"jump"</span> " " }
-  if row.pitch is some(pitch) { "{pitch}" } else { "none" }
-}
-
-fn has_doubtful_pitch(word: Int) -> Bool {
-  entry = saved.entries.get(word) else return false
-  track = recording.tracks.get(word) else return false
-  track.doubts_at(entry.at(), track).has(:pitch)
 }

@@ -131,7 +131,7 @@ test "the meter, the table and the CSV doubt the same figures, whatever is being
   samples = synthesis.recording()
   words = script.words.filter(word => word.delivery is :creaky | :squeak or word.index % 12 == 0)
   entries = words.filter_map(word => {
-    at = word.nucleus.middle() + 320 * (word.index % 3 - 1)
+    at = word.nucleus.middle() + 160 * (word.index % 3 - 1)
     measurement.measure(samples, word, at, 3 + (word.index + word.index / 12) % 10) catch _ {
       return none
     }
