@@ -1,6 +1,7 @@
 // What the keyboard can do. The help sheet is drawn from the same table.
 import browser
 import widgets/shortcuts { Keys }
+import ../analysis/track
 import ../picture/viewport
 import ./bench
 import ./camera
@@ -75,6 +76,7 @@ fn run(command: Command) {
 fn change_notebook(command: Command) {
   claim never uses viewport.Viewport.new
   claim never uses camera.set_sharpness
+  claim never uses track.doubts
 
   match command {
     :accept => bench.accept()

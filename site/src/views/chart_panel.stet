@@ -4,6 +4,7 @@ import widgets/tabs
 import widgets/toasts
 import ../picture/viewport
 import ../analysis/measurement
+import ../analysis/track
 import ../results/vowel_space { Token }
 import ../speech/phones { Speaker }
 import ../speech/script
@@ -77,6 +78,9 @@ pub view ChartPanel() {
 view MeasureTheRest() {
   claim never uses viewport.Viewport.new
   claim never uses camera.set_sharpness
+
+  // A doubted vowel is measured and counted like any other.
+  claim never uses track.doubts
 
   <button class="small" disabled={@tokens.size == @measurable} on.click={measure_the_rest()}>
     <Icon name={icons.wand_sparkles}/>"Measure the rest"

@@ -45,6 +45,9 @@ view Verdict() {
   claim never uses viewport.Viewport.new
   claim never uses camera.set_sharpness
 
+  // A doubt never stands in the way of accepting.
+  claim never uses track.doubts
+
   <div class="verdict">
     <button class="primary" disabled={not bench.can_accept} on.click={bench.accept()}>
       <Icon name={icons.check}/>
