@@ -1,6 +1,6 @@
 // What's in sight, and what's covered, in windows of several sizes.
 import test_tabs { BrowserTab, css, open_tab }
-import ./driving { fit }
+import ./driving { choose, fit, word_of }
 
 with test_tabs
 
@@ -20,4 +20,23 @@ test "on a laptop, a warning, Accept and the whole scope are in view together" {
   expect shows_unscrolled(tab, 680, [
     ".scope", ".readings", ".verdict .primary", ".advice .warning",
   ])
+}
+
+test "from a laptop up, the scope and the meter fit the window, even with the longest advice" {
+  set_time_limit(120s)
+  tab = open_tab("/")
+  choose(tab, word_of(:tom, "fish"))
+  fit(tab, 5)
+  tab.press("left")
+  tab.click("Accept")
+  expect tab.has_text(css(".advice"), "sudden jump") and tab.has_text(css(".advice"), "far from")
+  for width in [1366, 1536, 1920, 2560] {
+    for height in [680, 700, 720, 743, 744, 768, 900, 1080, 1440] {
+      tab.resize(width, height)
+      expect shows_unscrolled(tab, height, [".scope", ".meter"])
+
+      // The room isn't found by squeezing the formants' bands together.
+      expect tab.bounding_box(css(".spectrogram")).height >= 170.0
+    }
+  }
 }
