@@ -5,6 +5,7 @@
 @import "./styles/meter.css";
 @import "./styles/chart.css";
 @import "./styles/narrow.css";
+@import "./styles/short.css";
 
 @palette { color: #1f6f78; gray: warm }
 
