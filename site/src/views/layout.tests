@@ -1,5 +1,5 @@
 // What's in sight, and what's covered, in windows of several sizes.
-import test_tabs { BrowserTab, css, open_tab }
+import test_tabs { BrowserTab, css, open_tab, wait }
 import ./driving { choose, fit, word_of }
 
 with test_tabs
@@ -39,4 +39,18 @@ test "from a laptop up, the scope and the meter fit the window, even with the lo
       expect tab.bounding_box(css(".spectrogram")).height >= 170.0
     }
   }
+}
+
+fn notices_cover(tab: BrowserTab, selector: Str) -> Bool {
+  boxes = tab.bounding_boxes(css(selector))
+  tab.bounding_boxes(css(".toast")).any(notice => boxes.any(box => box.overlaps(notice)))
+}
+
+test "the notices that say to look over the outliers cover none of their buttons" {
+  tab = open_tab("/")
+  tab.resize(1400, 900)
+  for control in ["Measure the rest", "Everyone", "Measure the rest"] { tab.click(control) }
+  wait(500ms)
+  expect tab.count(css(".toast")) == 2 and tab.count(css(".outliers button")) == 9
+  expect not notices_cover(tab, ".outliers button")
 }
