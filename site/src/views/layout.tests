@@ -1,5 +1,5 @@
 // What's in sight, and what's covered, in windows of several sizes.
-import test_tabs { BrowserTab, css, open_tab, wait }
+import test_tabs { BrowserTab, css, open_tab, role, wait }
 import ./driving { choose, fit, word_of }
 
 with test_tabs
@@ -53,4 +53,38 @@ test "the notices that say to look over the outliers cover none of their buttons
   wait(500ms)
   expect tab.count(css(".toast")) == 2 and tab.count(css(".outliers button")) == 9
   expect not notices_cover(tab, ".outliers button")
+}
+
+test "in a window of any size, as many notices as can show leave the outliers and the meter clear" {
+  set_time_limit(120s)
+  tab = open_tab("/")
+  tab.set_frame_rate(4)
+  for speaker in ["Tom", "Ines", "Everyone"] {
+    tab.click(role(:tab, speaker))
+    tab.click("Measure the rest")
+  }
+
+  wait(500ms)
+  expect tab.count(css(".toast")) == 3
+
+  // Beside the scope, it doesn't matter how far the page is scrolled.
+  for (width, height) in [(1056, 800), (1366, 680), (1400, 900), (1920, 1080), (2560, 1440)] {
+    tab.resize(width, height)
+    left = tab.bounding_box(css(".chart-panel")).x
+    expect tab.bounding_boxes(css(".toast")).all(box => 0.0 <= box.x and box.x + box.width <= left)
+    expect not notices_cover(tab, ".meter")
+  }
+
+  // Under it, the student has scrolled down to the outliers.
+  for (width, height) in [(1000, 700), (760, 1000), (390, 800), (360, 640)] {
+    tab.resize(width, height)
+    tab.scroll_by(css("html"), 0.0, bottom(tab, ".outliers") - F64(height))
+    expect bottom(tab, ".outliers").is_near(F64(height), 1.0)
+    expect not notices_cover(tab, ".outliers button")
+  }
+}
+
+fn bottom(tab: BrowserTab, selector: Str) -> F64 {
+  box = tab.bounding_box(css(selector))
+  box.y + box.height
 }
