@@ -2,6 +2,9 @@
 
 .lab { max-width: 110rem; margin-inline: auto; padding: 0.75rem 1.25rem 3rem }
 
+/* Notices go above the scope. Below, they would cover the outliers on one side or the meter on the other. */
+.toasts { --toasts-inset: 0 auto auto 17.5rem }
+
 .masthead { display: flex; align-items: baseline; gap: 1rem; margin-bottom: 0.5rem }
 .masthead h1 { font-size: 1.75rem; white-space: nowrap }
 .masthead p { color: var(--muted-foreground) }

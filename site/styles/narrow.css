@@ -1,6 +1,7 @@
 /* On a tablet the chart goes under the scope, and on a phone the meter is stacked too. */
 
 @media (width < 66rem) {
+  .toasts { --toasts-inset: 0 auto auto 0.75rem }
   main { grid-template-columns: minmax(0, 1fr) }
   .masthead p { display: none }
   .spectrogram { height: clamp(12rem, 30vh, 22rem) }
