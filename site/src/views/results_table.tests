@@ -154,3 +154,15 @@ test "the meter, the table and the CSV doubt the same figures, whatever is being
     expect table_marks(tab) == marks and (stored(tab), csv_file(tab)) == before
   }
 }
+
+test "a mark stays with its figure as the table is paged and sorted" {
+  set_time_limit(120s)
+  tab = open_tab("/")
+  tab.click("Measure the rest")
+  listed = csv_lines(tab).map(line => cells(line))
+  tab.click("Page 2")
+  expect table_marks(tab) == listed[25..50].map(row => row[11]) and table_marks(tab).has("pitch f1")
+  tab.click("Page 1")
+  tab.click("Pitch (Hz)")
+  expect table_marks(tab)[..4] == ["pitch", "pitch", "pitch f1", ""]
+}
