@@ -11,7 +11,7 @@ It's written in Stet, whose pages are experimental. It has been tried only in Ch
 
 1. Click a vowel where its dark bands are steady, or drag the teal window there. Check that the colored dots sit on the bands, and press **Accept**.
 2. Drag, pinch or Ctrl-scroll to move and zoom. **Sharp timing** shows the voice's pulses, and **Sharp frequency** its harmonics.
-3. An orange flag marks a sudden jump in a track. Move the window clear of it, or fit another number of formants.
+3. An orange flag marks a sudden jump in a track. Move the window clear of it, or fit another number of formants. The meter marks any figure that it doubts, with or without a flag, and so do the table and the CSV.
 4. **Measure the rest** takes the chart's remaining vowels at their midpoints, unchecked. Click a ringed outlier to return to its moment and see what went wrong. The recording has squeaks, creaks, whispers, clipped vowels and misread words to find.
 5. Click an empty part of the chart to hear the vowel there.
 
@@ -28,7 +28,6 @@ Measurements stay in the browser, can be undone, and download as CSV. **Help** h
 - Proved: two recordings that agree inside a vowel give the same measurement or the same refusal, whatever is outside it, both by hand and in Measure the rest. A vowel is refused as too short exactly when it's under 50 ms, and otherwise only if the formant finder gives no three formants. A measurement records the window that it used, whose middle is within 5 ms of the chosen moment unless that's within 25 ms of the vowel's edge. Measure the rest gives what measuring at the midpoint by hand would, with the speaker's own number of formants. A track has formants only where the whole window is inside the vowel, and they come from that window alone.
 - Proved of every notebook: each measurement's window lies inside the labeled vowel of the word that it's filed under, and that vowel lasts at least 50 ms.
 - Checked at run time, which that proof rests on: a measurement is compared with its word's labels as it's added to the notebook, and again as it's loaded. One that doesn't agree is left out, and the page says so. The damaged text is kept under `vowel-lab-notebook.unread` at the next save. That the others are still loaded is only tested.
-- Not checked: a saved measurement isn't measured again on loading, so a figure in hertz that's been edited by hand is believed.
 - Only tested: that the page measures the right recording and word, that every other vowel in it can be measured, and how accurately. At the midpoint of each plain vowel, F1 to F3 are within 0.3 of the speaker's pitch of what the synthesizer was given, which is about 35 Hz for the man and 75 Hz for the child.
 
 **Zoom and sharpness never change a saved measurement.**
@@ -36,16 +35,25 @@ Measurements stay in the browser, can be undone, and download as CSV. **Help** h
 - Proved: a key writes storage only if it stands for accept, undo or redo.
 - Only tested: which command each key stands for, that those four views save only when their buttons are pressed, and that looking leaves the reading in hand alone. A page test tries the keys, the buttons, the wheel, a drag, a pinch and the overview, while there's something to accept, to undo and to redo, and a script tries Ctrl-scroll.
 
+**The meter, the table and the CSV doubt the same figures of a measurement, whatever is being looked at.**
+- Proved: a formant is doubted exactly when it's a jump away from the median of the track that it's judged by, and a pitch only if that track's pitch also jumps. A formant that's at least double or at most half of each of that track's values is always doubted, if it has any. What's judged of a measurement that was really taken is its own figures.
+- Checked by the compiler: only one function on the page works out doubts. It takes just the measurement.
+- Only tested: collecting a track's values and finding whether it jumps, that the track is that word's with the speaker's own number of formants, that the marks and the CSV's cells are drawn from that function's answer, and that they're complete as the page opens. In every frame of every plain vowel, with any number of formants, one that's over 50% from what the synthesizer was given is doubted, and one that's within 10% isn't.
+
+**A doubt never changes, drops or refuses a measurement.**
+- Checked by the compiler: Accept, Remove, Measure the rest and the keyboard's accept, undo and redo never ask for a doubt.
+- Only tested: that a doubted figure is on the chart, among the outliers and in the CSV like any other.
+
 Also proved:
 - Accepting or removing one word's measurement leaves the others alone. Filling in the rest replaces none, and adds only those that it's given.
 - Start over empties the notebook only after a yes.
 - Each measurement becomes one point for the chart, under its own word, and the chart's ranges include every point. Drawing them is only tested.
 - The view never leaves the recording.
-- A value that halves or doubles counts as a jump, and a change of up to 10% doesn't. A track has a frame every 10 ms through its word, lists every jump between neighboring points, and lists no change that's too small to be one. Picking those points out in order, the exact thresholds, the flags and the warnings are only tested.
+- A value that halves or doubles counts as a jump, and a change of up to 10% doesn't. A track has a frame every 10 ms through its word, lists every jump between neighboring points, and lists no change that's too small to be one. Picking those points out in order, the exact thresholds, the flags and the advice are only tested.
 
 The proofs are of calls that return, and don't rule out a panic. Those about keys and Start over rest on Stet's experimental model of a page.
 
-The outliers, the pictures, the table, the CSV, Undo and the sharing between tabs are only tested. Page tests read them back, and compare them with what the synthesizer was given or with made-up measurements. The scripts in test/ drive a real Chromium. One kills it, and finds the measurements again. The other checks the length, rate and level of the sound that's played, though no test listens to it.
+The outliers, the pictures, the layout, the table, the CSV, Undo and the sharing between tabs are only tested. Page tests read them back, and compare them with what the synthesizer was given or with made-up measurements. The scripts in test/ drive a real Chromium. One kills it, and finds the measurements again. The other checks the length, rate and level of the sound that's played, though no test listens to it.
 
 ## What the brief left open
 
@@ -54,13 +62,16 @@ The outliers, the pictures, the table, the CSV, Undo and the sharing between tab
 - F1, F2 or F3 is doubted whenever it's a jump away from the word's median, as tracked with the speaker's own number of formants. A pitch is doubted if it's that far from its median and its track also jumps somewhere in the word. The meter marks each doubted figure, and the advice names it, speaking of a jump only if its track has one. Flags mark only jumps. A doubted reading can still be accepted, since the student is the judge. A vowel is also refused where three formants can't be found.
 - The table puts "doubted" in the cell of each figure that the meter doubts at that measurement's window and number of formants. The CSV's last two columns give that number, as `formants_fitted`, and those figures, as `doubted`: any of `pitch`, `f1`, `f2` and `f3`, in that order, with a space between. A doubted figure keeps its value, and counts for the chart and the outliers. Doubts aren't saved but worked out from the recording, so older measurements have them too.
 - A word has at most one measurement. The labels can't be edited.
+- In a window of 1366 by 680 or more, the whole scope, the readings, Accept and the advice are in view as the page opens.
+- Notices show at the top of the window, on the scope's side, clear of the outliers' buttons.
 - The notebook is kept in Stet's `:unsent` area, which outlasts a crash. One that an earlier version saved in `:local` is carried over by the first save. That copy is left as it was, so an earlier version doesn't see later work, and what it saves after that isn't picked up.
 - If a save fails, the page says so and keeps the work on the screen. If another tab saves meanwhile, this one won't save over it, and its own work can only be downloaded.
 
-## Questions for the owner
+## Limits
 
-- **Should a saved measurement be measured again on loading?** Today a figure that's edited in the browser's storage is believed, in the table and the CSV too, though the meter shows the true reading and offers Replace. Measuring again would catch that, but any change to the tracker would then alter or drop honest measurements.
-- **Does it matter that two tabs can save at the same instant?** A browser has no lock on its storage, so one change may then be lost. The page saves only on a click or a key, and it took a script to do that in both tabs at once. A record for each word would rule it out, but Undo would have to be rewritten.
+- Loading doesn't measure again, so a figure that's edited by hand in the browser's storage is believed, in the table and the CSV too. Its marks are those of the true reading at that window, which the meter shows, with an offer to Replace.
+- Two tabs that save at the very same instant may lose one change, since a browser has no lock on its storage.
+- In a window under 1056 pixels wide the page is one column, so anything that's scrolled to the very top passes under a notice, for the five seconds that it shows.
 
 ## The code
 

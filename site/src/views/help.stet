@@ -30,6 +30,10 @@ pub view Help() {
         " marks a jump that’s too sudden for a tongue or a voice. Move the window away from it, or fit another number of formants."
       </p>
       <p>
+        <b>"A doubted figure"</b>
+        " is far from what’s usual in its word, with or without a flag. You can accept it, and it stays marked in the table and the CSV."
+      </p>
+      <p>
         <b>"This session didn’t go perfectly."</b>
         " A chair squeaks, voices creak, and each speaker whispers one word and misreads another. Can you find them all?"
       </p>
