@@ -38,7 +38,7 @@ Measurements stay in the browser, can be undone, and download as CSV. **Help** h
 **The meter, the table and the CSV doubt the same figures of a measurement, whatever is being looked at.**
 - Proved: a formant is doubted exactly when it's a jump away from the median of the track that it's judged by, and a pitch only if that track's pitch also jumps. A formant that's at least double or at most half of each of that track's values is always doubted, if it has any. What's judged of a measurement that was really taken is its own figures.
 - Checked by the compiler: only one function on the page works out doubts. It takes just the measurement.
-- Only tested: collecting a track's values and finding whether it jumps, that the track is that word's with the speaker's own number of formants, that the marks and the CSV's cells are drawn from that function's answer, and that they're complete as the page opens. In every frame of every plain vowel, with any number of formants, one that's over 50% from what the synthesizer was given is doubted, and one that's within 10% isn't.
+- Only tested: collecting a track's values and finding whether it jumps, that the track is that word's with the speaker's own number of formants, that the marks and the CSV's cells are drawn from that function's answer, and that they're complete as the page opens. In every frame of every plain vowel, with any number to fit, a formant that's over 50% from what the synthesizer was given is doubted, and one that's within 10% isn't.
 
 **A doubt never changes, drops or refuses a measurement.**
 - Checked by the compiler: Accept, Remove, Measure the rest and the keyboard's accept, undo and redo never ask for a doubt.
