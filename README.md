@@ -17,6 +17,14 @@ It's written in Stet, whose pages are experimental. It has been tried only in Ch
 
 Measurements stay in the browser, can be undone, and download as CSV. **Help** has a short lesson and the keys, and all of this can be done without a mouse.
 
+## The report
+
+- **What counts.** A measurement is counted unless it's an outlier, or its F1, F2 or F3 is doubted. Its pitch then counts too, unless that's doubted or there's none. One that's left out stays in the table, the CSV and the chart, where its dot is hollow. Outliers and doubts are judged in hertz.
+- **The summary** has a row for each measured vowel of each speaker whose chart is chosen, and `vowel-summary.csv` has every speaker's. Each standard deviation (SD) divides by n − 1. Figures are rounded to whole hertz, halves up. A mean of nothing, or an SD of fewer than two, is blank.
+- **Normalized,** F1 is z = (F1 − m) / s, where m and s are the mean and SD of that speaker's ten unrounded vowel means, and so is F2. That takes a counted measurement of each vowel, and neither s may be zero. Until then the normalized chart omits the speaker and says why, and their `f1_z` and `f2_z` in the CSV are blank. The chart opens in Hertz.
+- **An ellipse** lies two SDs from the mean of a vowel's counted measurements, if it has three or more, and is tilted by their covariance. Everyone has ellipses only when normalized, and they pool the speakers shown.
+- **Download chart** gives `vowel-chart.svg`: the chart as shown, without the crosshair, on white, with a title and a key.
+
 ## The rules that it keeps
 
 **Silent and unvoiced stretches never get a pitch.**
@@ -44,6 +52,12 @@ Measurements stay in the browser, can be undone, and download as CSV. **Help** h
 - Checked by the compiler: Accept, Remove, Measure the rest and the keyboard's accept, undo and redo never ask for a doubt.
 - Only tested: that a doubted figure is on the chart, among the outliers and in the CSV like any other.
 
+**A speaker's summary and z-scores come from their own counted figures alone.**
+
+**Choosing a scale or downloading never changes a saved measurement, an outlier or a doubt.**
+
+**The summary, the chart and the three files agree, whatever is being looked at, and none is ever unfinished.**
+
 Also proved:
 - Accepting or removing one word's measurement leaves the others alone. Filling in the rest replaces none, and adds only those that it's given.
 - Start over empties the notebook only after a yes.
@@ -60,7 +74,7 @@ The outliers, the pictures, the layout, the table, the CSV, Undo and the sharing
 - A jump is a change of over 25% in pitch, 30% in F1, 20% in F2 or 15% in F3, from one frame that has a value to the next. Frames are 10 ms apart. Here and for outliers, the percentage is of the smaller value.
 - An outlier is over 30% in F1 or 20% in F2 from the median of that speaker's vowel. Until there are three measurements of it, the textbook value stands in: Peterson and Barney's average for men, scaled up for the woman and the child.
 - F1, F2 or F3 is doubted whenever it's a jump away from the word's median, as tracked with the speaker's own number of formants. A pitch is doubted if it's that far from its median and its track also jumps somewhere in the word. The meter marks each doubted figure, and the advice names it, speaking of a jump only if its track has one. Flags mark only jumps. A doubted reading can still be accepted, since the student is the judge. A vowel is also refused where three formants can't be found.
-- The table puts "doubted" in the cell of each figure that the meter doubts at that measurement's window and number of formants. The CSV's last two columns give that number, as `formants_fitted`, and those figures, as `doubted`: any of `pitch`, `f1`, `f2` and `f3`, in that order, with a space between. A doubted figure keeps its value, and counts for the chart and the outliers. Doubts aren't saved but worked out from the recording, so older measurements have them too.
+- The table puts "doubted" in the cell of each figure that the meter doubts at that measurement's window and number of formants. The CSV gives that number, as `formants_fitted`, and those figures, as `doubted`: any of `pitch`, `f1`, `f2` and `f3`, in that order, with a space between. A doubted figure keeps its value, is on the chart, and has its say in which are outliers. Doubts aren't saved but worked out from the recording, so older measurements have them too.
 - A word has at most one measurement. The labels can't be edited.
 - In a window of 1366 by 680 or more, the whole scope, the readings, Accept and the advice are in view as the page opens.
 - Notices show at the top of the window, on the scope's side, clear of the outliers' buttons.
