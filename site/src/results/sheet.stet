@@ -1,9 +1,8 @@
 // The measurements as rows, for the table and for a spreadsheet.
 import csv
 import fields
-import ../analysis/measurement { Measurement }
-import ../analysis/track { Quantity }
 import ../speech/span { seconds }
+import ./counting { Judged }
 import ./vowel_space { Token }
 
 pub data Row {
@@ -46,14 +45,14 @@ pub fn row_of(token: Token) -> Row {
 }
 
 // A vowel with no pitch gets an empty cell, since a zero would be averaged in.
-pub fn to_csv(tokens: [Token], doubts_about: fn(Measurement) -> List<Quantity>) -> Text {
+pub fn to_csv(judged: [Judged]) -> Text {
   var writer = csv.Writer.for_people(',')
   writer.write_row([
     "speaker", "word", "vowel", "time_s", "length_ms", "pitch_hz", "f1_hz", "f2_hz", "f3_hz",
-    "outlier", "formants_fitted", "doubted",
+    "outlier", "formants_fitted", "doubted", "counted",
   ])
-  for token in tokens {
-    row = row_of(token)
+  for one in judged {
+    row = row_of(one.token)
     pitch = row.pitch.map(hertz => "{hertz}") else ""
     writer.write_row([
       row.speaker,
@@ -65,12 +64,15 @@ pub fn to_csv(tokens: [Token], doubts_about: fn(Measurement) -> List<Quantity>) 
       "{row.f1}",
       "{row.f2}",
       "{row.f3}",
-      if row.is_outlier { "yes" } else { "no" },
-      "{token.measurement.count}",
-      doubts_about(token.measurement).map(quantity => quantity.name).join(" "),
+      yes_or_no(row.is_outlier),
+      "{one.token.measurement.count}",
+      one.doubts.map(quantity => quantity.name).join(" "),
+      yes_or_no(one.is_counted()),
     ])
   }
 
   // Without this mark, Excel garbles the vowels' symbols.
   "\u{feff}{writer.take_text()}"
 }
+
+fn yes_or_no(answer: Bool) -> Text { if answer { "yes" } else { "no" } }

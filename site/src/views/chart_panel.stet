@@ -79,7 +79,7 @@ view MeasureTheRest() {
   claim never uses viewport.Viewport.new
   claim never uses camera.set_sharpness
 
-  // A doubted vowel is measured and counted like any other.
+  // A doubted vowel is measured and saved like any other.
   claim never uses track.doubts
 
   <button class="small" disabled={@tokens.size == @measurable} on.click={measure_the_rest()}>

@@ -7,6 +7,7 @@ import ../picture/viewport
 import ../results/sheet { Row }
 import ../state/camera
 import ../state/recording
+import ../state/report
 import ../state/saved
 import ./revisit { revisit }
 
@@ -20,8 +21,7 @@ action ask_to_clear() {
 }
 
 fn download() {
-  text = sheet.to_csv(saved.tokens, entry => recording.doubts_about(entry))
-  Files.download(File([text], "vowels.csv"))
+  Files.download(File([sheet.to_csv(report.judge_now())], "vowels.csv"))
 }
 
 pub view ResultsTable() {
