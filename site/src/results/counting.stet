@@ -2,6 +2,7 @@
 import ../analysis/measurement { Measurement }
 import ../analysis/reading { Hertz }
 import ../analysis/track { Quantity }
+import ../speech/phones { Speaker, Vowel }
 import ./vowel_space { Token }
 
 // A measurement, with all that decides whether it counts.
@@ -16,4 +17,21 @@ pub fn Judged.is_counted(self) -> Bool {
     == not (@token.is_outlier() or @doubts.has(:f1) or @doubts.has(:f2) or @doubts.has(:f3))
 
   not @token.is_outlier() and @doubts.all(quantity => quantity == :pitch)
+}
+
+pub fn Judged.counted_pitch(self) -> Hertz? {
+  claim result
+    == if @is_counted() and not @doubts.has(:pitch) { @token.measurement.pitch } else { none }
+
+  if @token.is_outlier() or not @doubts.is_empty() { return none }
+  @token.measurement.pitch
+}
+
+pub fn Judged.is_of(self, speaker: Speaker, vowel: Vowel) -> Bool {
+  @token.word.speaker == speaker and @token.word.syllable.vowel == vowel
+}
+
+// The measurements that stand for one speaker's vowel, in every part of the report.
+pub fn counted(judged: [Judged], speaker: Speaker, vowel: Vowel) -> List<Judged> {
+  judged.filter(one => one.is_of(speaker, vowel) and one.is_counted())
 }

@@ -10,3 +10,8 @@ test "an outlier or a doubted formant is left out, but a doubted pitch leaves th
   formant = each(Quantity.f1, :f2, :f3)
   expect not heed(270, [formant]).is_counted() and not heed(270, [:pitch, formant]).is_counted()
 }
+
+test "a pitch counts only if its measurement does, and it isn't doubted itself" {
+  expect heed(270, []).counted_pitch() == 120 and heed(600, []).counted_pitch() is none
+  expect heed(270, [each(Quantity.all)]).counted_pitch() is none
+}

@@ -1,8 +1,12 @@
 // Measurements with chosen formants, for tests. They're read from JSON, as saved ones are.
 import json
 import ../analysis/measurement { Measurement }
+import ../analysis/track
 import ../speech/phones { Speaker }
 import ../speech/script
+import ../speech/synthesis
+import ./counting { Judged }
+import ./vowel_space
 
 pub fn index_of(speaker: Speaker, spelling: Str) -> Int {
   found = script.words_of(speaker).first_where(word => word.syllable.spelling == spelling)
@@ -25,4 +29,14 @@ pub fn made_up(speaker: Speaker, spelling: Str, f1: Int, f2: Int) -> Measurement
   )
 
   json.try_decode<Measurement>(text) else panic("that isn't a measurement")
+}
+
+// These aren't made up, but are what Measure the rest gives for the recording's first words.
+pub fn judged_midpoints(count: Int) -> List<Judged> {
+  samples = synthesis.recording()
+  entries = script.words[..count].filter_map(word => measurement.at_midpoint(samples, word))
+  counting.judge(vowel_space.tokens(entries), entry => {
+    word = script.words[entry.word]
+    entry.doubts(samples, track.track(samples, word, word.speaker.formant_count))
+  })
 }

@@ -44,7 +44,6 @@ pub fn row_of(token: Token) -> Row {
   }
 }
 
-// A vowel with no pitch gets an empty cell, since a zero would be averaged in.
 pub fn to_csv(judged: [Judged]) -> Text {
   var writer = csv.Writer.for_people(',')
   writer.write_row([
@@ -53,14 +52,13 @@ pub fn to_csv(judged: [Judged]) -> Text {
   ])
   for one in judged {
     row = row_of(one.token)
-    pitch = row.pitch.map(hertz => "{hertz}") else ""
     writer.write_row([
       row.speaker,
       row.word,
       row.vowel,
       row.seconds.to_fixed(2),
       "{row.length_ms}",
-      pitch,
+      cell(row.pitch),
       "{row.f1}",
       "{row.f2}",
       "{row.f3}",
@@ -71,8 +69,13 @@ pub fn to_csv(judged: [Judged]) -> Text {
     ])
   }
 
-  // Without this mark, Excel garbles the vowels' symbols.
-  "\u{feff}{writer.take_text()}"
+  file_text(writer)
 }
+
+// Without the mark at the start, Excel garbles the vowels' symbols.
+pub fn file_text(take writer: csv.Writer) -> Text { "\u{feff}{writer.take_text()}" }
+
+// A figure that's missing gets an empty cell, since a zero would be averaged in.
+pub fn cell(figure: Int?) -> Text { figure.map(number => "{number}") else "" }
 
 fn yes_or_no(answer: Bool) -> Text { if answer { "yes" } else { "no" } }

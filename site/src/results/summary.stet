@@ -1,0 +1,76 @@
+// The summary: a row of means and standard deviations for each speaker's each vowel.
+import csv
+import fields
+import ../speech/phones { Speaker, Vowel }
+import ./counting { Judged }
+import ./sheet
+import ./statistics { rounded_mean, rounded_sd }
+
+pub data Row {
+  speaker: Text,
+  vowel: Text,
+  n: Int,
+  left_out: Int,
+  f1_mean: Int?,
+  f1_sd: Int?,
+  f2_mean: Int?,
+  f2_sd: Int?,
+  f3_mean: Int?,
+  f3_sd: Int?,
+  pitch_n: Int,
+  pitch_mean: Int?,
+  pitch_sd: Int?,
+}
+
+pub Row is fields.Fields
+
+pub fn rows(judged: [Judged], speakers: [Speaker]) -> List<Row> {
+  speakers.flat_map(speaker => Vowel.all.filter_map(vowel => row_for(judged, speaker, vowel)))
+}
+
+fn row_for(judged: [Judged], speaker: Speaker, vowel: Vowel) -> Row? {
+  // Each measurement of the vowel is either counted or left out, and with none there's no row.
+  spec size = judged.count(one => one.is_of(speaker, vowel))
+  claim if result is some(row) { 0 < size == row.n + row.left_out } else { size == 0 }
+
+  measured = judged.count(one => one.is_of(speaker, vowel))
+  if measured == 0 { return none }
+  counted = counting.counted(judged, speaker, vowel)
+  f1 = counted.map(one => one.token.measurement.formants.f1)
+  f2 = counted.map(one => one.token.measurement.formants.f2)
+  f3 = counted.map(one => one.token.measurement.formants.f3)
+  pitches = counted.filter_map(one => one.counted_pitch())
+  Row {
+    speaker: speaker.label,
+    vowel: vowel.symbol,
+    n: counted.size,
+    left_out: measured - counted.size,
+    f1_mean: rounded_mean(f1),
+    f1_sd: rounded_sd(f1),
+    f2_mean: rounded_mean(f2),
+    f2_sd: rounded_sd(f2),
+    f3_mean: rounded_mean(f3),
+    f3_sd: rounded_sd(f3),
+    pitch_n: pitches.size,
+    pitch_mean: rounded_mean(pitches),
+    pitch_sd: rounded_sd(pitches),
+  }
+}
+
+// The file has every speaker, whoever's chart is chosen.
+pub fn to_csv(judged: [Judged]) -> Text {
+  var writer = csv.Writer.for_people(',')
+  writer.write_row([
+    "speaker", "vowel", "n", "left_out", "f1_mean", "f1_sd", "f2_mean", "f2_sd", "f3_mean", "f3_sd",
+    "pitch_n", "pitch_mean", "pitch_sd",
+  ])
+  for row in rows(judged, Speaker.all) {
+    figures: List<Int?> = [
+      row.n, row.left_out, row.f1_mean, row.f1_sd, row.f2_mean, row.f2_sd, row.f3_mean, row.f3_sd,
+      row.pitch_n, row.pitch_mean, row.pitch_sd,
+    ]
+    writer.write_row([row.speaker, row.vowel] + figures.map(figure => sheet.cell(figure)))
+  }
+
+  sheet.file_text(writer)
+}
