@@ -15,6 +15,7 @@ import ./views/meter { Meter }
 import ./views/overview { Overview }
 import ./views/results_table { ResultsTable }
 import ./views/scope { Scope }
+import ./views/summary_table { SummaryTable }
 import ./views/toolbar { Toolbar }
 
 // Nothing on the page writes what's saved, except through the student's own six changes to it.
@@ -48,7 +49,7 @@ claim before saved.clear() { dialog.confirm returned true }
 // Every pitch is checked against the labels.
 claim never uses pitch.pitch_of except [reading.pitch_in]
 
-// One function gives the meter, the table and the CSV their doubts.
+// One function gives the meter, the table and the report their doubts.
 claim never uses track.doubts except [recording.doubts_about]
 
 view Page() {
@@ -62,6 +63,7 @@ view Page() {
         <Meter/>
       </section>
       <ChartPanel/>
+      <SummaryTable/>
       <ResultsTable/>
     </main>
     if commands.shows_help { <Help/> }

@@ -18,8 +18,10 @@ main { display: grid; grid-template-columns: minmax(0, 1fr) clamp(22rem, 33%, 36
 .actions { display: flex; gap: 0.25rem; margin-left: auto; align-self: center }
 .play { min-width: 5.25rem }
 
-.results { grid-column: 1 / -1; display: grid; grid-template-columns: minmax(0, 1fr); gap: 0.75rem; margin-top: 0.5rem }
-.results h2 { font: 600 1.4rem var(--font-heading) }
+.summary, .results { grid-column: 1 / -1; display: grid; grid-template-columns: minmax(0, 1fr); gap: 0.75rem; margin-top: 0.5rem }
+.summary h2, .results h2 { font: 600 1.4rem var(--font-heading) }
+.summary header { display: flex; flex-wrap: wrap; align-items: end; justify-content: space-between; gap: 0.5rem 1rem }
+.summary td { height: auto; padding-block: 0.25rem }
 
 dialog.help { display: grid; grid-template-columns: 3fr 2fr; gap: 0.75rem 2.5rem; width: 56rem; max-width: calc(100vw - 2rem) }
 .help header { grid-column: 1 / -1; display: flex; align-items: center; justify-content: space-between; gap: 1rem }

@@ -14,10 +14,12 @@ pub var tracks = Map<Int, Track>()
 // Tracking it all takes a second or so, so it's done a word at a time, nearest to the view first.
 task track_words {
   while next_untracked() is some(word) {
-    @tracks[word.index] = usual_track(word)
+    keep_track_of(word)
     _ = await Window.next_frame()
   }
 }
+
+pub fn keep_track_of(word: Word) { @tracks[word.index] = usual_track(word) }
 
 fn usual_track(word: Word) -> Track { track.track(@samples, word, word.speaker.formant_count) }
 

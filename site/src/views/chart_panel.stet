@@ -18,7 +18,7 @@ import ./revisit { revisit }
 // The chart always includes whoever is being measured, so a new dot is never out of sight.
 var shows_everyone = false
 
-live speakers: List<Speaker> = if @shows_everyone { Speaker.all } else { [bench.word.speaker] }
+pub live speakers: List<Speaker> = if @shows_everyone { Speaker.all } else { [bench.word.speaker] }
 live tokens = saved.tokens.filter(token => @speakers.has(token.word.speaker))
 live words = script.words.filter(word => @speakers.has(word.speaker))
 live too_short = @words.count(word => measurement.is_too_short(word.nucleus))

@@ -1,6 +1,6 @@
 // Helpers for the page tests, which point and read back by moments in the recording.
 import json
-import test_tabs { BrowserTab, css, open_tab }
+import test_tabs { BrowserTab, TestFile, css, open_tab, wait }
 import ../analysis/measurement { Measurement }
 import ../results/notebook { Notebook }
 import ../speech/phones { Speaker }
@@ -96,3 +96,29 @@ pub fn open_with_text(text: Str) -> BrowserTab {
   tab.reload()
   tab
 }
+
+// The ticket's "Full": an empty notebook, then Everyone and Measure the rest.
+pub fn open_full() -> BrowserTab {
+  tab = open_tab("/")
+  tab.click("Everyone")
+  tab.click("Measure the rest")
+  wait(600ms)
+  tab
+}
+
+pub fn download(tab: BrowserTab, button: Str) -> TestFile {
+  before = tab.downloads().size
+  tab.press_in(button, "enter")
+  tab.downloads().get(before) else panic("nothing was downloaded")
+}
+
+// A CSV's lines, after its header.
+pub fn lines_of(file: TestFile) -> List<Text> { file.text().lines()[1..].map(line => "{line}") }
+
+// The summary's rows, as its CSV would write them.
+pub fn summary_rows(tab: BrowserTab) -> List<Text> {
+  tab.texts(css(".summary tbody tr:has(td.ipa) td")).chunks(13).map(row => row.join(","))
+}
+
+// On Everyone's chart, a speaker's tab has their mark before their name.
+pub fn choose_chart(tab: BrowserTab, name: Str) { tab.click(css("[role=tab]", text: name)) }

@@ -25,7 +25,7 @@ test "the table and the CSV list each measurement, in the recording's order" {
   heed_time = (F64(heed.at()) / 16_000.0).to_fixed(2)
   hid_time = (F64(hid.at()) / 16_000.0).to_fixed(2)
   (heed_ms, hid_ms) = (heed.vowel.size() / 16, hid.vowel.size() / 16)
-  expect tab.texts(css("tbody tr")) == [
+  expect tab.texts(css(".results tbody tr")) == [
     "heed Tom i 280 2250 4000 120 {heed_ms} {heed_time}",
     "hid outlier Ines ɪ 900 2300 4000 120 {hid_ms} {hid_time}",
   ]
@@ -46,7 +46,7 @@ test "a whisper has no pitch in the table or the CSV" {
   tab = open_tab("/")
   choose(tab, word_of(:tom, "shoot"))
   tab.click("Accept")
-  expect tab.texts(css("tbody td:nth-child(7)")) == ["none"]
+  expect tab.texts(css(".results tbody td:nth-child(7)")) == ["none"]
   tab.click("Download CSV")
   expect tab.downloads()[0].text().lines()[1].split(',').list()[5] == ""
 }
@@ -56,7 +56,7 @@ test "a pitch that was measured in a creak is marked" {
   tab.click("Accept")
   choose(tab, word_of(:tom, "hod"))
   tab.click("Accept")
-  expect tab.texts(css("tbody td:nth-child(7)")) == ["114", "doubted 60"]
+  expect tab.texts(css(".results tbody td:nth-child(7)")) == ["114", "doubted 60"]
   expect csv_lines(tab)[1] == "Tom,hod,ɑ,4.69,392,60,749,1076,2457,no,8,pitch,yes"
 }
 
@@ -65,13 +65,14 @@ test "doubted formants are marked until their measurement is replaced, and keep 
   fit(tab, 4)
   tab.click("Accept")
   fit(tab, 8)
-  expect tab.texts(css("tbody td"))[3..7] == ["doubted 2513", "doubted 3224", "doubted 4635", "114"]
+  expect tab.texts(css(".results tbody td"))[3..7]
+    == ["doubted 2513", "doubted 3224", "doubted 4635", "114"]
   expect csv_lines(tab) == ["Tom,heed,i,0.49,294,114,2513,3224,4635,yes,4,f1 f2 f3,no"]
   expect tab.count(css(".outlier .dot")) == 1
 
   tab.click("Replace")
   fit(tab, 4)
-  expect tab.texts(css("tbody td"))[3..7] == ["305", "2209", "2959", "114"]
+  expect tab.texts(css(".results tbody td"))[3..7] == ["305", "2209", "2959", "114"]
   expect csv_lines(tab) == ["Tom,heed,i,0.49,294,114,305,2209,2959,no,8,,yes"]
 }
 
@@ -114,7 +115,7 @@ test "starting over asks first, and can be undone" {
 // The figures that each row of the table marks, as the CSV would list them.
 fn table_marks(tab: BrowserTab) -> List<Text> {
   columns = [("pitch", 6), ("f1", 3), ("f2", 4), ("f3", 5)]
-  tab.texts(css("tbody td")).chunks(9).map(row => {
+  tab.texts(css(".results tbody td")).chunks(9).map(row => {
     marked = columns.filter(((_, place)) => row[place].starts_with("doubted "))
     marked.map(((name, _)) => name).join(" ")
   })

@@ -1,0 +1,56 @@
+// The means and standard deviations of the speakers whose chart is chosen.
+import browser
+import icons { Icon }
+import extra/data_table { Query }
+import ../results/summary
+import ../state/report
+import ../state/saved
+import ./chart_panel
+
+const headings: List<(Text, Text)> = [
+  ("n", "Counted"), ("left_out", "Left out"),
+  ("f1_mean", "F1 mean"), ("f1_sd", "F1 SD"),
+  ("f2_mean", "F2 mean"), ("f2_sd", "F2 SD"),
+  ("f3_mean", "F3 mean"), ("f3_sd", "F3 SD"),
+  ("pitch_n", "Pitches"), ("pitch_mean", "Pitch mean"), ("pitch_sd", "Pitch SD"),
+]
+
+fn download_summary() {
+  Files.download(File([summary.to_csv(report.judge_now())], "vowel-summary.csv"))
+}
+
+pub view SummaryTable() {
+  live columns = [
+    data_table.column("speaker", "Speaker", sortable: false),
+    data_table.column("vowel", "Vowel", sortable: false, cell_class: "ipa"),
+  ]
+    + headings.map(
+      ((field, label)) => data_table.column(field, label, sortable: false, numeric: true)
+    )
+
+  live rows = report.judged.map(judged => summary.rows(judged, chart_panel.speakers))
+
+  // One page holds all thirty rows.
+  live table =
+    data_table.table(@rows, row => row.speaker + row.vowel, @columns, Query { page_size: 50 })
+
+  <section class="summary">
+    <header>
+      <hgroup>
+        <h2>"Summary"</h2>
+        <p>
+          "In hertz, leaving out the outliers and whatever is doubted. SD is the standard deviation."
+        </p>
+      </hgroup>
+      <button disabled={saved.entries.is_empty()} on.click={download_summary()}>
+        <Icon name={icons.download}/>"Download summary"
+      </button>
+    </header>
+    <data_table.Table
+      table={@table}
+      label="Summary"
+      cards={false}
+      empty="Each vowel that you measure on this chart gets a row here."
+    />
+  </section>
+}
