@@ -1,8 +1,10 @@
 // The measurements as rows, for the table and for a spreadsheet.
 import csv
 import fields
+import ../speech/phones { Speaker }
 import ../speech/span { seconds }
 import ./counting { Judged }
+import ./normalizing { z_text }
 import ./vowel_space { Token }
 
 pub data Row {
@@ -45,13 +47,18 @@ pub fn row_of(token: Token) -> Row {
 }
 
 pub fn to_csv(judged: [Judged]) -> Text {
-  var writer = csv.Writer.for_people(',')
+  // A writer for people would quote each row that has a minus sign. No cell here can be a formula,
+  // since each is a number or one of the page's own words.
+  var writer = csv.Writer.for_programs(',')
   writer.write_row([
     "speaker", "word", "vowel", "time_s", "length_ms", "pitch_hz", "f1_hz", "f2_hz", "f3_hz",
-    "outlier", "formants_fitted", "doubted", "counted",
+    "outlier", "formants_fitted", "doubted", "counted", "f1_z", "f2_z",
   ])
+
+  norms = Map.of(Speaker.all, speaker => (speaker, normalizing.outcome(judged, speaker)))
   for one in judged {
     row = row_of(one.token)
+    z = norms[one.token.word.speaker].norm()?.z(one.token.spot())
     writer.write_row([
       row.speaker,
       row.word,
@@ -66,6 +73,8 @@ pub fn to_csv(judged: [Judged]) -> Text {
       "{one.token.measurement.count}",
       one.doubts.map(quantity => quantity.name).join(" "),
       yes_or_no(one.is_counted()),
+      z.map(scores => z_text(scores.f1)) else "",
+      z.map(scores => z_text(scores.f2)) else "",
     ])
   }
 

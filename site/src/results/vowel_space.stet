@@ -11,6 +11,11 @@ pub const least_for_median = 3
 // A place in the vowel space, in hertz.
 pub data Spot { f1: Int, f2: Int }
 
+// A place that needn't be whole, in hertz or in z-scores.
+pub data Position { f1: F64, f2: F64 } where f1.is_finite() and f2.is_finite()
+
+pub fn Spot.position(self) -> Position { Position { f1: F64(@f1), f2: F64(@f2) } }
+
 // A measurement on the chart, and where that speaker's vowel usually lies.
 pub data Token { word: Word, measurement: Measurement, usual: Spot }
 

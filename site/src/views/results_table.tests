@@ -33,9 +33,9 @@ test "the table and the CSV list each measurement, in the recording's order" {
   tab.click("Download CSV")
   expect tab.downloads()[0].body.starts_with("\u{feff}")
   expect tab.downloads()[0].text().lines() == [
-    "speaker,word,vowel,time_s,length_ms,pitch_hz,f1_hz,f2_hz,f3_hz,outlier,formants_fitted,doubted,counted",
-    "Tom,heed,i,{heed_time},{heed_ms},120,280,2250,4000,no,8,,yes",
-    "Ines,hid,ɪ,{hid_time},{hid_ms},120,900,2300,4000,yes,8,,no",
+    "speaker,word,vowel,time_s,length_ms,pitch_hz,f1_hz,f2_hz,f3_hz,outlier,formants_fitted,doubted,counted,f1_z,f2_z",
+    "Tom,heed,i,{heed_time},{heed_ms},120,280,2250,4000,no,8,,yes,,",
+    "Ines,hid,ɪ,{hid_time},{hid_ms},120,900,2300,4000,yes,8,,no,,",
   ]
 
   tab.click("Go to Ines’s hid")
@@ -57,7 +57,7 @@ test "a pitch that was measured in a creak is marked" {
   choose(tab, word_of(:tom, "hod"))
   tab.click("Accept")
   expect tab.texts(css(".results tbody td:nth-child(7)")) == ["114", "doubted 60"]
-  expect csv_lines(tab)[1] == "Tom,hod,ɑ,4.69,392,60,749,1076,2457,no,8,pitch,yes"
+  expect csv_lines(tab)[1] == "Tom,hod,ɑ,4.69,392,60,749,1076,2457,no,8,pitch,yes,,"
 }
 
 test "doubted formants are marked until their measurement is replaced, and keep their values" {
@@ -67,13 +67,13 @@ test "doubted formants are marked until their measurement is replaced, and keep 
   fit(tab, 8)
   expect tab.texts(css(".results tbody td"))[3..7]
     == ["doubted 2513", "doubted 3224", "doubted 4635", "114"]
-  expect csv_lines(tab) == ["Tom,heed,i,0.49,294,114,2513,3224,4635,yes,4,f1 f2 f3,no"]
+  expect csv_lines(tab) == ["Tom,heed,i,0.49,294,114,2513,3224,4635,yes,4,f1 f2 f3,no,,"]
   expect tab.count(css(".outlier .dot")) == 1
 
   tab.click("Replace")
   fit(tab, 4)
   expect tab.texts(css(".results tbody td"))[3..7] == ["305", "2209", "2959", "114"]
-  expect csv_lines(tab) == ["Tom,heed,i,0.49,294,114,305,2209,2959,no,8,,yes"]
+  expect csv_lines(tab) == ["Tom,heed,i,0.49,294,114,305,2209,2959,no,8,,yes,,"]
 }
 
 test "of everyone's midpoints just eleven are doubted, even in a CSV from the moment of opening" {
@@ -82,14 +82,14 @@ test "of everyone's midpoints just eleven are doubted, even in a CSV from the mo
   tab.click("Everyone")
   tab.click("Measure the rest")
   records = csv_lines(tab).map(line => cells(line))
-  expect records.size == 174 and records.all(row => row.size == 13)
+  expect records.size == 174 and records.all(row => row.size == 15)
   expect records.filter(row => row[11] != "").map(row => "{row[0]} {row[1]}: {row[11]}") == [
     "Tom head: f1", "Tom hod: pitch", "Tom bird: pitch", "Tom fish: pitch f1", "Ines hid: f1",
     "Ines hawed: pitch", "Ines knob: pitch", "Ines net: f2", "Pip set: f2 f3", "Pip bob: pitch",
     "Pip kid: f2 f3",
   ]
   expect records.all(row => ["Tom 8", "Ines 7", "Pip 6"].has("{row[0]} {row[10]}"))
-  expect records.any(row => row[..2] == ["Tom", "bed"] and row[9..] == ["yes", "8", "", "no"])
+  expect records.any(row => row[..2] == ["Tom", "bed"] and row[9..13] == ["yes", "8", "", "no"])
   expect records.count(row => row[12] == "yes") == 165
 
   // By now every word has been tracked in the background, and just after a reload few have.
