@@ -41,25 +41,27 @@
 .token line { stroke: var(--mark); stroke-opacity: 0.45 }
 .outlier line { stroke-dasharray: 3 3; stroke-opacity: 0.8 }
 .ring { fill: var(--warning-soft); stroke: var(--flag); stroke-width: 2 }
-.chart .dot {
+.mark {
   fill: var(--mark);
   stroke: var(--card);
   stroke-width: 0.8;
-  pointer-events: all;
-  cursor: pointer;
   transform-box: fill-box;
   transform-origin: center;
   transition: scale 120ms;
 }
-.chart .dot:hover { scale: 1.5 }
-.compares .dot { r: 3px }
+.mark.hollow { fill: var(--card); stroke: var(--mark); stroke-width: 1.5 }
+.token:hover .mark { scale: 1.5 }
+.chart .dot { fill: none; pointer-events: all; cursor: pointer }
 
 /* An outlier's whole ring can be clicked. */
-.chart .outlier .dot { stroke: transparent; stroke-width: 12 }
-.chart .outlier .dot:hover { scale: 1.2 }
+.outlier .dot { stroke: transparent; stroke-width: 12 }
+.outlier:hover .mark { scale: 1.2 }
+
+/* Until the doubts are known, no dot looks as if it's counted. */
+.chart[aria-busy="true"] .mark { opacity: 0.3 }
 
 @media (prefers-reduced-motion: no-preference) {
-  .chart .dot { animation: land 450ms ease-out }
+  .mark { animation: land 450ms ease-out }
 }
 @keyframes land { from { transform: scale(3.5); opacity: 0 } }
 

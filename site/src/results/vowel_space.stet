@@ -90,21 +90,21 @@ fn median(values: [Int]) -> Int {
 pub fn spot_of(entry: Measurement) -> Spot { Spot { f1: entry.formants.f1, f2: entry.formants.f2 } }
 
 // The part of the vowel space that a chart shows.
-pub data Extent { least: Spot, most: Spot }
+pub data Extent { least: Position, most: Position }
 
-pub fn Extent.has(self, spot: Spot) -> Bool {
-  @least.f1 <= spot.f1 <= @most.f1 and @least.f2 <= spot.f2 <= @most.f2
+pub fn Extent.has(self, position: Position) -> Bool {
+  @least.f1 <= position.f1 <= @most.f1 and @least.f2 <= position.f2 <= @most.f2
 }
 
-// Grows to take in every spot, so that no mistake falls off the chart.
-pub fn Extent.grown_to(self, spots: [Spot]) -> Extent {
-  claim every spot in spots { result.has(spot) }
-  claim if spots.all(spot => @has(spot)) { result == self }
+// Grows to take in every position, so that no mistake falls off the chart.
+pub fn Extent.grown_to(self, positions: [Position]) -> Extent {
+  claim every position in positions { result.has(position) }
+  claim if positions.all(position => @has(position)) { result == self }
 
   var least = @least, most = @most
-  for spot in spots {
-    least = Spot { f1: min(least.f1, spot.f1), f2: min(least.f2, spot.f2) }
-    most = Spot { f1: max(most.f1, spot.f1), f2: max(most.f2, spot.f2) }
+  for position in positions {
+    least = Position { f1: min(least.f1, position.f1), f2: min(least.f2, position.f2) }
+    most = Position { f1: max(most.f1, position.f1), f2: max(most.f2, position.f2) }
   }
 
   Extent { least, most }

@@ -13,14 +13,13 @@ live untracked = saved.in_order.map(entry => entry.word).filter(word => not reco
 pub live judged: List<Judged>? = if @untracked.is_empty() { judge_now() } else { none }
 
 task track_measured_words {
-  run while not @untracked.is_empty()
-
   loop {
+    await until not @untracked.is_empty()
     for word in @untracked[..min(words_a_frame, @untracked.size)] {
       recording.keep_track_of(script.words[word])
     }
 
-    _ = await Window.next_frame()
+    if not @untracked.is_empty() { _ = await Window.next_frame() }
   }
 }
 

@@ -1,14 +1,15 @@
 // The vowel chart, on which each accepted measurement is a dot.
 import ../picture/chart_axes { Axes, height, width }
-import ../results/vowel_space { Spot, Token }
-import ../speech/phones { Speaker, Vowel }
+import ../picture/plot { Dot, Plot }
+import ../results/vowel_space { Spot }
 import ../state/bench
 import ../state/player
-import ../state/saved
+import ./chart_parts { Backdrop, Mark }
 import ./revisit { revisit }
 
-pub view Chart(speakers: [Speaker], tokens: [Token]) {
-  live axes = chart_axes.axes_for(speakers, tokens.map(token => token.spot()))
+pub view Chart(shown: Plot, is_sketch: Bool) {
+  live axes = shown.axes
+  live in_hand = bench.found.map(found => vowel_space.spot_of(found).position())
   var sung: Spot? = none
 
   // Where on the plot that was, which is where the arrow keys go on from.
@@ -31,10 +32,11 @@ pub view Chart(speakers: [Speaker], tokens: [Token]) {
 
   <svg
     class="chart"
-    class.compares={speakers.size > 1}
+    class.compares={shown.is_colored_by_speaker()}
     viewBox="-2 -38 428 462"
     role="group"
     aria-label="Vowel chart"
+    aria-busy={is_sketch}
   >
     <rect
       class="plot"
@@ -47,25 +49,19 @@ pub view Chart(speakers: [Speaker], tokens: [Token]) {
       on.click={sing_at(event.x * width / event.width, event.y * height / event.height)}
       on.keydown={sing_by_key(event)}
     />
-    <Grid axes={@axes}/>
-    for speaker in speakers { <VowelSpace speaker={speaker} axes={@axes}/> }
+    <Backdrop shown={shown}/>
     if @sung is some(spot) {
-      <g class="sung" key={spot} transform="translate({@axes.x(spot.f2)} {@axes.y(spot.f1)})">
+      (x, y) = (@axes.x(F64(spot.f2)), @axes.y(F64(spot.f1)))
+      <g class="sung" key={spot} transform="translate({x} {y})">
         <circle r="22"/>
-        <text y={if @axes.y(spot.f1) < 50.0 { 36 } else { -28 }}>
-          "F1 {spot.f1}, F2 {spot.f2}"
-        </text>
+        <text y={if y < 50.0 { 36 } else { -28 }}>"F1 {spot.f1}, F2 {spot.f2}"</text>
       </g>
     }
-    // The outliers come last, so that nothing covers them.
-    for token in tokens.sorted_by(token => token.is_outlier()) key token.word.index {
-      <Dot token={token} axes={@axes}/>
+    for dot in shown.dots_in_layers() key dot.token.word.index {
+      <DotButton dot={dot} axes={@axes} radius={shown.dot_radius()}/>
     }
-    if bench.found is some(found) and @axes.extent.has(vowel_space.spot_of(found)) {
-      <g
-        class="sight"
-        transform="translate({@axes.x(found.formants.f2)} {@axes.y(found.formants.f1)})"
-      >
+    if @in_hand is some(at) and @axes.extent.has(at) {
+      <g class="sight" transform="translate({@axes.x(at.f2)} {@axes.y(at.f1)})">
         <path d="M-15 0h8M7 0h8M0 -15v8M0 7v8"/>
       </g>
     }
@@ -81,72 +77,26 @@ table step_for(key: Str) -> (F64, F64)? {
   else           => none
 }
 
-view Grid(axes: Axes) {
-  <g class="grid">
-    for f2 in axes.f2_ticks() {
-      <line x1={axes.x(f2)} x2={axes.x(f2)} y2={height}/>
-      <text class="f2-tick" x={axes.x(f2)} y="-6">"{f2}"</text>
-    }
-    for f1 in axes.f1_ticks() {
-      <line y1={axes.y(f1)} y2={axes.y(f1)} x2={width}/>
-      <text class="f1-tick" x={width + 5.0} y={axes.y(f1)}>"{f1}"</text>
-    }
-    <text class="axis-name" x={width / 2.0} y="-24">"front ← F2 in Hz → back"</text>
-    <text class="axis-name" transform="translate({width + 37.0} {height / 2.0}) rotate(90)">
-      "close ← F1 in Hz → open"
-    </text>
-  </g>
-}
+// The mark is only drawn, and a clear circle on top of it takes the clicks and the keys.
+view DotButton(dot: Dot, axes: Axes, radius: F64) {
+  live word = dot.token.word
+  live spot = dot.token.spot()
+  live name = "{@word.speaker.label}’s “{@word.syllable.spelling}”: F1 {@spot.f1} Hz, F2 {@spot.f2} Hz"
+    + if dot.is_hollow { ", left out" } else { "" }
 
-// One speaker's outline, and a letter where each of their vowels usually lies.
-view VowelSpace(speaker: Speaker, axes: Axes) {
-  live textbook = vowel_space.rim.map(vowel => vowel_space.textbook_spot(speaker, vowel))
-
-  <g class="space speaker-{speaker.name}">
-    <polygon class="textbook" points={axes.polygon(@textbook)}/>
-    <polygon class="rim" points={axes.polygon(vowel_space.measured_rim(saved.in_order, speaker))}/>
-    for vowel in Vowel.all {
-      usual = vowel_space.usual_spot(saved.in_order, speaker, vowel)
-      <text
-        class="letter ipa vowel-{vowel.name}"
-        class.unmeasured={vowel_space.spots_of(saved.in_order, speaker, vowel).is_empty()}
-        x={axes.x(usual.f2)}
-        y={axes.y(usual.f1)}
-        dx="15"
-        dy="-11"
-      >
-        {vowel.symbol}
-      </text>
-      <circle class="usual vowel-{vowel.name}" cx={axes.x(usual.f2)} cy={axes.y(usual.f1)} r="13"/>
-    }
-  </g>
-}
-
-// A spoke ties the dot to where its vowel usually lies, so an outlier shows where it belongs.
-view Dot(token: Token, axes: Axes) {
-  live word = token.word
-  live x = axes.x(token.spot().f2)
-  live y = axes.y(token.spot().f1)
-  live name = "{@word.speaker.label}’s “{@word.syllable.spelling}”: F1 {token.spot().f1} Hz, F2 {token.spot().f2} Hz"
-
-  <g
-    class="token vowel-{@word.syllable.vowel.name} speaker-{@word.speaker.name}"
-    class.outlier={token.is_outlier()}
-  >
-    <line x1={@x} y1={@y} x2={axes.x(token.usual.f2)} y2={axes.y(token.usual.f1)}/>
-    if token.is_outlier() { <circle class="ring" cx={@x} cy={@y} r="9"/> }
+  <Mark dot={dot} axes={axes} radius={radius}>
     <circle
       class="dot"
-      cx={@x}
-      cy={@y}
-      r="4"
+      cx={axes.x(dot.at.f2)}
+      cy={axes.y(dot.at.f1)}
+      r={radius}
       role="button"
-      tabindex={if token.is_outlier() { 0 } else { -1 }}
+      tabindex={if dot.token.is_outlier() { 0 } else { -1 }}
       aria-label={@name}
       data-tip={@name}
       on.click={revisit(@word.index)}
       on.keydown.enter={revisit(@word.index)}
       on.keydown.space.prevent={revisit(@word.index)}
     />
-  </g>
+  </Mark>
 }

@@ -2,6 +2,7 @@
 import icons { Icon }
 import widgets/tabs
 import widgets/toasts
+import ../picture/plot
 import ../picture/viewport
 import ../analysis/measurement
 import ../analysis/track
@@ -11,6 +12,7 @@ import ../speech/script
 import ../state/bench
 import ../state/camera
 import ../state/recording
+import ../state/report
 import ../state/saved
 import ./chart { Chart }
 import ./revisit { revisit }
@@ -23,6 +25,11 @@ live tokens = saved.tokens.filter(token => @speakers.has(token.word.speaker))
 live words = script.words.filter(word => @speakers.has(word.speaker))
 live too_short = @words.count(word => measurement.is_too_short(word.nucleus))
 live measurable = @words.size - @too_short
+
+live plotted = match report.judged {
+  some(judged) => plot.plot(@speakers, judged)
+  none => plot.sketch(@speakers, saved.tokens)
+}
 
 // None stands for everyone.
 const choices: List<Speaker?> = [:tom, :ines, :pip, none]
@@ -61,7 +68,7 @@ pub view ChartPanel() {
       }
     </tabs.Tabs>
     <tabs.Panel id="speakers">
-      <Chart speakers={@speakers} tokens={@tokens}/>
+      <Chart shown={@plotted} is_sketch={report.judged is none}/>
       <div class="tally">
         <p>
           <b>"{@tokens.size} of {@measurable}"</b>

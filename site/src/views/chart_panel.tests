@@ -4,7 +4,8 @@ import ../results/made_up { made_up }
 import ../results/notebook { Notebook }
 import ../speech/synthesis
 import ./driving {
-  click_moment, number, open_with, open_with_text, readings, stored, window_at, word_of,
+  click_moment, download, fit, lines_of, number, open_full, open_with, open_with_text, readings,
+  stored, summary_rows, window_at, word_of,
 }
 
 with test_tabs
@@ -174,4 +175,41 @@ test "one damaged measurement doesn't take the others with it" {
   expect tab.texts(css("tbody .link")) == ["heed", "head", "had"]
     and not tab.has_text(css(".outliers"), "damaged")
   expect tab.stored(:unsent, "vowel-lab-notebook.unread") == damaged
+}
+
+test "a measurement whose F3 is doubted is hollow and left out, and changes no other speaker" {
+  set_time_limit(120s)
+  tab = open_full()
+  before = ["Download summary", "Download CSV"].map(button => lines_of(download(tab, button)))
+  expect tab.count(css(".hollow")) == 9 and tab.count(css(".outlier .hollow")) == 9
+
+  tab.press_in(css(`.dot[aria-label^="Ines’s “heard”"]`), "enter")
+  fit(tab, 5)
+  for _ in 0..(window_at(tab) - 1_198_240) / 160 { tab.press_in(css(".window"), "left") }
+  for _ in 0..(1_198_240 - window_at(tab)) / 160 { tab.press_in(css(".window"), "right") }
+  tab.click("Replace")
+  expect tab.count(css(".ring")) == 9
+  expect tab.name_of(css(".token:not(.outlier) .hollow + .dot"))
+    == "Ines’s “heard”: F1 693 Hz, F2 1764 Hz, left out"
+  expect summary_rows(tab).has("Ines,ɝ,5,1,586,9,1585,46,1976,27,5,195,6")
+
+  after = ["Download summary", "Download CSV"].map(button => lines_of(download(tab, button)))
+  expect after[0] == summary_rows(tab)
+  expect after[1].any(
+    line => line.starts_with("Ines,heard,ɝ,74.89,") and line.ends_with(",4430,no,5,f3,no,0.58,0.21")
+  )
+
+  for i in 0..2 {
+    expect after[i].filter(line => not line.starts_with("Ines"))
+      == before[i].filter(line => not line.starts_with("Ines"))
+  }
+}
+
+test "as the page opens, the dots are there at once, and faint until it's known which count" {
+  set_time_limit(120s)
+  tab = open_full()
+  tab.reload()
+  expect tab.count(css(`.chart[aria-busy="true"] .mark`)) == 58
+  wait(600ms)
+  expect tab.count(css(`.chart:not([aria-busy="true"]) .mark`)) == 58
 }

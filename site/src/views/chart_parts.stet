@@ -1,0 +1,62 @@
+// The parts of the vowel chart that are only drawn, and take no clicks.
+import ../picture/chart_axes { Axes, height, width }
+import ../picture/plot { Dot, Plot, Space }
+
+// All that lies under the dots.
+pub view Backdrop(shown: Plot) {
+  <Grid axes={shown.axes}/>
+  for space in shown.spaces key space.speaker { <VowelSpace space={space} axes={shown.axes}/> }
+}
+
+view Grid(axes: Axes) {
+  <g class="grid">
+    for f2 in axes.f2_ticks() {
+      <line x1={axes.x(F64(f2))} x2={axes.x(F64(f2))} y2={height}/>
+      <text class="f2-tick" x={axes.x(F64(f2))} y="-6">"{f2}"</text>
+    }
+    for f1 in axes.f1_ticks() {
+      <line y1={axes.y(F64(f1))} y2={axes.y(F64(f1))} x2={width}/>
+      <text class="f1-tick" x={width + 5.0} y={axes.y(F64(f1))}>"{f1}"</text>
+    }
+    <text class="axis-name" x={width / 2.0} y="-24">"front ← F2 in Hz → back"</text>
+    <text class="axis-name" transform="translate({width + 37.0} {height / 2.0}) rotate(90)">
+      "close ← F1 in Hz → open"
+    </text>
+  </g>
+}
+
+view VowelSpace(space: Space, axes: Axes) {
+  <g class="space speaker-{space.speaker.name}">
+    <polygon class="textbook" points={axes.polygon(space.textbook)}/>
+    <polygon class="rim" points={axes.polygon(space.rim)}/>
+    for letter in space.letters {
+      (x, y) = (axes.x(letter.at.f2), axes.y(letter.at.f1))
+      <text
+        class="letter ipa vowel-{letter.vowel.name}"
+        class.unmeasured={not letter.is_measured}
+        x={x}
+        y={y}
+        dx="15"
+        dy="-11"
+      >
+        {letter.vowel.symbol}
+      </text>
+      <circle class="usual vowel-{letter.vowel.name}" cx={x} cy={y} r="13"/>
+    }
+  </g>
+}
+
+// A spoke ties the dot to where its vowel lies, so an outlier shows where it belongs.
+pub view Mark(dot: Dot, axes: Axes, radius: F64, children: view()) {
+  (word, x, y) = (dot.token.word, axes.x(dot.at.f2), axes.y(dot.at.f1))
+
+  <g
+    class="token vowel-{word.syllable.vowel.name} speaker-{word.speaker.name}"
+    class.outlier={dot.token.is_outlier()}
+  >
+    <line x1={x} y1={y} x2={axes.x(dot.home.f2)} y2={axes.y(dot.home.f1)}/>
+    if dot.token.is_outlier() { <circle class="ring" cx={x} cy={y} r="9"/> }
+    <circle class="mark" class.hollow={dot.is_hollow} cx={x} cy={y} r={radius}/>
+    children()
+  </g>
+}
