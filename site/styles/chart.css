@@ -1,7 +1,12 @@
 /* The vowel chart and what's around it. */
 
 .chart-panel { min-width: 0 }
+.chart-panel header { display: flex; flex-wrap: wrap; align-items: center; gap: 0.4rem }
+.chart-panel [role="tablist"] { flex: auto }
 .chart-panel [role="tabpanel"] { display: grid; gap: 0.6rem; padding: 0.6rem 0 0 }
+.omitted { padding: 0.4rem 0.6rem; border-radius: var(--radius); background: var(--warning-soft) }
+.omitted:empty { position: absolute; padding: 0 }
+.omitted p { margin: 0 }
 
 .vowel-fleece { --hue: 255 }
 .vowel-kit { --hue: 150 }
@@ -14,12 +19,15 @@
 .vowel-strut { --hue: 220 }
 .vowel-nurse { --hue: 115 }
 
-/* When speakers are compared, color tells them apart instead. */
+/* When speakers are compared in hertz, color tells them apart instead. */
 .compares .speaker-tom, .compares .speaker-tom *, .keyed.speaker-tom { --hue: 250 }
 .compares .speaker-ines, .compares .speaker-ines *, .keyed.speaker-ines { --hue: 350 }
 .compares .speaker-pip, .compares .speaker-pip *, .keyed.speaker-pip { --hue: 150 }
 .chart *, .keyed { --mark: light-dark(oklch(0.54 0.15 var(--hue, 205)), oklch(0.77 0.13 var(--hue, 205))) }
 .keyed::before { content: "● "; color: var(--mark) }
+.shaped.speaker-tom::before { content: "● " }
+.shaped.speaker-ines::before { content: "■ " }
+.shaped.speaker-pip::before { content: "▲ " }
 
 .chart { width: 100%; overflow: visible; user-select: none }
 .chart * { pointer-events: none }
@@ -36,7 +44,7 @@
 .letter { fill: var(--mark); font-size: 22px; text-anchor: middle; stroke: var(--card); stroke-width: 3; paint-order: stroke }
 .letter.unmeasured { opacity: 0.55 }
 .compares .letter { font-size: 15px; translate: -4px 3px }
-.compares .usual, .compares .textbook { display: none }
+.compares .usual, .compares .textbook, .normalized .usual { display: none }
 
 .token line { stroke: var(--mark); stroke-opacity: 0.45 }
 .outlier line { stroke-dasharray: 3 3; stroke-opacity: 0.8 }

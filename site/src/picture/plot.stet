@@ -1,37 +1,51 @@
 // All that the vowel chart shows, ready to draw.
 import ../results/counting { Judged }
-import ../results/vowel_space { Position, Token }
+import ../results/normalizing { Norm, Obstacle }
+import ../results/spread
+import ../results/vowel_space { Position, Spot, Token }
 import ../speech/phones { Speaker, Vowel }
-import ./chart_axes { Axes }
+import ./chart_axes { Axes, Scale }
 
 // `home` is where the dot's vowel lies.
 pub data Dot { token: Token, at: Position, home: Position, is_hollow: Bool }
 
 pub data Letter { key vowel: Vowel, at: Position, is_measured: Bool }
 
-// One speaker's outline, and a letter where each of their vowels lies.
+// An outline, and a letter where each vowel lies. Normalized speakers share one, which is nobody's.
 pub data Space {
-  speaker: Speaker,
+  speaker: Speaker?,
   textbook: List<Position>,
   rim: List<Position>,
   letters: List<Letter>,
 }
 
-pub data Plot { speakers: List<Speaker>, axes: Axes, spaces: List<Space>, dots: List<Dot> }
+// On the normalized scale, each of the chosen `speakers` has either a norm or an obstacle.
+pub data Plot {
+  speakers: List<Speaker>,
+  axes: Axes,
+  spaces: List<Space> = [],
+  dots: List<Dot> = [],
+  norms: Map<Speaker, Norm> = Map(),
+  obstacles: Map<Speaker, Obstacle> = Map(),
+}
 
-pub fn plot(speakers: List<Speaker>, judged: [Judged]) -> Plot {
+pub fn plot(scale: Scale, speakers: List<Speaker>, judged: [Judged]) -> Plot {
   require speakers.size > 0
 
   claim every dot in result.dots { result.axes.extent.has(dot.at) }
 
+  if scale == :normalized { return normalized(speakers, judged) }
   shown = judged.filter(one => speakers.has(one.token.word.speaker))
-  dots = shown.map(one => dot_in_hertz(one.token, not one.is_counted()))
-  in_hertz(speakers, dots)
+  in_hertz(speakers, shown.map(one => dot_in_hertz(one.token, not one.is_counted())))
 }
 
 // What can be shown before the doubts are known.
-pub fn sketch(speakers: List<Speaker>, tokens: [Token]) -> Plot {
+pub fn sketch(scale: Scale, speakers: List<Speaker>, tokens: [Token]) -> Plot {
   require speakers.size > 0
+
+  if scale == :normalized {
+    return Plot { speakers, axes: chart_axes.normalized_axes([]) }
+  }
 
   shown = tokens.filter(token => speakers.has(token.word.speaker))
   in_hertz(speakers, shown.map(token => dot_in_hertz(token, token.is_outlier())))
@@ -62,9 +76,95 @@ fn space_in_hertz(speaker: Speaker, dots: [Dot]) -> Space {
   }
 }
 
+fn normalized(speakers: List<Speaker>, judged: [Judged]) -> Plot {
+  var norms = Map<Speaker, Norm>(), obstacles = Map<Speaker, Obstacle>()
+  for speaker in speakers {
+    match normalizing.outcome(judged, speaker) {
+      :ready(norm) => norms[speaker] = norm
+      :blocked(obstacle) => obstacles[speaker] = obstacle
+    }
+  }
+
+  if norms.is_empty() {
+    return Plot { speakers, axes: chart_axes.normalized_axes([]), obstacles }
+  }
+
+  means = Map.of(Vowel.all, vowel => (vowel, spread.mean(pooled(judged, norms, vowel))))
+  dots = judged.filter_map(one => Dot {
+    token: one.token,
+    at: (try norms.get(one.token.word.speaker)).z(one.token.spot()),
+    home: means[one.token.word.syllable.vowel],
+    is_hollow: not one.is_counted(),
+  })
+
+  space = Space {
+    speaker: none,
+    textbook: [],
+    rim: vowel_space.rim.map(vowel => means[vowel]),
+    letters: means.map((vowel, at) => Letter { vowel, at, is_measured: true }),
+  }
+
+  axes = chart_axes.normalized_axes(dots.map(dot => dot.at))
+  Plot { speakers, axes, spaces: [space], dots, norms, obstacles }
+}
+
+// The z-scores of a vowel's counted measurements, from each speaker who has a norm.
+fn pooled(judged: [Judged], norms: Map<Speaker, Norm>, vowel: Vowel) -> List<Position> {
+  norms.keys().flat_map(speaker => {
+    counting.counted(judged, speaker, vowel).map(one => norms[speaker].z(one.token.spot()))
+  })
+}
+
+// A speaker who can't be normalized has no place on that scale.
+pub fn Plot.position_of(self, speaker: Speaker, spot: Spot) -> Position? {
+  if @axes.scale == :hertz { spot.position() } else { @norms.get(speaker)?.z(spot) }
+}
+
+pub fn Plot.spot_at(self, speaker: Speaker, at: Position) -> Spot? {
+  if @axes.scale == :hertz { return chart_axes.nearest_spot(at) }
+  (try @norms.get(speaker)).spot_at(at)
+}
+
+// Says why each omitted speaker is.
+pub fn Plot.notes(self) -> List<Text> {
+  @obstacles.map((speaker, obstacle) => "{speaker.label} can’t be normalized{reason(obstacle)}.")
+}
+
+fn reason(obstacle: Obstacle) -> Text {
+  :lacks(vowels) = obstacle else return ", since every vowel has the same mean F1 or F2"
+  symbols = vowels.map(vowel => vowel.symbol).join(" ")
+  if vowels == Vowel.all {
+    ", and lacks all ten vowels: {symbols}"
+  } else {
+    " without a counted measurement of {symbols}"
+  }
+}
+
 // The outliers come last, so that nothing covers them.
 pub fn Plot.dots_in_layers(self) -> List<Dot> { @dots.sorted_by(dot => dot.token.is_outlier()) }
 
-pub fn Plot.is_colored_by_speaker(self) -> Bool { @speakers.size > 1 }
+// How the dots tell the speakers apart.
+pub type Telling = one_speaker | by_color | by_shape
 
-pub fn Plot.dot_radius(self) -> F64 { if @speakers.size > 1 { 3.0 } else { 4.0 } }
+pub fn Plot.telling(self) -> Telling {
+  if @speakers.size == 1 {
+    :one_speaker
+  } else if @axes.scale == :hertz {
+    :by_color
+  } else {
+    :by_shape
+  }
+}
+
+pub fn Telling.radius(self) -> F64 {
+  if self == :one_speaker { 4.0 } else { 3.0 }
+}
+
+// A dot's outline, as a path that starts from its middle. The three shapes look about equally
+// large.
+pub table Telling.shape(self, speaker: Speaker) -> Str {
+  :one_speaker | _     => "m-4 0a4 4 0 0 0 8 0a4 4 0 0 0 -8 0z"
+  :by_shape    | :ines => "m-2.8 -2.8h5.6v5.6h-5.6z"
+  :by_shape    | :pip  => "m0 -4.6l4 6.9h-8z"
+  _            | _     => "m-3 0a3 3 0 0 0 6 0a3 3 0 0 0 -6 0z"
+}

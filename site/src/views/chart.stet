@@ -1,24 +1,38 @@
 // The vowel chart, on which each accepted measurement is a dot.
-import ../picture/chart_axes { Axes, height, width }
-import ../picture/plot { Dot, Plot }
-import ../results/vowel_space { Spot }
+import ../picture/chart_axes { Axes, Scale, height, width }
+import ../picture/plot { Dot, Plot, Telling }
+import ../results/normalizing { z_text }
+import ../results/vowel_space { Position }
 import ../state/bench
 import ../state/player
 import ./chart_parts { Backdrop, Mark }
 import ./revisit { revisit }
 
+// The place that was last asked for, and what was heard there.
+data Sung { at: Position, caption: Text }
+
 pub view Chart(shown: Plot, is_sketch: Bool) {
   live axes = shown.axes
-  live in_hand = bench.found.map(found => vowel_space.spot_of(found).position())
-  var sung: Spot? = none
+  live in_hand = if bench.found is some(found) {
+    shown.position_of(bench.word.speaker, vowel_space.spot_of(found))
+  } else {
+    none
+  }
+
+  var sung: Sung? = none
 
   // Where on the plot that was, which is where the arrow keys go on from.
   var place = (width / 2.0, height / 2.0)
 
   fn sing_at(x: F64, y: F64) {
-    spot = @axes.spot_at(x, y)
-    player.sing(bench.word.speaker, spot.f1, spot.f2)
-    @sung = spot
+    (speaker, at) = (bench.word.speaker, @axes.position_at(x, y))
+    if shown.spot_at(speaker, at) is some(spot) {
+      player.sing(speaker, spot.f1, spot.f2)
+      @sung = Sung { at, caption: "F1 {spot.f1}, F2 {spot.f2}" }
+    } else {
+      @sung = Sung { at, caption: "{speaker.label} has no vowel here" }
+    }
+
     @place = (x, y)
   }
 
@@ -32,7 +46,8 @@ pub view Chart(shown: Plot, is_sketch: Bool) {
 
   <svg
     class="chart"
-    class.compares={shown.is_colored_by_speaker()}
+    class.compares={shown.telling() == :by_color}
+    class.normalized={@axes.scale == :normalized}
     viewBox="-2 -38 428 462"
     role="group"
     aria-label="Vowel chart"
@@ -50,15 +65,17 @@ pub view Chart(shown: Plot, is_sketch: Bool) {
       on.keydown={sing_by_key(event)}
     />
     <Backdrop shown={shown}/>
-    if @sung is some(spot) {
-      (x, y) = (@axes.x(F64(spot.f2)), @axes.y(F64(spot.f1)))
-      <g class="sung" key={spot} transform="translate({x} {y})">
+    if @sung is some(sung) {
+      (x, y) = (@axes.x(sung.at.f2), @axes.y(sung.at.f1))
+      <g class="sung" key="{@place.0} {@place.1}" transform="translate({x} {y})">
         <circle r="22"/>
-        <text y={if y < 50.0 { 36 } else { -28 }}>"F1 {spot.f1}, F2 {spot.f2}"</text>
+        <text y={if y < 50.0 { 36 } else { -28 }}>
+          {sung.caption}
+        </text>
       </g>
     }
     for dot in shown.dots_in_layers() key dot.token.word.index {
-      <DotButton dot={dot} axes={@axes} radius={shown.dot_radius()}/>
+      <DotButton dot={dot} axes={@axes} telling={shown.telling()}/>
     }
     if @in_hand is some(at) and @axes.extent.has(at) {
       <g class="sight" transform="translate({@axes.x(at.f2)} {@axes.y(at.f1)})">
@@ -78,18 +95,16 @@ table step_for(key: Str) -> (F64, F64)? {
 }
 
 // The mark is only drawn, and a clear circle on top of it takes the clicks and the keys.
-view DotButton(dot: Dot, axes: Axes, radius: F64) {
+view DotButton(dot: Dot, axes: Axes, telling: Telling) {
   live word = dot.token.word
-  live spot = dot.token.spot()
-  live name = "{@word.speaker.label}’s “{@word.syllable.spelling}”: F1 {@spot.f1} Hz, F2 {@spot.f2} Hz"
-    + if dot.is_hollow { ", left out" } else { "" }
+  live name = name_of(dot, axes.scale)
 
-  <Mark dot={dot} axes={axes} radius={radius}>
+  <Mark dot={dot} axes={axes} telling={telling}>
     <circle
       class="dot"
       cx={axes.x(dot.at.f2)}
       cy={axes.y(dot.at.f1)}
-      r={radius}
+      r={telling.radius()}
       role="button"
       tabindex={if dot.token.is_outlier() { 0 } else { -1 }}
       aria-label={@name}
@@ -99,4 +114,15 @@ view DotButton(dot: Dot, axes: Axes, radius: F64) {
       on.keydown.space.prevent={revisit(@word.index)}
     />
   </Mark>
+}
+
+fn name_of(dot: Dot, scale: Scale) -> Text {
+  (word, spot) = (dot.token.word, dot.token.spot())
+  var name = "{word.speaker.label}’s “{word.syllable.spelling}”: F1 {spot.f1} Hz, F2 {spot.f2} Hz"
+  if scale == :normalized {
+    name.add(", z-scores {z_text(dot.at.f1)} and {z_text(dot.at.f2)}")
+  }
+
+  if dot.is_hollow { name.add(", left out") }
+  name
 }

@@ -2,6 +2,7 @@
 import icons { Icon }
 import widgets/tabs
 import widgets/toasts
+import ../picture/chart_axes { Scale }
 import ../picture/plot
 import ../picture/viewport
 import ../analysis/measurement
@@ -19,6 +20,7 @@ import ./revisit { revisit }
 
 // The chart always includes whoever is being measured, so a new dot is never out of sight.
 var shows_everyone = false
+var scale = Scale.hertz
 
 pub live speakers: List<Speaker> = if @shows_everyone { Speaker.all } else { [bench.word.speaker] }
 live tokens = saved.tokens.filter(token => @speakers.has(token.word.speaker))
@@ -27,8 +29,8 @@ live too_short = @words.count(word => measurement.is_too_short(word.nucleus))
 live measurable = @words.size - @too_short
 
 live plotted = match report.judged {
-  some(judged) => plot.plot(@speakers, judged)
-  none => plot.sketch(@speakers, saved.tokens)
+  some(judged) => plot.plot(@scale, @speakers, judged)
+  none => plot.sketch(@scale, @speakers, saved.tokens)
 }
 
 // None stands for everyone.
@@ -52,23 +54,35 @@ fn measure_the_rest() {
 
 pub view ChartPanel() {
   <section class="chart-panel" aria-label="Results">
-    <tabs.Tabs
-      id="speakers"
-      aria-label="Speaker"
-      items={choices}
-      selected={if @shows_everyone { none } else { some(bench.word.speaker) }}
-      on.select={choose(value)}
-    >
-      view label(choice) {
-        if choice is some(speaker) {
-          <span class="speaker-{speaker.name}" class.keyed={@shows_everyone}>{speaker.label}</span>
-        } else {
-          "Everyone"
+    <header>
+      <tabs.Tabs
+        id="speakers"
+        aria-label="Speaker"
+        items={choices}
+        selected={if @shows_everyone { none } else { some(bench.word.speaker) }}
+        on.select={choose(value)}
+      >
+        view label(choice) {
+          if choice is some(speaker) {
+            <span
+              class="speaker-{speaker.name}"
+              class.keyed={@plotted.telling() == :by_color}
+              class.shaped={@plotted.telling() == :by_shape}
+            >
+              {speaker.label}
+            </span>
+          } else {
+            "Everyone"
+          }
         }
-      }
-    </tabs.Tabs>
+      </tabs.Tabs>
+      <ScaleChoice/>
+    </header>
     <tabs.Panel id="speakers">
-      <Chart shown={@plotted} is_sketch={report.judged is none}/>
+      <div class="omitted" role="status">
+        for note in @plotted.notes() { <p>{note}</p> }
+      </div>
+      <Chart key={@scale} shown={@plotted} is_sketch={report.judged is none}/>
       <div class="tally">
         <p>
           <b>"{@tokens.size} of {@measurable}"</b>
@@ -80,6 +94,18 @@ pub view ChartPanel() {
       <Outliers outliers={@tokens.filter(token => token.is_outlier())}/>
     </tabs.Panel>
   </section>
+}
+
+view ScaleChoice() {
+  claim never uses Storage.set
+
+  <div class="segmented" role="group" aria-label="Scale">
+    for choice in Scale.all {
+      <button class="small" aria-pressed={@scale == choice} on.click={@scale = choice}>
+        {choice.label}
+      </button>
+    }
+  </div>
 }
 
 view MeasureTheRest() {
@@ -101,7 +127,9 @@ view Outliers(outliers: [Token]) {
         "Some of what was saved here is damaged, or doesn’t fit this recording, so it’s been left out."
       </p>
     }
-    if @tokens.is_empty() {
+    if @tokens.is_empty() and @scale == :normalized {
+      <p>"Measure each of a speaker’s ten vowels, and their dots appear here."</p>
+    } else if @tokens.is_empty() {
       <p>
         "The faint letters are textbook values. Accept a measurement, and it lands here as a dot. Click anywhere on the chart to hear the vowel there."
       </p>

@@ -1,6 +1,6 @@
 // The parts of the vowel chart that are only drawn, and take no clicks.
 import ../picture/chart_axes { Axes, height, width }
-import ../picture/plot { Dot, Plot, Space }
+import ../picture/plot { Dot, Plot, Space, Telling }
 
 // All that lies under the dots.
 pub view Backdrop(shown: Plot) {
@@ -18,15 +18,15 @@ view Grid(axes: Axes) {
       <line y1={axes.y(F64(f1))} y2={axes.y(F64(f1))} x2={width}/>
       <text class="f1-tick" x={width + 5.0} y={axes.y(F64(f1))}>"{f1}"</text>
     }
-    <text class="axis-name" x={width / 2.0} y="-24">"front ← F2 in Hz → back"</text>
+    <text class="axis-name" x={width / 2.0} y="-24">"front ← F2 in {axes.scale.unit} → back"</text>
     <text class="axis-name" transform="translate({width + 37.0} {height / 2.0}) rotate(90)">
-      "close ← F1 in Hz → open"
+      "close ← F1 in {axes.scale.unit} → open"
     </text>
   </g>
 }
 
 view VowelSpace(space: Space, axes: Axes) {
-  <g class="space speaker-{space.speaker.name}">
+  <g class="space speaker-{if space.speaker is some(speaker) { speaker.name }}">
     <polygon class="textbook" points={axes.polygon(space.textbook)}/>
     <polygon class="rim" points={axes.polygon(space.rim)}/>
     for letter in space.letters {
@@ -47,7 +47,7 @@ view VowelSpace(space: Space, axes: Axes) {
 }
 
 // A spoke ties the dot to where its vowel lies, so an outlier shows where it belongs.
-pub view Mark(dot: Dot, axes: Axes, radius: F64, children: view()) {
+pub view Mark(dot: Dot, axes: Axes, telling: Telling, children: view()) {
   (word, x, y) = (dot.token.word, axes.x(dot.at.f2), axes.y(dot.at.f1))
 
   <g
@@ -56,7 +56,7 @@ pub view Mark(dot: Dot, axes: Axes, radius: F64, children: view()) {
   >
     <line x1={x} y1={y} x2={axes.x(dot.home.f2)} y2={axes.y(dot.home.f1)}/>
     if dot.token.is_outlier() { <circle class="ring" cx={x} cy={y} r="9"/> }
-    <circle class="mark" class.hollow={dot.is_hollow} cx={x} cy={y} r={radius}/>
+    <path class="mark" class.hollow={dot.is_hollow} d="M{x} {y}{telling.shape(word.speaker)}"/>
     children()
   </g>
 }
