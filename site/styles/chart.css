@@ -41,6 +41,7 @@
 .textbook { fill: none; stroke: var(--input); stroke-dasharray: 2 4; stroke-linecap: round }
 .rim { fill: var(--mark); fill-opacity: 0.07; stroke: var(--mark); stroke-opacity: 0.5; stroke-linejoin: round }
 .usual { fill: var(--mark); fill-opacity: 0.1 }
+.ellipse { fill: var(--mark); fill-opacity: 0.1; stroke: var(--mark); stroke-linejoin: round }
 .letter { fill: var(--mark); font-size: 22px; text-anchor: middle; stroke: var(--card); stroke-width: 3; paint-order: stroke }
 .letter.unmeasured { opacity: 0.55 }
 .compares .letter { font-size: 15px; translate: -4px 3px }

@@ -19,12 +19,15 @@ pub data Space {
   letters: List<Letter>,
 }
 
+pub data Ellipse { key vowel: Vowel, outline: List<Position> }
+
 // On the normalized scale, each of the chosen `speakers` has either a norm or an obstacle.
 pub data Plot {
   speakers: List<Speaker>,
   axes: Axes,
   spaces: List<Space> = [],
   dots: List<Dot> = [],
+  ellipses: List<Ellipse> = [],
   norms: Map<Speaker, Norm> = Map(),
   obstacles: Map<Speaker, Obstacle> = Map(),
 }
@@ -36,7 +39,8 @@ pub fn plot(scale: Scale, speakers: List<Speaker>, judged: [Judged]) -> Plot {
 
   if scale == :normalized { return normalized(speakers, judged) }
   shown = judged.filter(one => speakers.has(one.token.word.speaker))
-  in_hertz(speakers, shown.map(one => dot_in_hertz(one.token, not one.is_counted())))
+  dots = shown.map(one => dot_in_hertz(one.token, not one.is_counted()))
+  in_hertz(speakers, dots, if speakers.size == 1 { ellipses_around(dots) } else { [] })
 }
 
 // What can be shown before the doubts are known.
@@ -48,14 +52,15 @@ pub fn sketch(scale: Scale, speakers: List<Speaker>, tokens: [Token]) -> Plot {
   }
 
   shown = tokens.filter(token => speakers.has(token.word.speaker))
-  in_hertz(speakers, shown.map(token => dot_in_hertz(token, token.is_outlier())))
+  in_hertz(speakers, shown.map(token => dot_in_hertz(token, token.is_outlier())), [])
 }
 
-fn in_hertz(speakers: List<Speaker>, dots: List<Dot>) -> Plot {
+fn in_hertz(speakers: List<Speaker>, dots: List<Dot>, ellipses: List<Ellipse>) -> Plot {
   require speakers.size > 0
 
-  axes = chart_axes.axes_for(speakers, dots.map(dot => dot.at))
-  Plot { speakers, axes, spaces: speakers.map(speaker => space_in_hertz(speaker, dots)), dots }
+  axes = chart_axes.axes_for(speakers, all_positions(dots, ellipses))
+  spaces = speakers.map(speaker => space_in_hertz(speaker, dots))
+  Plot { speakers, axes, spaces, dots, ellipses }
 }
 
 fn dot_in_hertz(token: Token, is_hollow: Bool) -> Dot {
@@ -104,8 +109,9 @@ fn normalized(speakers: List<Speaker>, judged: [Judged]) -> Plot {
     letters: means.map((vowel, at) => Letter { vowel, at, is_measured: true }),
   }
 
-  axes = chart_axes.normalized_axes(dots.map(dot => dot.at))
-  Plot { speakers, axes, spaces: [space], dots, norms, obstacles }
+  ellipses = ellipses_around(dots)
+  axes = chart_axes.normalized_axes(all_positions(dots, ellipses))
+  Plot { speakers, axes, spaces: [space], dots, ellipses, norms, obstacles }
 }
 
 // The z-scores of a vowel's counted measurements, from each speaker who has a norm.
@@ -113,6 +119,17 @@ fn pooled(judged: [Judged], norms: Map<Speaker, Norm>, vowel: Vowel) -> List<Pos
   norms.keys().flat_map(speaker => {
     counting.counted(judged, speaker, vowel).map(one => norms[speaker].z(one.token.spot()))
   })
+}
+
+fn ellipses_around(dots: [Dot]) -> List<Ellipse> {
+  Vowel.all.filter_map(vowel => {
+    counted = dots.filter(dot => not dot.is_hollow and dot.token.word.syllable.vowel == vowel)
+    Ellipse { vowel, outline: try spread.ellipse(counted.map(dot => dot.at)) }
+  })
+}
+
+fn all_positions(dots: [Dot], ellipses: [Ellipse]) -> List<Position> {
+  dots.map(dot => dot.at) + ellipses.flat_map(ellipse => ellipse.outline)
 }
 
 // A speaker who can't be normalized has no place on that scale.

@@ -21,6 +21,17 @@ test "a place stands for each speaker's own frequencies, unless they'd be below 
   expect shown.spot_at(:pip, Position { f1: -1.0, f2: 0.0 }) is none
 }
 
+test "each ellipse is centered on its letter, pooling the speakers, and is inside the plot" {
+  set_time_limit(120s)
+  shown = plot(:normalized, Speaker.all, judged_midpoints(script.word_count))
+  expect shown.ellipses.map(ellipse => ellipse.vowel) == Vowel.all
+  for i, ellipse in shown.ellipses {
+    (middle, letter) = (spread.mean(ellipse.outline), shown.spaces[0].letters[i].at)
+    expect middle.f1.is_near(letter.f1, 1e-9) and middle.f2.is_near(letter.f2, 1e-9)
+    expect ellipse.outline.all(at => shown.axes.extent.has(at))
+  }
+}
+
 expect Set.of(Speaker.all.map(speaker => "{Telling.by_shape.shape(speaker)}")).size == 3
 expect reason(:lacks([:kit, :goose])) == " without a counted measurement of ɪ u"
 expect reason(:no_spread) == ", since every vowel has the same mean F1 or F2"

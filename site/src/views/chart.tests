@@ -38,6 +38,7 @@ test "a speaker appears once their last vowel has a counted measurement, and goe
     for key in ["a", "n"] { tab.press(key) }
   }
 
+  expect tab.count(css(".ellipse")) == 0
   tab.press_in("Normalized", "space")
   lacking: List<Text> = ["Tom can’t be normalized without a counted measurement of ɛ."]
   expect tab.count(css(".dot, .letter, .sight")) == 0 and tab.texts(css(".omitted p")) == lacking
@@ -69,7 +70,8 @@ test "everyone's dots are at the CSV's z-scores, and still lead to their moments
   before = (stored(tab), tab.texts(css(".outliers button")), download(tab, "Download CSV"))
   tab.click("Normalized")
   expect tab.count(css(".dot")) == 174 and tab.count(css(".ring")) == 9
-  expect tab.count(css(".letter")) == 10 and tab.count(css(".compares")) == 0
+  expect tab.count(css(".letter")) == 10 and tab.count(css(".ellipse")) == 10
+  expect tab.count(css(".compares")) == 0
   for i, line in lines_of(before.2) {
     cells = line.split(',').list()
     if i % 12 != 0 and cells[12] == "yes" { continue }
@@ -89,7 +91,9 @@ test "everyone's dots are at the CSV's z-scores, and still lead to their moments
 
   expect (stored(tab), tab.texts(css(".outliers button")), download(tab, "Download CSV")) == before
   tab.click("Hertz")
-  expect tab.count(css(".compares .dot")) == 174
+  expect tab.count(css(".compares .dot")) == 174 and tab.count(css(".ellipse")) == 0
+  tab.click(css("[role=tab]", text: "Tom"))
+  expect tab.count(css(".ellipse")) == 10
   tab.click("Undo")
   expect tab.count(css(".dot")) == 0 and tab.is_disabled("Undo")
 }

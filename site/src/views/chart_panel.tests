@@ -64,6 +64,19 @@ test "the dots, the medians and the outline are where the scales say" {
   expect tab.count(css(".dot")) == 6 and tab.texts(css(".tally b")) == ["6 of 174"]
 }
 
+test "an ellipse reaches two SDs from the mean of the counted dots, by the chart's own scales" {
+  tab = open_with([
+    made_up(:tom, "hood", 450, 1000), made_up(:tom, "soot", 500, 1100),
+    made_up(:tom, "book", 550, 1200), made_up(:tom, "should", 500, 2000),
+    made_up(:tom, "heed", 270, 2300), made_up(:tom, "seat", 280, 2250),
+  ])
+
+  points = (tab.attribute(css(".ellipse"), "points") else "").words().list()
+  ys = points.map(point => number(point.cut(',').1 else ""))
+  expect ys.min() == by_the_scales(tab, 400, 1000).1 and ys.max() == by_the_scales(tab, 600, 1000).1
+  expect tab.count(css(".ellipse.vowel-foot")) == 1 and tab.count(css(".hollow")) == 1
+}
+
 test "clicking an outlier returns to its moment, even from far out" {
   set_time_limit(120s)
   stray = made_up(:tom, "turn", 1500, 3000)

@@ -6,6 +6,11 @@ import ../picture/plot { Dot, Plot, Space, Telling }
 pub view Backdrop(shown: Plot) {
   <Grid axes={shown.axes}/>
   for space in shown.spaces key space.speaker { <VowelSpace space={space} axes={shown.axes}/> }
+  <g>
+    for ellipse in shown.ellipses {
+      <polygon class="ellipse vowel-{ellipse.vowel.name}" points={shown.axes.polygon(ellipse.outline)}/>
+    }
+  </g>
 }
 
 view Grid(axes: Axes) {
