@@ -6,7 +6,7 @@
 .chart-panel [role="tabpanel"] { display: grid; gap: 0.6rem; padding: 0.6rem 0 0 }
 .omitted { padding: 0.4rem 0.6rem; border-radius: var(--radius); background: var(--warning-soft) }
 .omitted:empty { position: absolute; padding: 0 }
-.omitted p { margin: 0 }
+.omitted p { margin: 0; font-size: 0.8rem }
 
 .vowel-fleece { --hue: 255 }
 .vowel-kit { --hue: 150 }
@@ -50,6 +50,7 @@
 .token line { stroke: var(--mark); stroke-opacity: 0.45 }
 .outlier line { stroke-dasharray: 3 3; stroke-opacity: 0.8 }
 .ring { fill: var(--warning-soft); stroke: var(--flag); stroke-width: 2 }
+.normalized .ring { fill: none }
 .mark {
   fill: var(--mark);
   stroke: var(--card);

@@ -9,7 +9,16 @@ import ./chart_axes { Axes, Scale }
 // `home` is where the dot's vowel lies.
 pub data Dot { token: Token, at: Position, home: Position, is_hollow: Bool }
 
-pub data Letter { key vowel: Vowel, at: Position, is_measured: Bool }
+// How far a letter's middle is from its place on the screen, so that it doesn't hide the dots
+// there.
+const corners: List<(F64, F64)> = [(15.0, -17.0), (-15.0, -17.0), (15.0, 17.0), (-15.0, 17.0)]
+
+pub data Letter {
+  key vowel: Vowel,
+  at: Position,
+  is_measured: Bool,
+  corner: (F64, F64) = corners[0],
+}
 
 // An outline, and a letter where each vowel lies. Normalized speakers share one, which is nobody's.
 pub data Space {
@@ -102,15 +111,20 @@ fn normalized(speakers: List<Speaker>, judged: [Judged]) -> Plot {
     is_hollow: not one.is_counted(),
   })
 
+  ellipses = ellipses_around(dots)
+  axes = chart_axes.normalized_axes(all_positions(dots, ellipses))
   space = Space {
     speaker: none,
     textbook: [],
     rim: vowel_space.rim.map(vowel => means[vowel]),
-    letters: means.map((vowel, at) => Letter { vowel, at, is_measured: true }),
+    letters: means.map((vowel, at) => Letter {
+      vowel,
+      at,
+      is_measured: true,
+      corner: clearest_corner(at, dots, axes),
+    }),
   }
 
-  ellipses = ellipses_around(dots)
-  axes = chart_axes.normalized_axes(all_positions(dots, ellipses))
   Plot { speakers, axes, spaces: [space], dots, ellipses, norms, obstacles }
 }
 
@@ -119,6 +133,16 @@ fn pooled(judged: [Judged], norms: Map<Speaker, Norm>, vowel: Vowel) -> List<Pos
   norms.keys().flat_map(speaker => {
     counting.counted(judged, speaker, vowel).map(one => norms[speaker].z(one.token.spot()))
   })
+}
+
+// Normalized dots crowd around their means, and would cover a letter that was always on one side.
+fn clearest_corner(at: Position, dots: [Dot], axes: Axes) -> (F64, F64) {
+  corners.min_by(((dx, dy)) => dots.count(dot => {
+    apart = (axes.x(at.f2) + dx - axes.x(dot.at.f2)).hypot(axes.y(at.f1) + dy - axes.y(dot.at.f1))
+
+    // An outlier's ring takes more room.
+    apart < if dot.token.is_outlier() { 19.0 } else { 13.0 }
+  })) else panic("there are four")
 }
 
 fn ellipses_around(dots: [Dot]) -> List<Ellipse> {

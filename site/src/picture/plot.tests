@@ -32,6 +32,15 @@ test "each ellipse is centered on its letter, pooling the speakers, and is insid
   }
 }
 
+test "a normalized letter keeps clear of an outlier that's beside its mean" {
+  set_time_limit(120s)
+  shown = plot(:normalized, [:tom], judged_midpoints(60))
+
+  // Tom misreads "bed" as "bead", just above and to the right of his i.
+  expect shown.spaces[0].letters[0].corner != corners[0]
+  expect shown.spaces[0].letters[1].corner == corners[0]
+}
+
 expect Set.of(Speaker.all.map(speaker => "{Telling.by_shape.shape(speaker)}")).size == 3
 expect reason(:lacks([:kit, :goose])) == " without a counted measurement of ɪ u"
 expect reason(:no_spread) == ", since every vowel has the same mean F1 or F2"

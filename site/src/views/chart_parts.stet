@@ -41,8 +41,8 @@ view VowelSpace(space: Space, axes: Axes) {
         class.unmeasured={not letter.is_measured}
         x={x}
         y={y}
-        dx="15"
-        dy="-11"
+        dx={letter.corner.0}
+        dy={letter.corner.1 + 6.0}
       >
         {letter.vowel.symbol}
       </text>
