@@ -87,6 +87,10 @@
 .tally p, .outliers p { margin: 0 }
 .tally small { color: var(--muted-foreground) }
 
+.chart-panel footer { display: flex; align-items: center; justify-content: space-between; gap: 0.75rem }
+.chart-panel footer small { color: var(--muted-foreground) }
+.chart-panel footer button { flex: none }
+
 .outliers { display: flex; flex-wrap: wrap; gap: 0.35rem }
 .outliers p { width: 100%; color: var(--muted-foreground) }
 .outliers button { background: var(--warning-soft); border-color: var(--flag) }

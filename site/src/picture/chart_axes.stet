@@ -58,6 +58,10 @@ pub fn Axes.polygon(self, positions: [Position]) -> Text {
   positions.map(at => "{@x(at.f2)},{@y(at.f1)}").join(" ")
 }
 
+pub fn Axes.f1_name(self) -> Text { "close ← F1 in {@scale.unit} → open" }
+
+pub fn Axes.f2_name(self) -> Text { "front ← F2 in {@scale.unit} → back" }
+
 pub fn Axes.f1_ticks(self) -> List<Int> {
   ticks: List<Int> = match @scale {
     :hertz => [200, 300, 400, 500, 600, 800, 1000, 1500, 2000, 3000]

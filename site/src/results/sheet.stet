@@ -87,4 +87,6 @@ pub fn file_text(take writer: csv.Writer) -> Text { "\u{feff}{writer.take_text()
 // A figure that's missing gets an empty cell, since a zero would be averaged in.
 pub fn cell(figure: Int?) -> Text { figure.map(number => "{number}") else "" }
 
-fn yes_or_no(answer: Bool) -> Text { if answer { "yes" } else { "no" } }
+fn yes_or_no(answer: Bool) -> Text {
+  if answer { "yes" } else { "no" }
+}

@@ -7,7 +7,8 @@ import ./saved
 
 const words_a_frame = 6
 
-live untracked = saved.in_order.map(entry => entry.word).filter(word => not recording.tracks.has(word))
+live untracked =
+  saved.in_order.map(entry => entry.word).filter(word => not recording.tracks.has(word))
 
 // This is none until all of it is known, so that no figure is shown and then corrected.
 pub live judged: List<Judged>? = if @untracked.is_empty() { judge_now() } else { none }

@@ -1,6 +1,7 @@
 // The meter's line of advice: why a vowel is refused, what looks wrong, or what to do next.
 import ../analysis/measurement { Measurement, shortest_vowel_ms }
 import ../analysis/track { Quantity }
+import ../results/wording { listed }
 import ../speech/span { time_text }
 import ../state/bench
 import ../state/saved
@@ -40,12 +41,7 @@ fn doubts_story() -> Text {
   "{of_jumps}{subject} far from what’s usual in this word, and probably mistracked. {remedy}"
 }
 
-// As in "F1, F2 and F3".
-fn names(quantities: [Quantity]) -> Text {
-  labels = quantities.map(quantity => quantity.label)
-  if labels.size < 3 { return labels.join(" and ") }
-  "{labels[..labels.size - 1].join(", ")} and {labels[labels.size - 1]}"
-}
+fn names(quantities: [Quantity]) -> Text { listed(quantities.map(quantity => quantity.label)) }
 
 fn remedy_for_jumps() -> Text {
   usual = bench.word.speaker.formant_count

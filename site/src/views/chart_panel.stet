@@ -1,8 +1,10 @@
 // The chart, with the choice of speakers above it and its outliers below.
+import browser
 import icons { Icon }
 import widgets/tabs
 import widgets/toasts
 import ../picture/chart_axes { Scale }
+import ../picture/figure
 import ../picture/plot
 import ../picture/viewport
 import ../analysis/measurement
@@ -52,6 +54,11 @@ fn measure_the_rest() {
   )
 }
 
+fn download_chart() {
+  finished = plot.plot(@scale, @speakers, report.judge_now())
+  Files.download(File([figure.svg(finished)], "vowel-chart.svg"))
+}
+
 pub view ChartPanel() {
   <section class="chart-panel" aria-label="Results">
     <header>
@@ -92,6 +99,14 @@ pub view ChartPanel() {
         <MeasureTheRest/>
       </div>
       <Outliers outliers={@tokens.filter(token => token.is_outlier())}/>
+      <footer>
+        <small>
+          "A hollow dot is left out of the summary. An ellipse lies two SDs from its vowel’s mean."
+        </small>
+        <button class="small" on.click={download_chart()}>
+          <Icon name={icons.download}/>"Download chart"
+        </button>
+      </footer>
     </tabs.Panel>
   </section>
 }

@@ -8,7 +8,10 @@ pub view Backdrop(shown: Plot) {
   for space in shown.spaces key space.speaker { <VowelSpace space={space} axes={shown.axes}/> }
   <g>
     for ellipse in shown.ellipses {
-      <polygon class="ellipse vowel-{ellipse.vowel.name}" points={shown.axes.polygon(ellipse.outline)}/>
+      <polygon
+        class="ellipse vowel-{ellipse.vowel.name}"
+        points={shown.axes.polygon(ellipse.outline)}
+      />
     }
   </g>
 }
@@ -23,9 +26,9 @@ view Grid(axes: Axes) {
       <line y1={axes.y(F64(f1))} y2={axes.y(F64(f1))} x2={width}/>
       <text class="f1-tick" x={width + 5.0} y={axes.y(F64(f1))}>"{f1}"</text>
     }
-    <text class="axis-name" x={width / 2.0} y="-24">"front ← F2 in {axes.scale.unit} → back"</text>
+    <text class="axis-name" x={width / 2.0} y="-24">{axes.f2_name()}</text>
     <text class="axis-name" transform="translate({width + 37.0} {height / 2.0}) rotate(90)">
-      "close ← F1 in {axes.scale.unit} → open"
+      {axes.f1_name()}
     </text>
   </g>
 }
