@@ -45,11 +45,23 @@ pub fn plot(scale: Scale, speakers: List<Speaker>, judged: [Judged]) -> Plot {
   require speakers.size > 0
 
   claim every dot in result.dots { result.axes.extent.has(dot.at) }
+  claim result.has_dots_for(speakers, judged)
+  claim scale == :normalized or result.obstacles.is_empty()
 
   if scale == :normalized { return normalized(speakers, judged) }
   shown = judged.filter(one => speakers.has(one.token.word.speaker))
   dots = shown.map(one => dot_in_hertz(one.token, not one.is_counted()))
   in_hertz(speakers, dots, if speakers.size == 1 { ellipses_around(dots) } else { [] })
+}
+
+// Each measurement of each speaker who isn't omitted has a dot, which is hollow just if it's left
+// out.
+spec fn Plot.has_dots_for(self, speakers: [Speaker], judged: [Judged]) -> Bool {
+  every one in judged {
+    if speakers.has(one.token.word.speaker) and not @obstacles.has(one.token.word.speaker) {
+      any dot in @dots { dot.token == one.token and dot.is_hollow != one.is_counted() }
+    }
+  }
 }
 
 // What can be shown before the doubts are known.
@@ -91,8 +103,13 @@ fn space_in_hertz(speaker: Speaker, dots: [Dot]) -> Space {
 }
 
 fn normalized(speakers: List<Speaker>, judged: [Judged]) -> Plot {
+  claim every dot in result.dots { result.axes.extent.has(dot.at) }
+  claim result.has_dots_for(speakers, judged)
+
   var norms = Map<Speaker, Norm>(), obstacles = Map<Speaker, Obstacle>()
-  for speaker in speakers {
+  for i, speaker in speakers {
+    invariant every done in speakers[..i] { norms.has(done) or obstacles.has(done) }
+
     match normalizing.outcome(judged, speaker) {
       :ready(norm) => norms[speaker] = norm
       :blocked(obstacle) => obstacles[speaker] = obstacle

@@ -20,6 +20,8 @@ pub fn Judged.is_counted(self) -> Bool {
 }
 
 pub fn Judged.counted_pitch(self) -> Hertz? {
+  // A missing or doubted pitch is never averaged in.
+  claim if @token.measurement.pitch is none or @doubts.has(:pitch) { result is none }
   claim result
     == if @is_counted() and not @doubts.has(:pitch) { @token.measurement.pitch } else { none }
 
@@ -33,5 +35,11 @@ pub fn Judged.is_of(self, speaker: Speaker, vowel: Vowel) -> Bool {
 
 // The measurements that stand for one speaker's vowel, in every part of the report.
 pub fn counted(judged: [Judged], speaker: Speaker, vowel: Vowel) -> List<Judged> {
+  claim result == judged.filter(one => {
+    one.token.word.speaker == speaker
+      and one.token.word.syllable.vowel == vowel
+      and one.is_counted()
+  })
+
   judged.filter(one => one.is_of(speaker, vowel) and one.is_counted())
 }

@@ -13,9 +13,24 @@ pub type Obstacle = lacks(List<Vowel>) | no_spread
 pub type Outcome = ready(Norm) | blocked(Obstacle)
 
 pub fn outcome(judged: [Judged], speaker: Speaker) -> Outcome {
-  missing = Vowel.all.filter(vowel => counting.counted(judged, speaker, vowel).is_empty())
+  // The vowels that it names as missing are just those that have no counted measurement.
+  claim every vowel: Vowel {
+    counting.counted(judged, speaker, vowel).is_empty()
+      == (result is :blocked(:lacks(named)) and named.has(vowel))
+  }
+
+  outcome_for(groups(judged, speaker))
+}
+
+// The speaker's counted measurements of each vowel, in order.
+fn groups(judged: [Judged], speaker: Speaker) -> List<List<Judged>> {
+  Vowel.all.map(vowel => counting.counted(judged, speaker, vowel))
+}
+
+fn outcome_for(by_vowel: [List<Judged>]) -> Outcome {
+  missing = Vowel.all.filter(vowel => by_vowel[Int(vowel)].is_empty())
   if not missing.is_empty() { return :blocked(:lacks(missing)) }
-  means = Vowel.all.map(vowel => mean_of(counting.counted(judged, speaker, vowel)))
+  means = by_vowel.map(counted => mean_of(counted))
 
   // The means are compared, since rounding can give ten equal ones an SD that's just above zero.
   if means.all(mean => mean.f1 == means[0].f1) or means.all(mean => mean.f2 == means[0].f2) {
@@ -47,4 +62,17 @@ fn hertz(frequency: F64) -> Hertz? { Hertz.of(try frequency.round().to_int()) }
 pub fn z_text(z: F64) -> Text {
   text = z.to_fixed(2)
   if text == "-0.00" { "0.00" } else { text }
+}
+
+// Neither another speaker's measurements nor a left-out one can change a speaker's z-scores.
+pub proof fn uses_only_own_counted(one: [Judged], other: [Judged], speaker: Speaker) {
+  require every vowel: Vowel {
+    identical(counting.counted(one, speaker, vowel), counting.counted(other, speaker, vowel))
+  }
+
+  claim if outcome(one, speaker) returns first {
+    if outcome(other, speaker) returns second { identical(first, second) }
+  }
+
+  prove identical(groups(one, speaker), groups(other, speaker))
 }

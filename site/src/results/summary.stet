@@ -1,6 +1,7 @@
 // The summary: a row of means and standard deviations for each speaker's each vowel.
 import csv
 import fields
+import ../analysis/reading { Hertz }
 import ../speech/phones { Speaker, Vowel }
 import ./counting { Judged }
 import ./sheet
@@ -33,6 +34,17 @@ fn row_for(judged: [Judged], speaker: Speaker, vowel: Vowel) -> Row? {
   spec size = judged.count(one => one.is_of(speaker, vowel))
   claim if result is some(row) { 0 < size == row.n + row.left_out } else { size == 0 }
 
+  // Each figure is of the counted measurements, and of nothing else.
+  spec own = counting.counted(judged, speaker, vowel)
+  claim if result is some(row) {
+    row.n == own.size
+      and describes(row.f1_mean, row.f1_sd, own.map(one => one.token.measurement.formants.f1))
+      and describes(row.f2_mean, row.f2_sd, own.map(one => one.token.measurement.formants.f2))
+      and describes(row.f3_mean, row.f3_sd, own.map(one => one.token.measurement.formants.f3))
+      and row.pitch_n == own.count(one => one.counted_pitch() is not none)
+      and describes(row.pitch_mean, row.pitch_sd, own.filter_map(one => one.counted_pitch()))
+  }
+
   measured = judged.count(one => one.is_of(speaker, vowel))
   if measured == 0 { return none }
   counted = counting.counted(judged, speaker, vowel)
@@ -55,6 +67,10 @@ fn row_for(judged: [Judged], speaker: Speaker, vowel: Vowel) -> Row? {
     pitch_mean: rounded_mean(pitches),
     pitch_sd: rounded_sd(pitches),
   }
+}
+
+spec fn describes(mean: Int?, sd: Int?, values: [Hertz]) -> Bool {
+  mean == rounded_mean(values) and sd == rounded_sd(values)
 }
 
 // The file has every speaker, whoever's chart is chosen.
