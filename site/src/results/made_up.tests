@@ -13,17 +13,18 @@ pub fn index_of(speaker: Speaker, spelling: Str) -> Int {
   found?.index else panic("that isn't in the word list")
 }
 
-pub fn made_up(speaker: Speaker, spelling: Str, f1: Int, f2: Int) -> Measurement {
+pub fn made_up(speaker: Speaker, spelling: Str, f1: Int, f2: Int, pitch: Int? = 120) -> Measurement {
   word = script.words[index_of(speaker, spelling)]
 
   // It's off the midpoint, so that a test can tell the two apart.
   window =
     measurement.window_near(word.nucleus, word.nucleus.middle() + 800) else panic("it's clipped")
   text = json.fill(
-    `{"word":?,"vowel":?,"window":?,"count":8,"pitch":120,"formants":{"f1":?,"f2":?,"f3":4000}}`,
+    `{"word":?,"vowel":?,"window":?,"count":8,"pitch":?,"formants":{"f1":?,"f2":?,"f3":4000}}`,
     word.index,
     word.nucleus,
     window,
+    pitch,
     f1,
     f2,
   )
