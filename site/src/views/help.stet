@@ -34,6 +34,22 @@ pub view Help() {
         " is far from what’s usual in its word, with or without a flag. You can accept it, and it stays marked in the table and the CSV."
       </p>
       <p>
+        <b>"The summary"</b>
+        " averages each vowel. One squeak would spoil an average, so it leaves out the outliers and any measurement with a doubted formant, and their dots are hollow. A doubted or missing pitch is left out by itself. SD, the standard deviation, says how much the rest vary."
+      </p>
+      <p>
+        <b>"Normalized"</b>
+        " puts the speakers on one scale, since a smaller mouth raises every formant. A z-score of 0 is the middle of that speaker’s own ten vowels, and 1 is one SD above it. A speaker needs a counted measurement of every vowel first."
+      </p>
+      <p>
+        <b>"An ellipse"</b>
+        " shows a vowel’s spread, two SDs out from its mean, once three measurements count. Everyone has them only when normalized."
+      </p>
+      <p>
+        <b>"For your lab report,"</b>
+        " Download chart gives the chart as a picture, Download summary the averages, and Download CSV every measurement with its z-scores."
+      </p>
+      <p>
         <b>"This session didn’t go perfectly."</b>
         " A chair squeaks, voices creak, and each speaker whispers one word and misreads another. Can you find them all?"
       </p>

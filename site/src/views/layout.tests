@@ -1,6 +1,6 @@
 // What's in sight, and what's covered, in windows of several sizes.
 import test_tabs { BrowserTab, css, open_tab, role, wait }
-import ./driving { choose, fit, word_of }
+import ./driving { choose, fit, open_full, word_of }
 
 with test_tabs
 
@@ -87,4 +87,16 @@ test "in a window of any size, as many notices as can show leave the outliers an
 fn bottom(tab: BrowserTab, selector: Str) -> F64 {
   box = tab.bounding_box(css(selector))
   box.y + box.height
+}
+
+test "a full report fits a laptop and a phone, on either scale" {
+  set_time_limit(120s)
+  tab = open_full()
+  tab.click(each("Hertz", "Normalized"))
+  tab.resize(1366, 680)
+  expect shows_unscrolled(tab, 680, [".scope", ".meter", ".chart", "[aria-label=Scale]"])
+  for width in [360, 760, 1060] {
+    tab.resize(width, 800)
+    expect not tab.overflows_horizontally(css("html"))
+  }
 }
