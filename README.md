@@ -14,6 +14,7 @@ It's written in Stet, whose pages are experimental. It has been tried only in Ch
 3. An orange flag marks a sudden jump in a track. Move the window clear of it, or fit another number of formants. The meter marks any figure that it doubts, with or without a flag, and so do the table and the CSV.
 4. **Measure the rest** takes the chart's remaining vowels at their midpoints, unchecked. Click a ringed outlier to return to its moment and see what went wrong. The recording has squeaks, creaks, whispers, clipped vowels and misread words to find.
 5. Click an empty part of the chart to hear the vowel there.
+6. For a lab report, read the **Summary**, choose **Normalized** to put the speakers on one scale, and download the chart, the summary and the measurements.
 
 Measurements stay in the browser, can be undone, and download as CSV. **Help** has a short lesson and the keys, and all of this can be done without a mouse.
 
@@ -53,10 +54,16 @@ Measurements stay in the browser, can be undone, and download as CSV. **Help** h
 - Only tested: that a doubted figure is on the chart, among the outliers and in the CSV like any other.
 
 **A speaker's summary and z-scores come from their own counted figures alone.**
+- Proved: a measurement is counted exactly when it's no outlier and has no doubted formant. Each count, mean and SD of a formant or of the pitch in a summary's row is of just that speaker's counted measurements of that vowel, and a missing or doubted pitch is never among them. The rest are its `left_out`. Each mean and SD is rounded exactly, halves up, and is blank just when there are too few. Two notebooks with the same counted measurements of a speaker give that speaker the same m and s. The vowels that are found missing are just those with no counted measurement.
+- Only tested: that another speaker has no say in which measurements are outliers, the order and labels of the rows, the sums behind m, s, z and the ellipses, the check for an s of zero, and that each z is by its own speaker's m and s. Both CSVs are compared with a spreadsheet's way of working them out, on made-up notebooks.
 
 **Choosing a scale or downloading never changes a saved measurement, an outlier or a doubt.**
+- Checked by the compiler: none of those buttons can write storage.
+- Only tested: that the outliers and the doubts stay as they were.
 
 **The summary, the chart and the three files agree, whatever is being looked at, and none is ever unfinished.**
+- Proved: in the finished chart, each measurement of each chosen speaker has a dot within the axes' ranges, and it's hollow just if it's left out. Only the normalized chart may omit a speaker.
+- Only tested: all the rest, including whom it omits and where each dot goes. The page and the files are worked out by the same functions, but the SVG file has its own markup, so a script opens it and compares each dot, ring, ellipse and letter with the page's.
 
 Also proved:
 - Accepting or removing one word's measurement leaves the others alone. Filling in the rest replaces none, and adds only those that it's given.
@@ -67,7 +74,7 @@ Also proved:
 
 The proofs are of calls that return, and don't rule out a panic. Those about keys and Start over rest on Stet's experimental model of a page.
 
-The outliers, the pictures, the layout, the table, the CSV, Undo and the sharing between tabs are only tested. Page tests read them back, and compare them with what the synthesizer was given or with made-up measurements. The scripts in test/ drive a real Chromium. One kills it, and finds the measurements again. The other checks the length, rate and level of the sound that's played, though no test listens to it.
+The outliers, the pictures, the layout, the table, the CSV, Undo and the sharing between tabs are only tested. Page tests read them back, and compare them with what the synthesizer was given or with made-up measurements. The scripts in test/ drive a real Chromium. One kills it, and finds the measurements again. One opens the downloaded chart. The third checks the length, rate and level of the sound that's played, though no test listens to it.
 
 ## What the brief left open
 
@@ -75,6 +82,11 @@ The outliers, the pictures, the layout, the table, the CSV, Undo and the sharing
 - An outlier is over 30% in F1 or 20% in F2 from the median of that speaker's vowel. Until there are three measurements of it, the textbook value stands in: Peterson and Barney's average for men, scaled up for the woman and the child.
 - F1, F2 or F3 is doubted whenever it's a jump away from the word's median, as tracked with the speaker's own number of formants. A pitch is doubted if it's that far from its median and its track also jumps somewhere in the word. The meter marks each doubted figure, and the advice names it, speaking of a jump only if its track has one. Flags mark only jumps. A doubted reading can still be accepted, since the student is the judge. A vowel is also refused where three formants can't be found.
 - The table puts "doubted" in the cell of each figure that the meter doubts at that measurement's window and number of formants. The CSV gives that number, as `formants_fitted`, and those figures, as `doubted`: any of `pitch`, `f1`, `f2` and `f3`, in that order, with a space between. A doubted figure keeps its value, is on the chart, and has its say in which are outliers. Doubts aren't saved but worked out from the recording, so older measurements have them too.
+- The report waits for the measured words to be tracked, which takes about a second as a full notebook opens. Until then the summary shows that it's loading, the dots in hertz are faint, and there are no ellipses or normalized dots. A download doesn't wait, but does that work on the spot.
+- An ellipse in hertz is worked out in hertz, so the logarithmic axes bend it a little. Measurements that lie in a line get a flat one. The axes grow to take in the ellipses too, and the normalized ones reach at least from -2 to 2.
+- A letter is drawn just beside its place, so as not to hide the dots. On the normalized chart it takes the clearest side, and Everyone has one for each vowel, at the mean of the pooled dots.
+- A speaker has no vowel at a place on the normalized chart if they can't be normalized, or if it stands for a formant outside 1 to 8000 Hz. The chart then says so, and plays nothing.
+- The chart file's title leaves out a speaker who's omitted, unless all are, and a line under its key says why. Its rings are never filled, so that they hide no dot.
 - A word has at most one measurement. The labels can't be edited.
 - In a window of 1366 by 680 or more, the whole scope, the readings, Accept and the advice are in view as the page opens.
 - Notices show at the top of the window, on the scope's side, clear of the outliers' buttons.
@@ -93,8 +105,8 @@ The outliers, the pictures, the layout, the table, the CSV, Undo and the sharing
 |-|-|
 | speech/ | The script, its labels and the synthesizer |
 | analysis/ | Pitch, formants, tracks, jumps and measuring |
-| results/ | The notebook of measurements, outliers and the CSV |
-| picture/ | The sums behind each drawing |
+| results/ | The notebook of measurements, outliers, the summary, z-scores and the CSVs |
+| picture/ | The sums behind each drawing, and the chart's file |
 | state/ | The vars, and what changes them |
 | views/ | The markup, and most of the page tests |
 
