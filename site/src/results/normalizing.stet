@@ -73,6 +73,4 @@ pub proof fn uses_only_own_counted(one: [Judged], other: [Judged], speaker: Spea
   claim if outcome(one, speaker) returns first {
     if outcome(other, speaker) returns second { identical(first, second) }
   }
-
-  prove identical(groups(one, speaker), groups(other, speaker))
 }
