@@ -13,7 +13,13 @@ pub fn index_of(speaker: Speaker, spelling: Str) -> Int {
   found?.index else panic("that isn't in the word list")
 }
 
-pub fn made_up(speaker: Speaker, spelling: Str, f1: Int, f2: Int, pitch: Int? = 120) -> Measurement {
+pub fn made_up(
+  speaker: Speaker,
+  spelling: Str,
+  f1: Int,
+  f2: Int,
+  pitch: Int? = 120,
+) -> Measurement {
   word = script.words[index_of(speaker, spelling)]
 
   // It's off the midpoint, so that a test can tell the two apart.
