@@ -7,6 +7,10 @@ A phonetics lab in a web page. It synthesizes three and a quarter minutes of a m
 
 It's written in Stet, whose pages are experimental. It has been tried only in Chromium.
 
+## An open question
+
+**What should F2 at 10% or 90% be in a short vowel?** The window on the nearest frame would take in some of the consonant, and a measurement may use only samples inside its vowel. So the window stops at the nearest frame where it fits, as the meter's does. That moves 35 of a full notebook's 348 figures, in 23 words, by one frame each, to at most 17% from the vowel's end. They aren't marked, and may understate the bend. The other way to keep the rule is to give "none" for them.
+
 ## Using it
 
 1. Click a vowel where its dark bands are steady, or drag the teal window there. Check that the colored dots sit on the bands, and press **Accept**.
@@ -24,7 +28,15 @@ Measurements stay in the browser, can be undone, and download as CSV. **Help** h
 - **The summary** has a row for each measured vowel of each speaker whose chart is chosen, and `vowel-summary.csv` has every speaker's. Each standard deviation (SD) divides by n − 1. Figures are rounded to whole hertz, halves up. A mean of nothing, or an SD of fewer than two, is blank.
 - **Normalized,** F1 is z = (F1 − m) / s, where m and s are the mean and SD of that speaker's ten unrounded vowel means, and so is F2. That takes a counted measurement of each vowel, and neither s may be zero. Until then the normalized chart omits the speaker and says why, and their `f1_z` and `f2_z` in the CSV are blank. The chart opens in Hertz.
 - **An ellipse** lies two SDs from the mean of a vowel's counted measurements, if it has three or more, and is tilted by their covariance. Everyone has ellipses only when normalized, and they pool the speakers shown.
-- **Download chart** gives `vowel-chart.svg`: the chart as shown, without the crosshair, on white, with a title and a key.
+- **Download chart** gives `vowel-chart.svg`: the chart as shown, without the crosshair, on white, with a title and a key. The key says that each letter is beside its vowel's median in Hertz, and beside its mean when Normalized.
+
+## F2 near each end of the vowel
+
+- Each measurement has **F2 at 10%** and **F2 at 90%** of the way through its vowel, in hertz. They follow F3 in the table, where they sort as numbers, and end the CSV as `f2_10_hz` and `f2_90_hz`.
+- Each is read as the meter reads F2, with the measurement's own number of formants, wherever its own window is. The 40 ms window is centered on the nearest 10 ms frame that keeps it inside the vowel, and a tie goes to the later frame.
+- Where three formants can't be found, the table says "none" and the CSV's cell is blank. The measurement can still be accepted.
+- They're unchecked: they get no doubt marks, and have no say in the outliers, the summary or the chart.
+- They aren't saved but worked out from the recording, so older measurements have them too.
 
 ## The rules that it keeps
 
