@@ -1,5 +1,6 @@
 // Both CSVs against a spreadsheet's way of working them out, on made-up notebooks.
 import random
+import ../analysis/ends { Ends }
 import ../analysis/measurement { Measurement }
 import ../analysis/track { Quantity }
 import ../speech/phones { Speaker, Vowel }
@@ -28,6 +29,11 @@ fn notebook(seeds: [u8; 3]) -> List<Judged> {
   }
 
   counting.judge(vowel_space.tokens(entries), entry => doubts[entry.word])
+}
+
+// These are wild or missing, so that they'd show in any figure that they had a say in.
+fn made_up_ends(entry: Measurement) -> Ends {
+  Ends { f2_10: 7000 + entry.word, f2_90: if entry.word % 2 == 0 { none } else { some(1) } }
 }
 
 fn average(values: [F64]) -> F64 { values.sum() / F64(values.size) }
@@ -59,7 +65,7 @@ fn of_vowel(rows: [List<Text>], speaker: Str, vowel: Vowel) -> List<List<Text>> 
 
 test "the summary is what the measurements' CSV adds up to" (seeds: [u8; 3]) {
   judged = notebook(seeds)
-  rows = rows_of(sheet.to_csv(judged))
+  rows = rows_of(sheet.to_csv(judged, made_up_ends))
   var expected = List<Text>()
   for speaker in ["Tom", "Ines", "Pip"] {
     for vowel in Vowel.all {
@@ -80,7 +86,7 @@ test "the summary is what the measurements' CSV adds up to" (seeds: [u8; 3]) {
 }
 
 test "each z-score is by the means of its speaker's counted rows" (seeds: [u8; 3]) {
-  rows = rows_of(sheet.to_csv(notebook(seeds)))
+  rows = rows_of(sheet.to_csv(notebook(seeds), made_up_ends))
   for speaker in ["Tom", "Ines", "Pip"] {
     groups = Vowel.all.map(vowel => of_vowel(rows, speaker, vowel).filter(row => counts(row)))
     own = rows.filter(row => row[0] == speaker)
@@ -102,7 +108,7 @@ test "changing one speaker changes no other's rows" (seeds: [u8; 3], changed: Sp
   var other_seeds = copy seeds
   other_seeds[Int(changed)] = seed
   [before, after] = [notebook(seeds), notebook(other_seeds)].map(judged => {
-    (rows_of(sheet.to_csv(judged)) + rows_of(summary.to_csv(judged))).filter(
+    (rows_of(sheet.to_csv(judged, made_up_ends)) + rows_of(summary.to_csv(judged))).filter(
       row => row[0] != changed.label
     )
   }) else panic("there are two")

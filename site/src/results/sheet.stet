@@ -1,6 +1,8 @@
 // The measurements as rows, for the table and for a spreadsheet.
 import csv
 import fields
+import ../analysis/ends { Ends }
+import ../analysis/measurement { Measurement }
 import ../speech/phones { Speaker }
 import ../speech/span { seconds }
 import ./counting { Judged }
@@ -18,17 +20,20 @@ pub data Row {
   f1: Int,
   f2: Int,
   f3: Int,
+  f2_10: Int?,
+  f2_90: Int?,
   is_outlier: Bool,
 }
 
 pub Row is fields.Fields
 
-pub fn row_of(token: Token) -> Row {
+pub fn row_of(token: Token, near_ends: Ends) -> Row {
   // A row gives the measurement's own figures, so a vowel that has no pitch isn't given one.
   claim result.index == token.word.index and result.pitch == token.measurement.pitch
   claim result.f1 == token.measurement.formants.f1
     and result.f2 == token.measurement.formants.f2
     and result.f3 == token.measurement.formants.f3
+  claim result.f2_10 == near_ends.f2_10 and result.f2_90 == near_ends.f2_90
 
   (word, entry) = (token.word, token.measurement)
   Row {
@@ -42,22 +47,24 @@ pub fn row_of(token: Token) -> Row {
     f1: entry.formants.f1,
     f2: entry.formants.f2,
     f3: entry.formants.f3,
+    f2_10: near_ends.f2_10,
+    f2_90: near_ends.f2_90,
     is_outlier: token.is_outlier(),
   }
 }
 
-pub fn to_csv(judged: [Judged]) -> Text {
+pub fn to_csv(judged: [Judged], ends_of: fn(Measurement) -> Ends) -> Text {
   // A writer for people would quote each row that has a minus sign. No cell here can be a formula,
   // since each is a number or one of the page's own words.
   var writer = csv.Writer.for_programs(',')
   writer.write_row([
     "speaker", "word", "vowel", "time_s", "length_ms", "pitch_hz", "f1_hz", "f2_hz", "f3_hz",
-    "outlier", "formants_fitted", "doubted", "counted", "f1_z", "f2_z",
+    "outlier", "formants_fitted", "doubted", "counted", "f1_z", "f2_z", "f2_10_hz", "f2_90_hz",
   ])
 
   norms = Map.of(Speaker.all, speaker => (speaker, normalizing.outcome(judged, speaker)))
   for one in judged {
-    row = row_of(one.token)
+    row = row_of(one.token, ends_of(one.token.measurement))
     z = norms[one.token.word.speaker].norm()?.z(one.token.spot())
     writer.write_row([
       row.speaker,
@@ -75,6 +82,8 @@ pub fn to_csv(judged: [Judged]) -> Text {
       yes_or_no(one.is_counted()),
       z.map(scores => z_text(scores.f1)) else "",
       z.map(scores => z_text(scores.f2)) else "",
+      cell(row.f2_10),
+      cell(row.f2_90),
     ])
   }
 

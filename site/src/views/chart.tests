@@ -1,6 +1,6 @@
 // The normalized chart. Those in hertz are tested in chart_panel.tests.
 import test_tabs { BrowserTab, css, open_tab, wait }
-import ./driving { download, lines_of, number, open_full, stored, summary_rows, window_at }
+import ./driving { cells, download, lines_of, number, open_full, stored, summary_rows, window_at }
 
 with test_tabs
 
@@ -42,14 +42,14 @@ test "a speaker appears once their last vowel has a counted measurement, and goe
   tab.press_in("Normalized", "space")
   lacking: List<Text> = ["Tom can’t be normalized without a counted measurement of ɛ."]
   expect tab.count(css(".dot, .letter, .sight")) == 0 and tab.texts(css(".omitted p")) == lacking
-  expect lines_of(download(tab, "Download CSV")).all(line => line.ends_with(",,"))
+  expect lines_of(download(tab, "Download CSV")).all(line => cells(line)[13..15] == ["", ""])
 
   tab.click("Go to Tom’s head")
   for _ in 0..10 { tab.press("left") }
   tab.click("Replace")
   lines = lines_of(download(tab, "Download CSV"))
   expect lines[2].starts_with("Tom,head,ɛ,2.42,") and lines[2].contains(",513,1791,2534,")
-  expect lines[0].ends_with("yes,-1.37,1.61")
+  expect lines[0].ends_with("yes,-1.37,1.61,2222,2158")
   expect tab.count(css(".dot")) == 10 and tab.count(css(".omitted p")) == 0
   expect tab.name_of(dot_of("Tom", "heed"))
     == "Tom’s “heed”: F1 305 Hz, F2 2209 Hz, z-scores -1.37 and 1.61"

@@ -209,7 +209,8 @@ test "a measurement whose F3 is doubted is hollow and left out, and changes no o
   after = ["Download summary", "Download CSV"].map(button => lines_of(download(tab, button)))
   expect after[0] == summary_rows(tab)
   expect after[1].any(
-    line => line.starts_with("Ines,heard,ɝ,74.89,") and line.ends_with(",4430,no,5,f3,no,0.58,0.21")
+    line => line.starts_with("Ines,heard,ɝ,74.89,")
+      and line.ends_with(",4430,no,5,f3,no,0.58,0.21,,1767")
   )
 
   for i in 0..2 {

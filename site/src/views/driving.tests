@@ -115,6 +115,8 @@ pub fn download(tab: BrowserTab, button: Str) -> TestFile {
 // A CSV's lines, after its header.
 pub fn lines_of(file: TestFile) -> List<Text> { file.text().lines()[1..].map(line => "{line}") }
 
+pub fn cells(line: Str) -> List<Text> { line.split(',').list().map(cell => "{cell}") }
+
 // The summary's rows, as its CSV would write them.
 pub fn summary_rows(tab: BrowserTab) -> List<Text> {
   tab.texts(css(".summary tbody tr:has(td.ipa) td")).chunks(13).map(row => row.join(","))

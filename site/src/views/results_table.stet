@@ -11,7 +11,7 @@ import ../state/report
 import ../state/saved
 import ./revisit { revisit }
 
-live rows = saved.tokens.map(token => sheet.row_of(token))
+live rows = saved.tokens.map(token => sheet.row_of(token, recording.ends_of(token.measurement)))
 
 action ask_to_clear() {
   skip if running
@@ -21,7 +21,8 @@ action ask_to_clear() {
 }
 
 fn download() {
-  Files.download(File([sheet.to_csv(report.judge_now())], "vowels.csv"))
+  text = sheet.to_csv(report.judge_now(), entry => recording.ends_of(entry))
+  Files.download(File([text], "vowels.csv"))
 }
 
 pub view ResultsTable() {
@@ -32,6 +33,8 @@ pub view ResultsTable() {
     column("f1", "F1 (Hz)", numeric: true),
     column("f2", "F2 (Hz)", numeric: true),
     column("f3", "F3 (Hz)", numeric: true),
+    column("f2_10", "F2 at 10%", numeric: true),
+    column("f2_90", "F2 at 90%", numeric: true),
     column("pitch", "Pitch (Hz)", numeric: true),
     column("length_ms", "Length (ms)", numeric: true),
     column("seconds", "Time (s)", numeric: true),
@@ -83,6 +86,8 @@ view MarkedRow(table: data_table.table<Row>, index: Size, shown: data_table.Row<
         "word" => <WordCell row={row}/>
         "seconds" => "{row.seconds.to_fixed(2)}"
         "pitch" if row.pitch is none => "none"
+        "f2_10" if row.f2_10 is none => "none"
+        "f2_90" if row.f2_90 is none => "none"
         else => "{table.cell_text(row, field)}"
       }
     }

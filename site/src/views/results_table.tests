@@ -2,7 +2,7 @@ import test_tabs { BrowserTab, css, open_tab, wait }
 import ../results/made_up { made_up }
 import ../speech/script
 import ../speech/synthesis
-import ./driving { choose, doubted, fit, open_with, stored, window_at, word_of }
+import ./driving { cells, choose, doubted, fit, open_full, open_with, stored, window_at, word_of }
 import ../analysis/measurement
 
 with test_tabs
@@ -17,7 +17,19 @@ fn csv_lines(tab: BrowserTab) -> List<Text> {
   csv_file(tab).utf8_lossy().lines()[1..].map(line => "{line}")
 }
 
-fn cells(line: Str) -> List<Text> { line.split(',').list().map(cell => "{cell}") }
+fn table_rows(tab: BrowserTab) -> List<List<Text>> {
+  tab.texts(css(".results tbody td")).chunks(11).map(row => row.map(cell => "{cell}"))
+}
+
+// F2 at 10% and at 90%, in each row of the table.
+fn table_ends(tab: BrowserTab) -> List<Text> { table_rows(tab).map(row => row[6..8].join(" ")) }
+
+// The same from the CSV, as the table would show them.
+fn csv_ends(tab: BrowserTab) -> List<Text> {
+  csv_lines(tab).map(line => {
+    cells(line)[15..].map(cell => if cell == "" { "none" } else { cell }).join(" ")
+  })
+}
 
 test "the table and the CSV list each measurement, in the recording's order" {
   (heed, hid) = (made_up(:tom, "heed", 280, 2250), made_up(:ines, "hid", 900, 2300))
@@ -26,16 +38,16 @@ test "the table and the CSV list each measurement, in the recording's order" {
   hid_time = (F64(hid.at()) / 16_000.0).to_fixed(2)
   (heed_ms, hid_ms) = (heed.vowel.size() / 16, hid.vowel.size() / 16)
   expect tab.texts(css(".results tbody tr")) == [
-    "heed Tom i 280 2250 4000 120 {heed_ms} {heed_time}",
-    "hid outlier Ines ɪ 900 2300 4000 120 {hid_ms} {hid_time}",
+    "heed Tom i 280 2250 4000 2222 2158 120 {heed_ms} {heed_time}",
+    "hid outlier Ines ɪ 900 2300 4000 2295 2277 120 {hid_ms} {hid_time}",
   ]
 
   tab.click("Download CSV")
   expect tab.downloads()[0].body.starts_with("\u{feff}")
   expect tab.downloads()[0].text().lines() == [
-    "speaker,word,vowel,time_s,length_ms,pitch_hz,f1_hz,f2_hz,f3_hz,outlier,formants_fitted,doubted,counted,f1_z,f2_z",
-    "Tom,heed,i,{heed_time},{heed_ms},120,280,2250,4000,no,8,,yes,,",
-    "Ines,hid,ɪ,{hid_time},{hid_ms},120,900,2300,4000,yes,8,,no,,",
+    "speaker,word,vowel,time_s,length_ms,pitch_hz,f1_hz,f2_hz,f3_hz,outlier,formants_fitted,doubted,counted,f1_z,f2_z,f2_10_hz,f2_90_hz",
+    "Tom,heed,i,{heed_time},{heed_ms},120,280,2250,4000,no,8,,yes,,,2222,2158",
+    "Ines,hid,ɪ,{hid_time},{hid_ms},120,900,2300,4000,yes,8,,no,,,2295,2277",
   ]
 
   tab.click("Go to Ines’s hid")
@@ -46,7 +58,7 @@ test "a whisper has no pitch in the table or the CSV" {
   tab = open_tab("/")
   choose(tab, word_of(:tom, "shoot"))
   tab.click("Accept")
-  expect tab.texts(css(".results tbody td:nth-child(7)")) == ["none"]
+  expect tab.texts(css(".results tbody td:nth-child(9)")) == ["none"]
   tab.click("Download CSV")
   expect tab.downloads()[0].text().lines()[1].split(',').list()[5] == ""
 }
@@ -56,8 +68,8 @@ test "a pitch that was measured in a creak is marked" {
   tab.click("Accept")
   choose(tab, word_of(:tom, "hod"))
   tab.click("Accept")
-  expect tab.texts(css(".results tbody td:nth-child(7)")) == ["114", "doubted 60"]
-  expect csv_lines(tab)[1] == "Tom,hod,ɑ,4.69,392,60,749,1076,2457,no,8,pitch,yes,,"
+  expect tab.texts(css(".results tbody td:nth-child(9)")) == ["114", "doubted 60"]
+  expect csv_lines(tab)[1] == "Tom,hod,ɑ,4.69,392,60,749,1076,2457,no,8,pitch,yes,,,1089,1135"
 }
 
 test "doubted formants are marked until their measurement is replaced, and keep their values" {
@@ -65,15 +77,15 @@ test "doubted formants are marked until their measurement is replaced, and keep 
   fit(tab, 4)
   tab.click("Accept")
   fit(tab, 8)
-  expect tab.texts(css(".results tbody td"))[3..7]
-    == ["doubted 2513", "doubted 3224", "doubted 4635", "114"]
-  expect csv_lines(tab) == ["Tom,heed,i,0.49,294,114,2513,3224,4635,yes,4,f1 f2 f3,no,,"]
+  expect table_rows(tab)[0][3..9]
+    == ["doubted 2513", "doubted 3224", "doubted 4635", "none", "none", "114"]
+  expect csv_lines(tab) == ["Tom,heed,i,0.49,294,114,2513,3224,4635,yes,4,f1 f2 f3,no,,,,"]
   expect tab.count(css(".outlier .dot")) == 1
 
   tab.click("Replace")
   fit(tab, 4)
-  expect tab.texts(css(".results tbody td"))[3..7] == ["305", "2209", "2959", "114"]
-  expect csv_lines(tab) == ["Tom,heed,i,0.49,294,114,305,2209,2959,no,8,,yes,,"]
+  expect table_rows(tab)[0][3..9] == ["305", "2209", "2959", "2222", "2158", "114"]
+  expect csv_lines(tab) == ["Tom,heed,i,0.49,294,114,305,2209,2959,no,8,,yes,,,2222,2158"]
 }
 
 test "of everyone's midpoints just eleven are doubted, even in a CSV from the moment of opening" {
@@ -82,7 +94,7 @@ test "of everyone's midpoints just eleven are doubted, even in a CSV from the mo
   tab.click("Everyone")
   tab.click("Measure the rest")
   records = csv_lines(tab).map(line => cells(line))
-  expect records.size == 174 and records.all(row => row.size == 15)
+  expect records.size == 174 and records.all(row => row.size == 17)
   expect records.filter(row => row[11] != "").map(row => "{row[0]} {row[1]}: {row[11]}") == [
     "Tom head: f1", "Tom hod: pitch", "Tom bird: pitch", "Tom fish: pitch f1", "Ines hid: f1",
     "Ines hawed: pitch", "Ines knob: pitch", "Ines net: f2", "Pip set: f2 f3", "Pip bob: pitch",
@@ -114,8 +126,8 @@ test "starting over asks first, and can be undone" {
 
 // The figures that each row of the table marks, as the CSV would list them.
 fn table_marks(tab: BrowserTab) -> List<Text> {
-  columns = [("pitch", 6), ("f1", 3), ("f2", 4), ("f3", 5)]
-  tab.texts(css(".results tbody td")).chunks(9).map(row => {
+  columns = [("pitch", 8), ("f1", 3), ("f2", 4), ("f3", 5)]
+  table_rows(tab).map(row => {
     marked = columns.filter(((_, place)) => row[place].starts_with("doubted "))
     marked.map(((name, _)) => name).join(" ")
   })
@@ -126,7 +138,7 @@ fn meter_marks(tab: BrowserTab) -> Text {
   ["pitch", "f1", "f2", "f3"].filter(name => marked.has(name)).join(" ")
 }
 
-test "the meter, the table and the CSV doubt the same figures, whatever is being looked at" {
+test "the doubts and the F2s near the ends agree everywhere, whatever is being looked at" {
   set_time_limit(180s)
 
   // These were saved on an earlier visit, with every number of formants and at several windows.
@@ -146,6 +158,7 @@ test "the meter, the table and the CSV doubt the same figures, whatever is being
   expect listed.map(row => row[10]) == entries.map(entry => "{entry.count}")
   marks = listed.map(row => row[11])
   expect table_marks(tab) == marks and marks.has("")
+  near_ends = csv_ends(tab)
   for name in ["pitch", "f1", "f2", "f3"] { expect marks.any(mark => mark.contains(name)) }
 
   for i, row in listed {
@@ -154,6 +167,7 @@ test "the meter, the table and the CSV doubt the same figures, whatever is being
     fit(tab, if entries[i].count < 8 { entries[i].count + 1 } else { entries[i].count - 1 })
     tab.press(["i", "right", "o"][i % 3])
     expect table_marks(tab) == marks and (stored(tab), csv_file(tab)) == before
+    expect table_ends(tab) == near_ends
   }
 }
 
@@ -167,4 +181,77 @@ test "a mark stays with its figure as the table is paged and sorted" {
   tab.click("Page 1")
   tab.click("Pitch (Hz)")
   expect table_marks(tab)[..4] == ["pitch", "pitch", "pitch f1", ""]
+}
+
+test "a full notebook has F2 near each end, in the table and in a CSV from the moment of opening" {
+  set_time_limit(120s)
+  tab = open_full()
+  tab.reload()
+  lines = csv_lines(tab)
+  for line in [
+    "Tom,heed,i,0.49,294,114,305,2209,2959,no,8,,yes,-1.37,1.55,2222,2158",
+    "Tom,suit,u,18.49,260,119,343,857,2219,no,8,,yes,-1.11,-1.11,987,992",
+    "Ines,suit,u,85.01,258,191,381,966,2619,no,7,,yes,-1.29,-1.17,1133,1127",
+    "Pip,suit,u,145.92,252,254,434,1245,3013,no,6,,yes,-1.25,-0.97,1323,1389",
+  ] {
+    expect lines.has(line)
+  }
+
+  var shown = table_rows(tab)
+  for _ in 2..=7 {
+    tab.click("Next page")
+    shown.append(table_rows(tab))
+  }
+
+  expect shown.map(row => row[6..8].join(" ")) == csv_ends(tab)
+  f2s = shown.map(row => "{row[1]} {row[0]}: {row[4]}, {row[6]}, {row[7]}")
+  for line in [
+    "Ines net outlier: doubted 1458, 2155, 2171",
+    "Tom shoot: 898, 1022, 1029",
+    "Tom pot: 1085, 1073, 1169",
+    // This vowel is short. Windows that took in its consonants would give 1121 and 1132.
+    "Tom soot: 984, 1097, 1085",
+  ] {
+    expect f2s.has(line)
+  }
+}
+
+test "F2 near each end goes by the measurement's own number of formants, until it's replaced" {
+  tab = open_tab("/")
+  tab.click("Accept")
+  expect tab.texts(css(".results th"))[5..9] == ["F3 (Hz)", "F2 at 10%", "F2 at 90%", "Pitch (Hz)"]
+  expect table_ends(tab) == ["2222 2158"]
+  fit(tab, 7)
+  for _ in 0..4 { tab.press("left") }
+  expect window_at(tab) == 7200 and table_ends(tab) == ["2222 2158"]
+  tab.click("Replace")
+  expect csv_lines(tab) == ["Tom,heed,i,0.45,294,117,302,2211,2947,no,7,,yes,,,2215,2156"]
+  expect table_ends(tab) == ["2215 2156"]
+  tab.click("Undo")
+  expect table_ends(tab) == ["2222 2158"] and csv_ends(tab) == ["2222 2158"]
+}
+
+test "an end that has no reading is none in the table and blank in the CSV" {
+  tab = open_tab("/")
+  choose(tab, word_of(:tom, "who'd"))
+  fit(tab, 5)
+  tab.click("Accept")
+  expect table_ends(tab) == ["2216 none"]
+  expect csv_lines(tab) == ["Tom,who'd,u,7.72,327,118,693,2232,3924,yes,5,f1 f2 f3,no,,,2216,"]
+}
+
+test "F2 near each end sorts as a number" {
+  set_time_limit(120s)
+  tab = open_tab("/")
+  choose(tab, word_of(:tom, "who'd"))
+  fit(tab, 5)
+  for button in ["Accept", "Measure the rest"] { tab.click(button) }
+  for end, header in ["F2 at 10%", "F2 at 90%"] {
+    rising = csv_lines(tab).filter_map(line => cells(line)[15 + end].to_int()).sorted()
+    expect rising[0] < 1000 < rising[24]
+    for order in [rising, rising.reversed()] {
+      tab.click(header)
+      expect table_rows(tab).map(row => row[6 + end]) == order[..25].map(figure => "{figure}")
+    }
+  }
 }
