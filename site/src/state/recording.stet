@@ -1,5 +1,4 @@
 // The sound, which is made once as the page opens, and its tracks.
-import ../analysis/ends { Ends }
 import ../analysis/measurement { Measurement }
 import ../analysis/track { Quantity, Track }
 import ../speech/script
@@ -29,8 +28,6 @@ pub fn doubts_about(entry: Measurement) -> List<Quantity> {
   if @tracks.get(entry.word) is some(usual) { return entry.doubts(@samples, usual) }
   entry.doubts(@samples, usual_track(script.words[entry.word]))
 }
-
-pub fn ends_of(entry: Measurement) -> Ends { ends.ends_of(@samples, entry) }
 
 fn next_untracked() -> Word? {
   middle = camera.shown.span.middle()

@@ -9,9 +9,10 @@ import ../state/camera
 import ../state/recording
 import ../state/report
 import ../state/saved
+import ../state/saved_ends
 import ./revisit { revisit }
 
-live rows = saved.tokens.map(token => sheet.row_of(token, recording.ends_of(token.measurement)))
+live rows = saved.tokens.map(token => sheet.row_of(token, saved_ends.by_entry[token.measurement]))
 
 action ask_to_clear() {
   skip if running
@@ -21,7 +22,7 @@ action ask_to_clear() {
 }
 
 fn download() {
-  text = sheet.to_csv(report.judge_now(), entry => recording.ends_of(entry))
+  text = sheet.to_csv(report.judge_now(), entry => saved_ends.by_entry[entry])
   Files.download(File([text], "vowels.csv"))
 }
 
