@@ -179,15 +179,19 @@ fn explained(sample: Html, words: Str) -> Html { "{sample}<text x='16' y='3.5'>{
 
 fn remarks(shown: Plot) -> List<Text> {
   if shown.axes.scale == :normalized {
-    return ["Letters mark the means. Each z-score is by its speaker’s own ten vowel means."]
+    return [
+      "Each letter is beside its vowel’s mean.",
+      "Each z-score is by its speaker’s own ten vowel means.",
+    ]
   }
 
-  letters = "Letters mark the medians, or textbook values for fewer than three measurements."
-  if shown.speakers.size > 1 {
-    [letters]
-  } else {
-    [letters, "The dotted outline is the textbook’s."]
-  }
+  var lines: List<Text> = [
+    "Each letter is beside its vowel’s median.",
+    "With fewer than three measurements, it’s beside the textbook value.",
+  ]
+
+  if shown.speakers.size == 1 { lines.push("The dotted outline is the textbook’s.") }
+  lines
 }
 
 fn on_line(index: Int, content: Html) -> Html {

@@ -87,3 +87,16 @@ test "the file says who is omitted, and leaves them out of its title" {
   notes = tab.texts(css(".omitted p"))
   expect notes.size == 2 and notes.all(note => file.contains(note))
 }
+
+test "the key says that each letter is beside its vowel's median, or its mean when normalized" {
+  set_time_limit(120s)
+  tab = open_tab("/")
+  tab.click("Measure the rest")
+  in_hertz = chart_file(tab)
+  tab.click("Normalized")
+  normalized = chart_file(tab)
+  expect in_hertz.contains(">Each letter is beside its vowel’s median.<")
+  expect in_hertz.contains(">With fewer than three measurements, it’s beside the textbook value.<")
+  expect normalized.contains(">Each letter is beside its vowel’s mean.<")
+  expect not in_hertz.contains("vowel’s mean") and not normalized.contains("median")
+}
