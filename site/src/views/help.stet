@@ -34,6 +34,10 @@ pub view Help() {
         " is far from what’s usual in its word, with or without a flag. You can accept it, and it stays marked in the table and the CSV."
       </p>
       <p>
+        <b>"F2 at 10% and at 90%"</b>
+        " of the way through a vowel show, in hertz, how F2 bends toward the consonant on each side. They’re unchecked, and in a short vowel they’re read a little further in, to keep the window inside it."
+      </p>
+      <p>
         <b>"The summary"</b>
         " averages each vowel. One squeak would spoil an average, so it leaves out the outliers and any measurement with a doubted formant, and their dots are hollow. A doubted or missing pitch is left out by itself. SD, the standard deviation, says how much the rest vary."
       </p>
