@@ -1,5 +1,6 @@
 // F2 near each end of a measured vowel, where it bends toward the consonant.
 import ../speech/span { Span, samples_per_ms }
+import ../speech/word { Word }
 import ./formants { FormantCount }
 import ./measurement { Measurement, shortest_vowel_ms }
 import ./reading { Hertz }
@@ -38,4 +39,28 @@ fn window_at(vowel: Span, percent: Int) -> Span {
 
 fn f2_in(samples: [F64], window: Span, count: FormantCount) -> Hertz? {
   reading.formants_in(samples[window.start..window.end], count)?.f2
+}
+
+// Two recordings that agree inside a vowel give the same figures, whatever is outside it.
+pub proof fn use_only_the_vowel(one: [F64], other: [F64], entry: Measurement) {
+  require entry.vowel.end <= one.size and entry.vowel.end <= other.size
+  require every i in entry.vowel.start..entry.vowel.end { identical(one[i], other[i]) }
+
+  claim ends_of(one, entry) == ends_of(other, entry)
+}
+
+// Each figure is the F2 that the meter gives at that moment with the measurement's number of
+// formants, wherever the measurement's own window is. It's none just if the meter has no reading.
+pub proof fn are_what_the_meter_reads(samples: [F64], word: Word, entry: Measurement) {
+  require entry.vowel == word.nucleus and word.nucleus.end <= samples.size
+
+  claim ends_of(samples, entry).f2_10
+    == f2_by_hand(samples, word, word.nucleus.start + word.nucleus.size() / 10, entry.count)
+  claim ends_of(samples, entry).f2_90
+    == f2_by_hand(samples, word, word.nucleus.start + word.nucleus.size() * 9 / 10, entry.count)
+}
+
+spec fn f2_by_hand(samples: [F64], word: Word, at: Int, count: FormantCount) -> Hertz? {
+  :measured(found) = measurement.outcome(samples, word, at, count) else return none
+  found.formants.f2
 }

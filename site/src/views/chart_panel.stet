@@ -3,6 +3,7 @@ import browser
 import icons { Icon }
 import widgets/tabs
 import widgets/toasts
+import ../analysis/ends
 import ../picture/chart_axes { Scale }
 import ../picture/figure
 import ../picture/plot
@@ -55,6 +56,9 @@ fn measure_the_rest() {
 }
 
 fn download_chart() {
+  // F2 near the ends has no say in the chart or its outliers.
+  claim never uses ends.ends_of
+
   finished = plot.plot(@scale, @speakers, report.judge_now())
   Files.download(File([figure.svg(finished)], "vowel-chart.svg"))
 }

@@ -1,6 +1,7 @@
 // The panel under the scope, which shows what the window measures and accepts it.
 import icons { Icon }
 import ../picture/viewport
+import ../analysis/ends
 import ../analysis/formants { FormantCount }
 import ../analysis/reading { Hertz }
 import ../analysis/track { Quantity }
@@ -45,8 +46,9 @@ view Verdict() {
   claim never uses viewport.Viewport.new
   claim never uses camera.set_sharpness
 
-  // A doubt never stands in the way of accepting.
+  // A doubt never stands in the way of accepting, and nor does an end that has no F2.
   claim never uses track.doubts
+  claim never uses ends.ends_of
 
   <div class="verdict">
     <button class="primary" disabled={not bench.can_accept} on.click={bench.accept()}>

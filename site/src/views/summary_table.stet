@@ -2,6 +2,7 @@
 import browser
 import icons { Icon }
 import extra/data_table { Query }
+import ../analysis/ends
 import ../results/summary
 import ../state/report
 import ../state/saved
@@ -16,6 +17,9 @@ const headings: List<(Text, Text)> = [
 ]
 
 fn download_summary() {
+  // F2 near the ends has no say in the summary.
+  claim never uses ends.ends_of
+
   Files.download(File([summary.to_csv(report.judge_now())], "vowel-summary.csv"))
 }
 
