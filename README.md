@@ -77,6 +77,11 @@ Measurements stay in the browser, can be undone, and download as CSV. **Help** h
 - Proved: in the finished chart, each measurement of each chosen speaker has a dot within the axes' ranges, and it's hollow just if it's left out. Only the normalized chart may omit a speaker.
 - Only tested: all the rest, including whom it omits and where each dot goes. The page and the files are worked out by the same functions, but the SVG file has its own markup, so a script opens it and compares each dot, ring, ellipse and letter with the page's.
 
+**F2 at 10% and at 90% use only the vowel, and are the same in the table and the CSV, whatever is being looked at.**
+- Proved: two recordings that agree inside a vowel give the same two figures. Each is the F2 that measuring by hand at that moment gives, with the measurement's own number of formants, and is missing just if that's refused. Its window is on the nearest frame that has room for one, or the later of two.
+- Checked by the compiler: the Accept button, the summary's file and the chart's file never ask for them.
+- Only tested: that the page remembers each pair under its own measurement, that the cells of the table and the CSV are drawn from those, their sorting, and that they have no marks.
+
 Also proved:
 - Accepting or removing one word's measurement leaves the others alone. Filling in the rest replaces none, and adds only those that it's given.
 - Start over empties the notebook only after a yes.
