@@ -1,0 +1,42 @@
+# Reviews
+
+## 2027-01-09, at 557e1ea
+
+I drove the built page in Chromium. No measurement broke any of SPEC.md's three rules. There are four bugs, and the first is rare.
+
+### Bugs, worst first
+
+1. **After a crash, a save that's made just as the page opens erases the work that was about to come back.**
+   - Input: in an empty notebook, press Measure the rest (58 measurements), wait 3 s and kill the browser. Open the page again, and press A as soon as the meter is there, while the tally still says "0 of 58".
+   - Right: 58 measurements, since README.md says that the notebook outlasts a crash. With no key, or a later one, all 58 do come back.
+   - Seen: only "heed" is left, with no notice. Undo gives an empty notebook, a reload doesn't help, and localStorage has no other copy. It happened in 6 of 6 timed tries that got the key in early enough. That's about the first tenth of a second, or a quarter with the processor slowed four times, so it takes someone who's already typing.
+2. **In a narrow window, the keyboard can't scroll the summary sideways.**
+   - Input: Everyone and Measure the rest, in a window 683 pixels wide, which is a 1366-pixel laptop at 200%. Tab from Download summary to the table, and press →.
+   - Right: the table scrolls. README.md says that reading the summary "can be done without a mouse".
+   - Seen: the table stays put, and the measuring window moves, out of sight. Shift, Ctrl and Alt don't help, and no cell takes the focus. So the three pitch columns can't be reached, and F3 SD is cut off. The table also overflows and won't scroll at 390, 768 and 900 pixels.
+3. **A click on one outlier can return to another's moment.**
+   - Input: Everyone, Measure the rest, Normalized, in a window of 1280 by 940. Click the middle of the ringed square for Ines's "net", at F1 0.48 and F2 -0.32. It's partly beside Pip's triangle, and its middle is outside that.
+   - Right: Ines's "net", at 127.98 s. SPEC.md says that clicking an outlier returns to its moment.
+   - Seen: Pip's "set". A plain dot that's near an outlier goes astray too: Ines's "hod", 8 pixels from her "soot", opens "soot". The buttons under the chart are all right.
+4. **Searching the table for a time that it shows can find nothing.**
+   - Input: Everyone and Measure the rest. Search for `16.40`, which is in the row for Tom's "surf".
+   - Right: that row, as `0.49` finds "heed".
+   - Seen: "No results", though `16.4` finds it. All 23 times that end in 0 fail. Nor are `outlier`, `doubted` or `none` found, though the cells show them.
+
+### For the owner to decide
+
+README.md names each of these, or the rule behind it.
+
+- **Should doubted measurements have a say in which are outliers?** Accept Tom's "who'd" with 8 formants, and "suit" and "boot" with 5. The two wrong ones are doubted, but it's the right one (312 and 868 Hz) that's ringed and left out. The meter says "Tom's u usually has F1 near 645 Hz", and the summary has no figures for u.
+- **Should a wild F2 near the ends be marked?** Accept Tom's "hawed" with 6 formants. It's counted, with no doubt and an F2 of 869 Hz, but its F2 at 10% is 2610, against 866 with 8 formants. Eleven words do the like with two formants too few or too many, and none with just one.
+- **Short vowels** are read further in than 10% and 90%, unmarked, as in Tom's "soot". This is README.md's open question.
+- **Two tabs** that accept 50 ms apart or less lose one of the two, with no notice. At 100 ms, both were kept.
+- **Damage to what's saved.** A figure that's edited by hand is believed. Cutting the last 40 bytes off a full notebook leaves none of its 174 loaded. The page says so, and keeps the text.
+
+### What else I tried
+
+- Every frame of all 180 words, with 3 to 12 formants. With the speaker's own number, each pitch that's over 8% from the synthesizer's is doubted.
+- Both CSVs and the summary on 14 random notebooks of real readings, against a model in Python of the outliers, means, SDs, z-scores and F2 near the ends. Every cell agreed. The chart's file had no bad number in either scale.
+- Sorting and filtering, each outlier's button at three zooms, zoom and sharpness against what's saved, and drags that end outside the scope or the overview.
+- Start over, Undo, Redo and reloads, a second tab, storage that's really full, keys in fields and dialogs, and a phone's width in the dark theme.
+- Ten slips in a scratch copy, to see what the claims permit. Five still proved: a wrong sum behind a mean, another behind an SD, z-scores from medians that take in left-out measurements, outliers dropped before the report, and Remove given the wrong word. The program has none of them, and README.md now says that those parts are only tested.
