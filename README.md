@@ -40,24 +40,26 @@ Measurements stay in the browser, can be undone, and download as CSV. **Help** h
 
 ## The rules that it keeps
 
+Under each rule, "proved" and "checked by the compiler" hold for every input, and "only tested" holds for the cases that were tried. Most proofs are about the calculations. That the page hands them the right word and measurements, and shows their answers, is only tested.
+
 **Silent and unvoiced stretches never get a pitch.**
-- Proved: a frame of a track, or a measurement, has a pitch only if each sample of its 40 ms window is in a sound of that word that's labeled as voiced, and none is in the last 40 ms of a final b, d or g, which is a puff of air. It has none if the window is all zeros, or is what `is_silent` calls silence. A whispered vowel has no pitch, even in a notebook that's been loaded. Each point of the pitch track is a frame's, and a row of the table has its measurement's pitch.
+- Proved: a measurement, or a frame of a track, has a pitch only if all of its 40 ms window is in sounds of that word that are labeled as voiced. The puff of air in the last 40 ms of a final b, d or g doesn't count as voiced. No pitch is found in a window that's all zeros, or is quiet enough to count as silence. A whispered vowel has no pitch, even in a notebook that's been loaded. Each point of the pitch track is a frame's, and a row of the table has its measurement's pitch.
 - Checked by the compiler: nothing calls the pitch finder except the function that consults the labels.
 - Only tested: the level that counts as silence, which consonants are voiced, that each word's voiced stretch is just where the synthesizer's voice is on, that the dots and the cells are drawn from those values, and that a voiced vowel does get its true pitch.
 
 **A measurement uses only samples inside the vowel's labeled boundaries, and a vowel that's too short is refused.**
-- Proved: two recordings that agree inside a vowel give the same measurement or the same refusal, whatever is outside it, both by hand and in Measure the rest. A vowel is refused as too short exactly when it's under 50 ms, and otherwise only if the formant finder gives no three formants. A measurement records the window that it used, whose middle is within 5 ms of the chosen moment unless that's within 25 ms of the vowel's edge. Measure the rest gives what measuring at the midpoint by hand would, with the speaker's own number of formants. A track has formants only where the whole window is inside the vowel, and they come from that window alone.
+- Proved: two recordings that agree inside a vowel give the same measurement or the same refusal, whatever is outside it, both by hand and in Measure the rest. A vowel is refused as too short exactly when it's under 50 ms, and otherwise only if the formant finder gives no three formants. A measurement records the window that it used. That window's middle is within 5 ms of the chosen moment, unless the moment is within 25 ms of the vowel's edge. Measure the rest gives what measuring at the midpoint by hand would, with the speaker's own number of formants. A track has formants only where the whole window is inside the vowel, and they come from that window alone.
 - Proved of every notebook: each measurement's window lies inside the labeled vowel of the word that it's filed under, and that vowel lasts at least 50 ms.
-- Checked at run time, which that proof rests on: a measurement is compared with its word's labels as it's added to the notebook, and again as it's loaded. One that doesn't agree is left out, and the page says so. The damaged text is kept under `vowel-lab-notebook.unread` at the next save. That the others are still loaded is only tested.
-- Only tested: that the page measures the right recording and word, that every other vowel in it can be measured, and how accurately. At the midpoint of each plain vowel, F1 to F3 are within 0.3 of the speaker's pitch of what the synthesizer was given, which is about 35 Hz for the man and 75 Hz for the child.
+- That proof rests on a check at run time: each measurement is compared with its word's labels as it's added to the notebook, and again as it's loaded. A saved one that doesn't agree is left out, and the page says so. The damaged text is kept under `vowel-lab-notebook.unread` at the next save. That the others are still loaded is only tested.
+- Only tested: that every vowel that's long enough can be measured, and how accurately. At the midpoint of each plain vowel, F1 to F3 are within 0.3 of the speaker's pitch of what the synthesizer was given, which is about 35 Hz for the man and 75 Hz for the child.
 
 **Zoom and sharpness never change a saved measurement.**
-- Checked by the compiler: storage is written only by accept, measure the rest, remove, start over, undo and redo. Those can be set off only from the keyboard, or from the four small views that hold their buttons. So nothing that the toolbar, the scope, the overview or the chart does can write it, and nor can a task outside those views. In turn, those views and the keyboard's accept, undo and redo never work out a new zoom or call the function that sets the sharpness. The function that measures isn't given either.
-- Proved: a key writes storage only if it stands for accept, undo or redo.
-- Only tested: which command each key stands for, that those four views save only when their buttons are pressed, and that looking leaves the reading in hand alone. A page test tries the keys, the buttons, the wheel, a drag, a pinch and the overview, while there's something to accept, to undo and to redo, and a script tries Ctrl-scroll.
+- Checked by the compiler: only Accept, Measure the rest, Remove, Start over, Undo and Redo can save. They can be set off only by a keyboard shortcut, or from the small parts of the page that hold their buttons, and never from the toolbar, the scope, the overview or the chart. In turn, those buttons and shortcuts never work out a new zoom or set the sharpness. The function that measures is given neither the zoom nor the sharpness.
+- Proved: a keyboard shortcut saves only if it stands for Accept, Undo or Redo.
+- Only tested: which command each key stands for, that those parts of the page save only when their buttons are pressed, and that looking leaves the reading in hand alone. A page test tries the keys, the buttons, the wheel, a drag, a pinch and the overview, while there's something to accept, to undo and to redo, and a script tries Ctrl-scroll.
 
 **The meter, the table and the CSV doubt the same figures of a measurement, whatever is being looked at.**
-- Proved: a formant is doubted exactly when it's a jump away from the median of the track that it's judged by, and a pitch only if that track's pitch also jumps. A formant that's at least double or at most half of each of that track's values is always doubted, if it has any. What's judged of a measurement that was really taken is its own figures.
+- Proved: a formant is doubted exactly when it differs from its track's median by enough to count as a jump. The same goes for a pitch, but only if the pitch track also has a jump. A formant that's at least double, or at most half, of each of its track's values is always doubted, unless the track has none. The figures that are judged are the measurement's own, unless they were edited by hand.
 - Checked by the compiler: only one function on the page works out doubts. It takes just the measurement.
 - Only tested: collecting a track's values and finding whether it jumps, that the track is that word's with the speaker's own number of formants, that the marks and the CSV's cells are drawn from that function's answer, and that they're complete as the page opens. In every frame of every plain vowel, with any number to fit, a formant that's over 50% from what the synthesizer was given is doubted, and one that's within 10% isn't.
 
@@ -66,16 +68,17 @@ Measurements stay in the browser, can be undone, and download as CSV. **Help** h
 - Only tested: that a doubted figure is on the chart, among the outliers and in the CSV like any other.
 
 **A speaker's summary and z-scores come from their own counted figures alone.**
-- Proved: a measurement is counted exactly when it's no outlier and has no doubted formant. Each count, mean and SD of a formant or of the pitch in a summary's row is of just that speaker's counted measurements of that vowel, and a missing or doubted pitch is never among them. The rest are its `left_out`. Each mean and SD is rounded exactly, halves up, and is blank just when there are too few. Two notebooks with the same counted measurements of a speaker give that speaker the same m and s. The vowels that are found missing are just those with no counted measurement.
-- Only tested: that another speaker has no say in which measurements are outliers, the order and labels of the rows, the sums behind m, s, z and the ellipses, the check for an s of zero, and that each z is by its own speaker's m and s. Both CSVs are compared with a spreadsheet's way of working them out, on made-up notebooks.
+- Proved of the summary: a measurement is counted exactly when it's no outlier and has no doubted formant. Each row's figures come from just that speaker's counted measurements of that vowel, and the others make up its Left out. A missing or doubted pitch is never averaged in. Each mean and SD is rounded halves up, and is blank just when there are too few measurements.
+- Proved of the z-scores: a speaker's m and s depend only on their counted measurements, and on the medians that those were compared with to find outliers. The vowels that are named as missing are just those with no counted measurement.
+- Only tested: the sums behind every mean, SD, z-score and ellipse, and that the medians, which take in left-out measurements, aren't used in them. Also only tested: that another speaker has no say in which measurements are outliers, the order and labels of the rows, the check for an s of zero, and that each z is by its own speaker's m and s. Both CSVs are compared with a spreadsheet's way of working them out, on made-up notebooks.
 
 **Choosing a scale or downloading never changes a saved measurement, an outlier or a doubt.**
-- Checked by the compiler: none of those buttons can write storage.
+- Checked by the compiler: none of those buttons can save.
 - Only tested: that the outliers and the doubts stay as they were.
 
 **The summary, the chart and the three files agree, whatever is being looked at, and none is ever unfinished.**
-- Proved: in the finished chart, each measurement of each chosen speaker has a dot within the axes' ranges, and it's hollow just if it's left out. Only the normalized chart may omit a speaker.
-- Only tested: all the rest, including whom it omits and where each dot goes. The page and the files are worked out by the same functions, but the SVG file has its own markup, so a script opens it and compares each dot, ring, ellipse and letter with the page's.
+- Proved: each measurement that the finished chart is given for a chosen speaker has a dot within the axes' ranges, and it's hollow just if it's left out. Only the normalized chart may omit a speaker.
+- Only tested: all the rest, including that the chart and the summary are given every measurement, whom the chart omits and where each dot goes. The page and the files are worked out by the same functions, but the SVG file has its own markup, so a script opens it and compares each dot, ring, ellipse and letter with the page's.
 
 **F2 at 10% and at 90% use only the vowel, and are the same in the table and the CSV, whatever is being looked at.**
 - Proved: two recordings that agree inside a vowel give the same two figures. Each is the F2 that measuring by hand at that moment gives, with the measurement's own number of formants, and is missing just if that's refused. Its window is on the nearest frame that has room for one, or the later of two.
@@ -83,13 +86,13 @@ Measurements stay in the browser, can be undone, and download as CSV. **Help** h
 - Only tested: that the page remembers each pair under its own measurement, that the cells of the table and the CSV are drawn from those, their sorting, and that they have no marks.
 
 Also proved:
-- Accepting or removing one word's measurement leaves the others alone. Filling in the rest replaces none, and adds only those that it's given.
+- Accepting or removing one word's measurement leaves the others alone. Measure the rest replaces none, and adds only those that it's given. That a button acts on the word that's shown is only tested.
 - Start over empties the notebook only after a yes.
 - Each measurement becomes one point for the chart, under its own word, and the chart's ranges include every point. Drawing them is only tested.
 - The view never leaves the recording.
 - A value that halves or doubles counts as a jump, and a change of up to 10% doesn't. A track has a frame every 10 ms through its word, lists every jump between neighboring points, and lists no change that's too small to be one. Picking those points out in order, the exact thresholds, the flags and the advice are only tested.
 
-The proofs are of calls that return, and don't rule out a panic. Those about keys and Start over rest on Stet's experimental model of a page.
+The proofs don't rule out an error that stops a calculation partway (a panic). Those about keys and Start over rest on Stet's experimental model of a page.
 
 The outliers, the pictures, the layout, the table, the CSV, Undo and the sharing between tabs are only tested. Page tests read them back, and compare them with what the synthesizer was given or with made-up measurements. The scripts in test/ drive a real Chromium. One kills it, and finds the measurements again. One opens the downloaded chart. The third checks the length, rate and level of the sound that's played, though no test listens to it.
 
