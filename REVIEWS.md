@@ -9,13 +9,13 @@ I drove the built page in Chromium. No measurement broke any of SPEC.md's three 
 1. **After a crash, a save that's made just as the page opens erases the work that was about to come back.**
    - Input: in an empty notebook, press Measure the rest (58 measurements), wait 3 s and kill the browser. Open the page again, and press A as soon as the meter is there, while the tally still says "0 of 58".
    - Right: 58 measurements, since README.md says that the notebook outlasts a crash. With no key, or a later one, all 58 do come back.
-   - Seen: only "heed" is left, with no notice. Undo gives an empty notebook, a reload doesn't help, and localStorage has no other copy. It happened in 6 of 6 timed tries that got the key in early enough. That's about the first tenth of a second, or a quarter with the processor slowed four times, so it takes someone who's already typing.
+   - Seen: only "heed" is left, with no notice. Undo gives an empty notebook, a reload doesn't help, and localStorage has no other copy. It happened in all five tries that sent the key the moment that the meter appeared. A key that came 0.15 s after the meter was safe, though not one at 0.2 s with the processor slowed four times. So it takes someone who's already typing.
 2. **In a narrow window, the keyboard can't scroll the summary sideways.**
    - Input: Everyone and Measure the rest, in a window 683 pixels wide, which is a 1366-pixel laptop at 200%. Tab from Download summary to the table, and press →.
    - Right: the table scrolls. README.md says that reading the summary "can be done without a mouse".
    - Seen: the table stays put, and the measuring window moves, out of sight. Shift, Ctrl and Alt don't help, and no cell takes the focus. So the three pitch columns can't be reached, and F3 SD is cut off. The table also overflows and won't scroll at 390, 768 and 900 pixels.
 3. **A click on one outlier can return to another's moment.**
-   - Input: Everyone, Measure the rest, Normalized, in a window of 1280 by 940. Click the middle of the ringed square for Ines's "net", at F1 0.48 and F2 -0.32. It's partly beside Pip's triangle, and its middle is outside that.
+   - Input: Everyone, Measure the rest, Normalized, in a window of 1280 by 940. Click the middle of the ringed square for Ines's "net", at F1 0.48 and F2 -0.32. It shows beside Pip's triangle, 4 pixels away.
    - Right: Ines's "net", at 127.98 s. SPEC.md says that clicking an outlier returns to its moment.
    - Seen: Pip's "set". A plain dot that's near an outlier goes astray too: Ines's "hod", 8 pixels from her "soot", opens "soot". The buttons under the chart are all right.
 4. **Searching the table for a time that it shows can find nothing.**
@@ -28,7 +28,7 @@ I drove the built page in Chromium. No measurement broke any of SPEC.md's three 
 README.md names each of these, or the rule behind it.
 
 - **Should doubted measurements have a say in which are outliers?** Accept Tom's "who'd" with 8 formants, and "suit" and "boot" with 5. The two wrong ones are doubted, but it's the right one (312 and 868 Hz) that's ringed and left out. The meter says "Tom's u usually has F1 near 645 Hz", and the summary has no figures for u.
-- **Should a wild F2 near the ends be marked?** Accept Tom's "hawed" with 6 formants. It's counted, with no doubt and an F2 of 869 Hz, but its F2 at 10% is 2610, against 866 with 8 formants. Eleven words do the like with two formants too few or too many, and none with just one.
+- **Should a wild F2 near the ends be marked?** Accept Tom's "hawed" with 6 formants. It's counted, with no doubt and an F2 of 869 Hz, but its F2 at 10% is 2610, against 866 with 8 formants. At their midpoints, ten more words are over 20% off like that with two formants too few or too many, and none with just one.
 - **Short vowels** are read further in than 10% and 90%, unmarked, as in Tom's "soot". This is README.md's open question.
 - **Two tabs** that accept 50 ms apart or less lose one of the two, with no notice. At 100 ms, both were kept.
 - **Damage to what's saved.** A figure that's edited by hand is believed. Cutting the last 40 bytes off a full notebook leaves none of its 174 loaded. The page says so, and keeps the text.
