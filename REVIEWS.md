@@ -40,3 +40,34 @@ README.md names each of these, or the rule behind it.
 - Sorting and filtering, each outlier's button at three zooms, zoom and sharpness against what's saved, and drags that end outside the scope or the overview.
 - Start over, Undo, Redo and reloads, a second tab, storage that's really full, keys in fields and dialogs, and a phone's width in the dark theme.
 - Ten slips in a scratch copy, to see what the claims permit. Five still proved: a wrong sum behind a mean, another behind an SD, z-scores from medians that take in left-out measurements, outliers dropped before the report, and Remove given the wrong word. The program has none of them, and README.md now says that those parts are only tested.
+
+## 2027-01-09, a second review, at 097597a
+
+I drove the built page in Chromium, looking where the first review didn't. The code hasn't changed since then, so its four bugs are still open. There are two more, each of which needs an uncommon setting. Nothing broke SPEC.md's three rules.
+
+### Bugs, worst first
+
+1. **In a dark high-contrast theme, the spectrogram can't be seen at all.**
+   - Input: open the page with `forced-colors: active` and `prefers-color-scheme: dark`, as Windows' dark contrast themes set them. I emulated both in Chromium's developer tools.
+   - Right: the bands show. SPEC.md has students measure by them, and README.md's first step is to check that the dots sit on them.
+   - Seen: the lane is solid black in either sharpness, with only the tracker's dots and the flags on it. The waveform is nearly black on black, and the labels lose their boundaries. On Everyone in Hertz, the three speakers' keys are all white, so the chart's colors stand for nobody.
+2. **Once the notice of a failed save is dismissed, later saves fail without a word.**
+   - Input: accept "heed", and fill the site's localStorage. Accept "hid", and press Dismiss on "Your changes couldn't be saved on this device". Accept "head", wait 35 s, press Measure the rest, and reload.
+   - Right: the page says that those didn't save either. README.md says "If a save fails, the page says so", and the first notice spoke only of changes that had been made already.
+   - Seen: "Accepted", "Measured 55 vowels" and "58 of 58", with no sign of trouble. The reload asks nothing, and leaves 1 of 58. If the notice isn't dismissed, it stays up.
+
+### For the owner to decide
+
+- **Should the meter go quiet while the window is still on a flag?** Measure the rest, go to Tom's "fish", and press → until the warning stops, at 49.18 s. The window still takes in the squeak, and F1 is 510 Hz, where the synthesizer made 409 and the next frame reads 418. Replace, and it's counted with no mark. Tom's ɪ goes from an F1 of 397 with an SD of 15, to 419 with an SD of 52. It's within README.md's 30%.
+- **Should one band that's read as two formants be doubted?** Measure the rest, and replace Tom's "bought" at 28.38 s with 6 formants. F1 and F2 are 728 and 753 Hz, against 506 and 971 with 8. The word has ten flags, but the reading is counted with no mark, and the F1 SD of his ɔ goes from 8 to 63.
+- **Should Space press a button that was last clicked with the mouse?** Help says that it plays or stops. On Everyone, click Measure the rest, Remove and Undo, and press Space to listen. It undoes again, with no notice, and 174 measurements become none. Redo is offered until the next Accept, and after that they're gone.
+- **Should the page say when Undo ends?** README.md says that measurements "can be undone", but a reload or another tab's save ends that. Start over, and then accept a word in a second tab, and the old notebook can't be had back. Also, "Remove all 58 measurements?" removed 174, when another tab had added the rest while it was asking. Undo did bring those back.
+
+### What else I tried
+
+- About 5,000 random keys, clicks, drags, wild turns of the wheel, resizes and changes to a full notebook. No way of looking changed what was saved, nothing threw an error, and the CSV was the same after a reload.
+- The formants of every frame, with up to two too few or too many, against what the synthesizer was making at that moment. Also the pitch in voiced consonants, and Next flag all the way round.
+- A crash after Start over, Remove or Replace, crashes during the recovery, and two tabs opened after one. Each time the latest work came back. Also Back to the page after another tab's save, cleared site data, and storage that throws an error.
+- The playhead against the sound's clock, in a hidden tab too, playing to the end, and the sound at the chart's corners.
+- Taps and a pinch on a phone, double taps on Accept, double clicks on outliers and the table's words, and windows from 320 to 2560 pixels wide. Near 1056 the meter runs up to 12 pixels into the chart's column, but its buttons still work.
+- German and Arabic locales, the table's last page as its rows are undone, scrolling Help by keyboard, and the chart's file with nobody or only Tom normalized.
