@@ -17,10 +17,6 @@ marks = """[...document.querySelectorAll('.token .mark, .token .ring, polygon.el
   })"""
 
 
-def click(page, label):
-    page.evaluate(f"[...document.querySelectorAll('button')].find(b => b.textContent == '{label}').click()")
-
-
 def set_theme(page, theme):
     page.call("Emulation.setEmulatedMedia", features=[
         {"name": "prefers-color-scheme", "value": theme},
@@ -31,13 +27,13 @@ for scale, count in [("Normalized", 174 + 9 + 10 + 10), ("Hertz", 174 + 9 + 30)]
     with served_site() as (address, profile), open_page(address, profile) as page:
         set_theme(page, "light")
         for label in ["Everyone", "Measure the rest", scale]:
-            click(page, label)
+            page.click(label)
         page.expect("document.querySelectorAll('.summary td.ipa').length", 30)
         on_page = page.evaluate(marks)
 
         set_theme(page, "dark")
         page.call("Page.setDownloadBehavior", behavior="allow", downloadPath=profile)
-        click(page, "Download chart")
+        page.click("Download chart")
         file, deadline = pathlib.Path(profile, "vowel-chart.svg"), time.monotonic() + 30
         while not (file.exists() and file.stat().st_size) and time.monotonic() < deadline:
             time.sleep(0.1)

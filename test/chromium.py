@@ -20,7 +20,7 @@ def served_site():
 
 
 @contextlib.contextmanager
-def open_page(address, profile):
+def open_page(address, profile, first="", slowed=1):
     """Starts the browser and opens the page. At the end, the browser is killed without warning."""
     program = os.environ.get("CHROME_PATH") or shutil.which("chromium")
     if not program:
@@ -36,18 +36,28 @@ def open_page(address, profile):
         ["sh", "-c", 'exec "$@" 3<&0 4>&1 </dev/null >/dev/null 2>&1', "sh", program, *flags],
         stdin=subprocess.PIPE, stdout=subprocess.PIPE, bufsize=0, start_new_session=True)
     try:
-        yield Page(browser, address)
+        page = Page(browser)
+        page.call("Emulation.setCPUThrottlingRate", rate=slowed)
+        page.visit(address, first)
+        yield page
     finally:
         os.killpg(browser.pid, signal.SIGKILL)
         browser.wait()
 
 
 class Page:
-    def __init__(self, browser, address):
+    def __init__(self, browser):
         self.browser, self.unread, self.last_id, self.session = browser, b"", 0, {}
-        target = self.call("Target.createTarget", url=address)
+        target = self.call("Target.createTarget", url="about:blank")
         self.session = self.call("Target.attachToTarget", flatten=True, **target)
+        self.call("Page.enable")
+
+    def visit(self, address, first=""):
+        """Loads the page. The script `first` runs before any of its own."""
+        added = self.call("Page.addScriptToEvaluateOnNewDocument", source=first)
+        self.call("Page.navigate", url=address)
         self.expect("document.querySelectorAll('.meter').length", 1)
+        self.call("Page.removeScriptToEvaluateOnNewDocument", **added)
 
     def call(self, method, **params):
         self.last_id += 1
@@ -62,7 +72,8 @@ class Page:
                 return reply["result"]
 
     def evaluate(self, script):
-        reply = self.call("Runtime.evaluate", expression=script, returnByValue=True)
+        reply = self.call("Runtime.evaluate", expression=script, returnByValue=True,
+                          awaitPromise=True)
         return reply["result"].get("value")
 
     def expect(self, script, wanted):
@@ -75,3 +86,12 @@ class Page:
     def press(self, key):
         for kind in ["keyDown", "keyUp"]:
             self.call("Input.dispatchKeyEvent", type=kind, key=key)
+
+    def click(self, label):
+        self.evaluate(f"{button(label)}.click()")
+
+
+def button(label):
+    """A script that finds the button with this label."""
+    return f"""[...document.querySelectorAll('button')]
+      .find(button => (button.ariaLabel ?? button.textContent) == {json.dumps(label)})"""
