@@ -83,9 +83,9 @@ class Page:
                 sys.exit(f"{script} is {found!r}, and should be {wanted!r}.")
             time.sleep(0.1)
 
-    def press(self, key):
+    def press(self, key, modifiers=0):
         for kind in ["keyDown", "keyUp"]:
-            self.call("Input.dispatchKeyEvent", type=kind, key=key)
+            self.call("Input.dispatchKeyEvent", type=kind, key=key, modifiers=modifiers)
 
     def click(self, label):
         self.evaluate(f"{button(label)}.click()")
