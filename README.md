@@ -58,6 +58,11 @@ Under each rule, "proved" and "checked by the compiler" hold for every input, an
 - Proved: a keyboard shortcut saves only if it stands for Accept, Undo or Redo.
 - Only tested: which command each key stands for, that those parts of the page save only when their buttons are pressed, and that looking leaves the reading in hand alone. A page test tries the keys, the buttons, the wheel, a drag, a pinch and the overview, while there's something to accept, to undo and to redo, and a script tries Ctrl-scroll.
 
+**Opening the page never loses work that it had saved, however soon you act.**
+- After a crash, the notebook comes back a moment after the page opens. Any change that's made before then waits. If nothing comes back, it's made. Otherwise it's declined with a notice, and the meter goes to the chosen word's saved measurement.
+- Proved: nothing is saved except after a yes from the function that does that waiting.
+- Only tested: that it waits long enough, and says no when work has come back. It waits for a file to be read, which Stet does only after the recovery, though its guide doesn't promise that. A script holds up the disk, and tries each kind of change.
+
 **The meter, the table and the CSV doubt the same figures of a measurement, whatever is being looked at.**
 - Proved: a formant is doubted exactly when it differs from its track's median by enough to count as a jump. The same goes for a pitch, but only if the pitch track also has a jump. A formant that's at least double, or at most half, of each of its track's values is always doubted, unless the track has none. The figures that are judged are the measurement's own, unless they were edited by hand.
 - Checked by the compiler: only one function on the page works out doubts. It takes just the measurement.
@@ -116,6 +121,7 @@ The outliers, the pictures, the layout, the table, the CSV, Undo and the sharing
 ## Limits
 
 - Loading doesn't measure again, so a figure that's edited by hand in the browser's storage is believed, in the table and the CSV too. Its marks are those of the true reading at that window, which the meter shows, with an offer to Replace.
+- A change that's waiting for the page to open is lost if the page is closed first. It isn't shown as made until then. A crash can take a save from its last instant, and nothing comes back if the browser refuses IndexedDB, or if the site's storage has no room left for the notebook.
 - Two tabs that save at the very same instant may lose one change, since a browser has no lock on its storage.
 - In a window under 1056 pixels wide the page is one column, so anything that's scrolled to the very top passes under a notice, for the five seconds that it shows.
 

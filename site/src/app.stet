@@ -38,6 +38,9 @@ claim never uses Storage.set except [
   masthead.UndoAndRedo,
 ]
 
+// Nothing is saved until what a crash took has had its chance to come back.
+claim before Storage.set(_, _, _) { saved.may_change returned true }
+
 // No key writes what's saved unless it stands for one of these three commands.
 claim before commands.change_notebook(_) {
   commands.command_for returned some(:accept | :undo | :redo)

@@ -68,7 +68,13 @@ pub fn go_to_word(index: Int) {
 }
 
 // A reload keeps the notebook, so the first word may have a measurement to return to.
-task resume { go_to_word(0) }
+task resume {
+  go_to_word(0)
+
+  // So may the chosen word after a crash. If the meter stayed off it, an early A would replace it.
+  await until saved.opening == :recovered
+  if @accepted is not none { go_to_word(@word_index) }
+}
 
 pub live flagged_words = script.words.filter(word => track_of(word)?.jumps.is_empty() == false)
 

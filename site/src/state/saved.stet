@@ -2,6 +2,7 @@
 import json
 import storage
 import extra/undo
+import widgets/toasts
 import ../analysis/measurement { Measurement }
 import ../results/notebook { Notebook }
 import ../results/vowel_space
@@ -11,7 +12,11 @@ var history = undo.History<Notebook>.new(max_steps: 200)
 const storage_key = "vowel-lab-notebook"
 
 // The area `:unsent` outlasts a crash. Earlier versions of the page saved in `:local`.
-var opening_text = Storage.get(:unsent, storage_key) else Storage.get(:local, storage_key)
+fn saved_text() -> Text? {
+  Storage.get(:unsent, storage_key) else Storage.get(:local, storage_key)
+}
+
+var opening_text = saved_text()
 
 // Until the next save, this stands in for a text that's damaged or is in the old area.
 live salvaged = notebook.salvage(@opening_text else "")
@@ -29,26 +34,71 @@ pub live can_redo = @history.can_redo()
 pub live is_damaged =
   @slot.found is none and @opening_text is some(text) and json.try_decode<Notebook>(text) is none
 
-pub fn accept(entry: Measurement) { change(notebook => notebook.accept(entry)) }
+// What a crash took is put back a moment after the page opens, and a save before then erases it.
+pub type Opening = waiting | unchanged | recovered
 
-pub fn fill_in(more: List<Measurement>) { change(notebook => notebook.fill_in(more)) }
+pub var opening = Opening.waiting
 
-pub fn remove(word: Int) { change(notebook => notebook.remove(word)) }
+// Stet doesn't say when that moment has passed, but it reads no file until then. Its guide doesn't
+// promise this, so test/early_changes.py checks it.
+task open {
+  _ = await Storage.get_file(storage_key)
+  @slot.read_again()
+  @opening = if saved_text() == @opening_text { :unchanged } else { :recovered }
+}
 
-pub fn clear() { change(notebook => notebook = Notebook()) }
+// Every change waits here until the notebook is open. If work has come back meanwhile, the change
+// was meant for a notebook without it, and is declined.
+pub fn may_change() -> Bool {
+  if @opening != :waiting { return true }
+  await until @opening != :waiting
+  if @opening == :recovered {
+    toasts.show(
+      "Your saved work has just come back, so that change wasn’t made. Please try it again.",
+      kind: :warning,
+    )
+  }
 
-fn change(make_change: pure fn(edit Notebook)) {
+  @opening == :unchanged
+}
+
+pub action accept(entry: Measurement) {
+  overlap if running
+
+  _ = await change(notebook => notebook.accept(entry))
+}
+
+// Gives false if it's declined.
+pub fn fill_in(more: List<Measurement>) -> Bool { await change(notebook => notebook.fill_in(more)) }
+
+pub action remove(word: Int) {
+  overlap if running
+
+  _ = await change(notebook => notebook.remove(word))
+}
+
+pub fn clear() { _ = await change(notebook => notebook = Notebook()) }
+
+fn change(make_change: pure fn(edit Notebook)) -> Bool {
+  if not await may_change() { return false }
   before = newest()
   @slot.change(make_change)
   if @slot.value != before { @history.record(before) }
+  true
 }
 
-pub fn undo_change() {
+pub action undo_change() {
+  overlap if running
+
+  if not await may_change() { return }
   var notebook = newest()
   if @history.undo(edit notebook) { put_back(notebook) }
 }
 
-pub fn redo_change() {
+pub action redo_change() {
+  overlap if running
+
+  if not await may_change() { return }
   var notebook = newest()
   if @history.redo(edit notebook) { put_back(notebook) }
 }

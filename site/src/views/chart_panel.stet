@@ -46,10 +46,12 @@ fn choose(choice: Speaker?) {
   }
 }
 
-fn measure_the_rest() {
+action measure_the_rest() {
+  skip if running
+
   left = @words.filter(word => not saved.entries.has(word.index))
   found = left.filter_map(word => measurement.at_midpoint(recording.samples, word))
-  saved.fill_in(found)
+  if not await saved.fill_in(found) { return }
   toasts.show(
     "Measured {found.size.with_noun("vowel", "vowels")} at the midpoint, unchecked. Now look over the outliers."
   )

@@ -51,7 +51,12 @@ view Verdict() {
   claim never uses ends.ends_of
 
   <div class="verdict">
-    <button class="primary" disabled={not bench.can_accept} on.click={bench.accept()}>
+    <button
+      class="primary"
+      aria-busy={saved.accept.running}
+      disabled={not bench.can_accept}
+      on.click={bench.accept()}
+    >
       <Icon name={icons.check}/>
       if bench.accepted is none {
         "Accept"

@@ -17,8 +17,12 @@ live rows = saved.tokens.map(token => sheet.row_of(token, saved_ends.by_entry[to
 action ask_to_clear() {
   skip if running
 
+  // The question counts the measurements, so it waits for any that are coming back.
+  if not await saved.may_change() { return }
   question = "Remove all {saved.entries.size.with_noun("measurement", "measurements")}?"
-  if await dialog.confirm(question, accept: "Remove all", is_destructive: true) { saved.clear() }
+  if await dialog.confirm(question, accept: "Remove all", is_destructive: true) {
+    await saved.clear()
+  }
 }
 
 fn download() {
