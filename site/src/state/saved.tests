@@ -1,7 +1,7 @@
 import json
-import test_tabs { BrowserTab, css, open_blank_tab, open_tab, role }
+import test_tabs { BrowserTab, css, open_blank_tab, open_tab, role, wait }
 import ../results/made_up { made_up }
-import ../views/driving { stored }
+import ../views/driving { download, lines_of, stored }
 
 with test_tabs
 
@@ -44,6 +44,39 @@ test "when storage is full the student is told, and keeps their work until it ca
   tab.press("a")
   tab.reload()
   expect listed(tab) == ["heed", "hid", "head"]
+}
+
+fn is_warning(tab: BrowserTab) -> Bool {
+  tab.texts(role(:alert)).any(text => text.contains("couldn't be saved"))
+}
+
+fn dismiss_everything(tab: BrowserTab) {
+  while tab.is_visible(role(:button, "Dismiss")) { tab.click(role(:button, "Dismiss")) }
+  tab.press("escape")
+}
+
+test "the warning of a failed save can't be dismissed, and goes once a save succeeds" {
+  set_time_limit(120s)
+  tab = open_tab("/")
+  tab.resize(1366, 680)
+  tab.set_frame_rate(4)
+  tab.press("a")
+  tab.set_storage_full(true)
+  for key in ["n", "a"] { tab.press(key) }
+  dismiss_everything(tab)
+  for key in ["n", "a"] { tab.press(key) }
+  wait(35s)
+  expect is_warning(tab) and tab.has_text(role(:alert), "Download CSV")
+  for box in [role(:alert), css(".verdict .primary")].map(target => tab.bounding_box(target)) {
+    expect box.y >= 0.0 and box.y + box.height <= 680.0
+  }
+
+  expect lines_of(download(tab, "Download CSV")).size == 3
+  tab.set_storage_full(false)
+  for key in ["n", "a"] { tab.press(key) }
+  expect not is_warning(tab)
+  tab.reload()
+  expect listed(tab) == ["heed", "hid", "head", "had"]
 }
 
 test "after a save has failed, neither Undo nor Redo erases what another tab saves" {
