@@ -1,7 +1,9 @@
 import json
+import random
 import test_tabs { BrowserTab, css, open_blank_tab, open_tab, role, wait }
 import ../results/made_up { made_up }
 import ../views/driving { download, lines_of, stored }
+import ../speech/script
 
 with test_tabs
 
@@ -77,6 +79,35 @@ test "the warning of a failed save can't be dismissed, and goes once a save succ
   expect not is_warning(tab)
   tab.reload()
   expect listed(tab) == ["heed", "hid", "head", "had"]
+}
+
+type Step = accept | remove | undo | redo | dismiss | linger | fill_storage | free_storage
+
+fn stored_words(tab: BrowserTab) -> List<Text> {
+  kept = json.try_decode<Notebook>(stored(tab) else "") else Notebook()
+  kept.in_order().map(entry => script.words[entry.word].syllable.spelling)
+}
+
+test "whatever the student does, the page warns just while it shows work that isn't saved" {
+  set_time_limit(120s)
+  tab = open_tab("/")
+  tab.set_frame_rate(4)
+  var rng = random.new(each(1, 2)), steps = Step.all.flat_map(step => List.filled(3, step))
+  rng.shuffle(edit steps)
+  for step in [Step.accept, Step.fill_storage, Step.accept] + steps {
+    match step {
+      :accept => for key in ["n", "a"] { tab.press(key) }
+      :remove => if tab.is_visible("Remove") { tab.click("Remove") }
+      :undo => tab.press("ctrl+z")
+      :redo => tab.press("ctrl+shift+z")
+      :dismiss => dismiss_everything(tab)
+      :linger => wait(11s)
+      :fill_storage => tab.set_storage_full(true)
+      :free_storage => tab.set_storage_full(false)
+    }
+
+    expect is_warning(tab) == (listed(tab) != stored_words(tab))
+  }
 }
 
 test "after a save has failed, neither Undo nor Redo erases what another tab saves" {
