@@ -63,6 +63,10 @@ Under each rule, "proved" and "checked by the compiler" hold for every input, an
 - Proved: nothing is saved except after a yes from the function that does that waiting.
 - Only tested: that it waits long enough, and says no when work has come back. It waits for a file to be read, which Stet does only after the recovery, though its guide doesn't promise that. A script holds up the disk, and tries each kind of change.
 
+**The page never looks saved while a save has failed.**
+- Until a save succeeds, a warning at the top says so and points to Download CSV, and the meter and the tally are marked "Changes not saved". None of these can be dismissed, or covers a control.
+- Only tested: a page test compares the warning with what's really stored, after each of a shuffled run of steps.
+
 **The meter, the table and the CSV doubt the same figures of a measurement, whatever is being looked at.**
 - Proved: a formant is doubted exactly when it differs from its track's median by enough to count as a jump. The same goes for a pitch, but only if the pitch track also has a jump. A formant that's at least double, or at most half, of each of its track's values is always doubted, unless the track has none. The figures that are judged are the measurement's own, unless they were edited by hand.
 - Checked by the compiler: only one function on the page works out doubts. It takes just the measurement.
@@ -116,7 +120,7 @@ The outliers, the pictures, the layout, the table, the CSV, Undo and the sharing
 - In a window of 1366 by 680 or more, the whole scope, the readings, Accept and the advice are in view as the page opens.
 - Notices show at the top of the window, on the scope's side, clear of the outliers' buttons.
 - The notebook is kept in Stet's `:unsent` area, which outlasts a crash. One that an earlier version saved in `:local` is carried over by the first save. That copy is left as it was, so an earlier version doesn't see later work, and what it saves after that isn't picked up.
-- If a save fails, the page says so and keeps the work on the screen. If another tab saves meanwhile, this one won't save over it, and its own work can only be downloaded.
+- If a save fails, the work stays on the screen, and the next change tries again. If another tab saves meanwhile, this one won't save over it, and its own work can only be downloaded.
 
 ## Limits
 

@@ -1,6 +1,7 @@
 /* The panel that shows what the window measures. */
 
 .meter {
+  position: relative;
   display: grid;
   grid-template: "subject readings stepper" "verdict advice advice" / 13rem 1fr auto;
   gap: 0.6rem 1rem;
@@ -9,6 +10,7 @@
   border-radius: calc(var(--radius) * 1.5);
   background: var(--card);
 }
+.meter > .badge { position: absolute; top: 0; left: 1rem; translate: 0 -60% }
 
 .subject { grid-area: subject; display: flex; align-items: center; gap: 0.65rem }
 .subject h2 { font-size: 1.25rem; line-height: 1.2 }

@@ -21,12 +21,20 @@ var opening_text = saved_text()
 // Until the next save, this stands in for a text that's damaged or is in the old area.
 live salvaged = notebook.salvage(@opening_text else "")
 
-// Undo would erase what another tab has saved, so a change from one ends the history.
-live slot = storage.slot(storage_key, @salvaged, area: :unsent, on.outside_change: @history.clear())
+// Undo would erase what another tab has saved, so a change from one ends the history. The slot's
+// own notice of a failed save can be dismissed, so the page draws one that can't.
+live slot = storage.slot(
+  storage_key,
+  @salvaged,
+  area: :unsent,
+  shows_notice: false,
+  on.outside_change: @history.clear(),
+)
 
 pub live entries = @slot.value.entries
 pub live in_order = @slot.value.in_order()
 pub live tokens = vowel_space.tokens(@in_order)
+pub live has_failed = @slot.has_failed
 pub live can_undo = @history.can_undo()
 pub live can_redo = @history.can_redo()
 

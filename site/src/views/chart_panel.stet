@@ -20,6 +20,7 @@ import ../state/report
 import ../state/saved
 import ./chart { Chart }
 import ./revisit { revisit }
+import ./unsaved { UnsavedBadge }
 
 // The chart always includes whoever is being measured, so a new dot is never out of sight.
 var shows_everyone = false
@@ -102,6 +103,7 @@ pub view ChartPanel() {
           " measured "
           <small>"({@too_short} more are too short)"</small>
         </p>
+        <UnsavedBadge/>
         <MeasureTheRest/>
       </div>
       <Outliers outliers={@tokens.filter(token => token.is_outlier())}/>

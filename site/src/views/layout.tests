@@ -84,6 +84,29 @@ test "in a window of any size, as many notices as can show leave the outliers an
   }
 }
 
+test "the warning of a failed save covers no control, and there's word of it by Accept and the tally" {
+  set_time_limit(120s)
+  tab = open_tab("/")
+  tab.set_frame_rate(4)
+  tab.set_storage_full(true)
+  tab.click("Measure the rest")
+  tab.scroll_by(css("html"), 0.0, -1000.0)
+  expect tab.texts(css(".meter > .badge, .tally .badge"))
+    == ["Changes not saved", "Changes not saved"]
+  for (width, height) in [(360, 640), (760, 1000), (1056, 800), (1366, 680), (2560, 1440)] {
+    tab.resize(width, height)
+    controls = tab.bounding_boxes(css("button, input, .overview, .window, .plot"))
+    for warning in tab.bounding_boxes(css(".unsaved, .badge.danger")) {
+      expect not controls.any(control => control.overlaps(warning))
+    }
+
+    expect shows_unscrolled(tab, height, [".unsaved"])
+      and not tab.overflows_horizontally(css("html"))
+    if width >= 1056 { expect not notices_cover(tab, ".unsaved") }
+    if width >= 1366 { expect shows_unscrolled(tab, height, [".scope", ".meter"]) }
+  }
+}
+
 fn bottom(tab: BrowserTab, selector: Str) -> F64 {
   box = tab.bounding_box(css(selector))
   box.y + box.height

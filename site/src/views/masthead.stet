@@ -4,11 +4,16 @@ import ../state/camera
 import ../state/commands
 import ../state/saved
 import ./icon_button { IconButton }
+import ./unsaved { UnsavedWarning }
 
 pub view Masthead() {
   <header class="masthead">
     <h1>"Vowel Lab"</h1>
-    <p>"Find the dark bands in each vowel, measure them, and watch the chart take shape."</p>
+    if saved.has_failed {
+      <UnsavedWarning/>
+    } else {
+      <p>"Find the dark bands in each vowel, measure them, and watch the chart take shape."</p>
+    }
     <div class="actions">
       <UndoAndRedo/>
       <button class="ghost" on.click={commands.open_help()}>

@@ -11,6 +11,7 @@ import ../state/player
 import ../state/saved
 import ./advice { Advice }
 import ./icon_button { IconButton }
+import ./unsaved { UnsavedBadge }
 
 pub view Meter() {
   live word = bench.word
@@ -39,6 +40,7 @@ pub view Meter() {
     <CountStepper/>
     <Advice/>
     <Verdict/>
+    <UnsavedBadge/>
   </section>
 }
 
