@@ -1,6 +1,6 @@
 import test_tabs { becomes_true, css, open_tab, role, wait }
 import ./results/made_up { made_up }
-import ./views/driving { choose, open_with, stored, window_at, word_of }
+import ./views/driving { choose, open_full, open_with, stored, window_at, word_of }
 
 with test_tabs
 
@@ -80,6 +80,42 @@ test "a control that has the focus keeps its own keys" {
   tab.click(role(:tab, "Tom"))
   tab.press("right")
   expect window_at(tab) == midpoint
+}
+
+test "after a click on Undo or Next word, Space plays and stops" {
+  set_time_limit(120s)
+  tab = open_full()
+  tab.set_frame_rate(4)
+  for control in ["Remove", "Undo"] { tab.click(control) }
+  tab.press("space")
+  expect tab.texts(css(".play, .tally b")) == ["Stop", "174 of 174"]
+  tab.press("space")
+  expect tab.texts(css(".play, .tally b")) == ["Play", "174 of 174"]
+  tab.click("Next word")
+  tab.press("space")
+  expect tab.texts(css(".play, .subject h2")) == ["Stop", "“hid”"]
+}
+
+test "Space still presses what Tab has reached, types in a field, and answers a question" {
+  set_time_limit(120s)
+  tab = open_tab("/")
+  tab.click("Accept")
+  tab.click("Play")
+  tab.click("Stop")
+  while not tab.is_focused(role(:button, "Undo")) { tab.press("shift+tab") }
+  tab.press("space")
+  expect tab.texts(css(".play, .tally b")) == ["Play", "0 of 58"]
+
+  tab.click("Redo")
+  tab.click(css("input[type=search]"))
+  tab.press("space")
+  expect tab.value(css("input[type=search]")) == " " and tab.is_visible("Play")
+
+  tab.click("Start over")
+  expect tab.is_focused("Cancel")
+  tab.press("space")
+  expect not tab.is_visible("Remove all")
+    and tab.texts(css(".play, .tally b")) == ["Play", "1 of 58"]
 }
 
 test "the help opens, lists the keys, and holds them back until it's closed" {
