@@ -84,8 +84,20 @@ class Page:
             time.sleep(0.1)
 
     def press(self, key, modifiers=0):
+        # The browser goes by these numbers to move the focus, close a dialog or press a button.
+        code = {"Tab": 9, "Escape": 27, " ": 32}.get(key, 0)
         for kind in ["keyDown", "keyUp"]:
-            self.call("Input.dispatchKeyEvent", type=kind, key=key, modifiers=modifiers)
+            self.call("Input.dispatchKeyEvent", type=kind, key=key, modifiers=modifiers,
+                      windowsVirtualKeyCode=code)
+
+    def click_at(self, x, y):
+        for kind in ["mouseMoved", "mousePressed", "mouseReleased"]:
+            self.call("Input.dispatchMouseEvent", type=kind, x=x, y=y, clickCount=1,
+                      button="none" if kind == "mouseMoved" else "left")
+
+    def tap_at(self, x, y):
+        self.call("Input.dispatchTouchEvent", type="touchStart", touchPoints=[{"x": x, "y": y}])
+        self.call("Input.dispatchTouchEvent", type="touchEnd", touchPoints=[])
 
     def click(self, label):
         self.evaluate(f"{button(label)}.click()")
