@@ -22,6 +22,8 @@ It's written in Stet, whose pages are experimental. It has been tried only in Ch
 
 Measurements stay in the browser, can be undone, and download as CSV. **Help** has a short lesson and the keys, and all of this can be done without a mouse.
 
+After any click or tap, **Space** plays or stops, except in a field, or while a menu or a dialog is open. It presses a control only once the keyboard has moved the focus there.
+
 ## The report
 
 - **What counts.** A measurement is counted unless it's an outlier, or its F1, F2 or F3 is doubted. Its pitch then counts too, unless that's doubted or there's none. One that's left out stays in the table, the CSV and the chart, where its dot is hollow. Outliers and doubts are judged in hertz.
@@ -53,10 +55,10 @@ Under each rule, "proved" and "checked by the compiler" hold for every input, an
 - That proof rests on a check at run time: each measurement is compared with its word's labels as it's added to the notebook, and again as it's loaded. A saved one that doesn't agree is left out, and the page says so. The damaged text is kept under `vowel-lab-notebook.unread` at the next save. That the others are still loaded is only tested.
 - Only tested: that every vowel that's long enough can be measured, and how accurately. At the midpoint of each plain vowel, F1 to F3 are within 0.3 of the speaker's pitch of what the synthesizer was given, which is about 35 Hz for the man and 75 Hz for the child.
 
-**Zoom and sharpness never change a saved measurement.**
+**Zoom, sharpness and listening never change a saved measurement.**
 - Checked by the compiler: only Accept, Measure the rest, Remove, Start over, Undo and Redo can save. They can be set off only by a keyboard shortcut, or from the small parts of the page that hold their buttons, and never from the toolbar, the scope, the overview or the chart. In turn, those buttons and shortcuts never work out a new zoom or set the sharpness. The function that measures is given neither the zoom nor the sharpness.
 - Proved: a keyboard shortcut saves only if it stands for Accept, Undo or Redo.
-- Only tested: which command each key stands for, that those parts of the page save only when their buttons are pressed, and that looking leaves the reading in hand alone. A page test tries the keys, the buttons, the wheel, a drag, a pinch and the overview, while there's something to accept, to undo and to redo, and a script tries Ctrl-scroll.
+- Only tested: which command each key stands for, that those parts of the page save only when their buttons are pressed, and that looking leaves the reading in hand alone. A page test tries the keys, the buttons, the wheel, a drag, a pinch and the overview, while there's something to accept, to undo and to redo, and a script tries Ctrl-scroll. Another clicks and taps each kind of control, and checks that Space then only plays or stops.
 
 **Opening the page never loses work that it had saved, however soon you act.**
 - After a crash, the notebook comes back a moment after the page opens. Any change that's made before then waits. If nothing comes back, it's made. Otherwise it's declined with a notice, and the meter goes to the chosen word's saved measurement.
