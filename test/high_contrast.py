@@ -1,0 +1,87 @@
+#!/usr/bin/env -S python3 -B
+"""What the ordinary themes show, the high-contrast ones show too. It goes by the screen's pixels."""
+import json
+from chromium import open_page, served_site
+
+helpers = """
+  window.pixelsOf = async png => {
+    const picture = await createImageBitmap(new Blob([Uint8Array.from(atob(png), c => c.charCodeAt())]))
+    const pen = new OffscreenCanvas(picture.width, picture.height).getContext('2d')
+    pen.drawImage(picture, 0, 0)
+    return pen.getImageData(0, 0, picture.width, picture.height)
+  }
+  window.colorOf = css => {
+    const pen = new OffscreenCanvas(1, 1).getContext('2d')
+    pen.fillStyle = css
+    pen.fillRect(0, 0, 1, 1)
+    return pen.getImageData(0, 0, 1, 1).data
+  }
+  window.apart = (one, i, other, j) => Math.max(...[0, 1, 2].map(c => Math.abs(one[i + c] - other[j + c])))
+  window.countPixels = (picture, test) => picture.data.filter((_, i) => i % 4 == 0 && test(i)).length
+"""
+
+
+def set_theme(page, scheme, forced):
+    page.call("Emulation.setEmulatedMedia", features=[
+        {"name": "prefers-color-scheme", "value": scheme},
+        {"name": "forced-colors", "value": forced},
+        {"name": "prefers-reduced-motion", "value": "reduce"}])
+
+
+def picture(page, selector):
+    """A script that gives the pixels where this element is."""
+    box = page.evaluate(f"document.querySelector('{selector}').getBoundingClientRect().toJSON()")
+    clip = {side: round(box[side]) for side in ["x", "y", "width", "height"]}
+    png = page.call("Page.captureScreenshot", clip={**clip, "scale": 1})["data"]
+    return f"(await pixelsOf('{png}'))"
+
+
+def expect_to_show(page, selector, least, within=None, without="opacity: 0"):
+    """At least this many pixels are plainly different without the element."""
+    shown = picture(page, within or selector)
+    page.evaluate(f"""window.sheet = new CSSStyleSheet()
+      sheet.replaceSync({json.dumps(f"{selector} {{ {without} }}")})
+      document.adoptedStyleSheets.push(sheet)""")
+    hidden = picture(page, within or selector)
+    page.evaluate("document.adoptedStyleSheets.pop()")
+    count = page.evaluate(f"""(async () => {{
+      const one = {shown}, other = {hidden}
+      return countPixels(one, i => apart(one.data, i, other.data, i) > 80)
+    }})()""")
+    assert count >= least, f"Only {count} pixels show {selector}."
+
+
+def expect_color(page, key, marks, paint):
+    count = page.evaluate(f"""(async () => {{
+      const key = {picture(page, key)}
+      const color = colorOf(getComputedStyle(document.querySelector('{marks}')).{paint})
+      return countPixels(key, i => apart(key.data, i, color, 0) < 8)
+    }})()""")
+    assert count >= 10, f"{key} hasn't the color of {marks}."
+
+
+with served_site() as (address, profile), open_page(address, profile, helpers) as page:
+    page.call("Emulation.setDeviceMetricsOverride", width=1440, height=1000, deviceScaleFactor=1,
+              mobile=False)
+    for label in ["Everyone", "Measure the rest"]:
+        page.click(label)
+    page.expect("document.querySelectorAll('.summary td.ipa').length", 30)
+    page.click("Tom’s “head”")
+    page.expect("document.querySelector('.doubted')?.textContent", "F11125 Hz")
+    page.expect("document.querySelectorAll('.toast').length", 0)
+
+    for scheme in ["dark", "light"]:
+        set_theme(page, scheme, "active")
+        for sharpness in ["Sharp frequency", "Sharp timing"]:
+            page.click(sharpness)
+            expect_to_show(page, "#spectrogram", 10_000)
+        expect_to_show(page, ".waveform path", 2000, within=".waveform")
+        expect_to_show(page, ".curve", 300, within=".slice")
+        expect_to_show(page, ".words .label", 100, within=".words", without="box-shadow: none !important")
+        expect_to_show(page, ".flagged", 200, within=".overview")
+        expect_to_show(page, ".done", 1000, within=".overview")
+        expect_to_show(page, ".doubted", 200, within=".meter", without="outline: none !important")
+        for quantity in ["f1", "f2", "f3", "pitch"]:
+            expect_color(page, f".readings .{quantity} dt", f".dots.{quantity}", "stroke")
+        for speaker in ["tom", "ines", "pip"]:
+            expect_color(page, f".keyed.speaker-{speaker}", f".speaker-{speaker} .mark:not(.hollow)", "fill")
