@@ -60,6 +60,27 @@ def expect_color(page, key, marks, paint):
     assert count >= 10, f"{key} hasn't the color of {marks}."
 
 
+def expect_every_edge(page, scheme, selector):
+    """Wherever the ordinary theme draws an edge, the high-contrast one has one within two pixels."""
+    set_theme(page, scheme, "none")
+    ordinary = picture(page, selector)
+    set_theme(page, scheme, "active")
+    lost = page.evaluate(f"""(async () => {{
+      const ordinary = {ordinary}, forced = {picture(page, selector)}
+      const edge = ({{ data, width }}, x, y) => Math.max(
+        ...[1, width].map(step => apart(data, 4 * (y * width + x), data, 4 * (y * width + x + step))))
+      const near = [-2, -1, 0, 1, 2], lost = []
+      for (let y = 2; y < ordinary.height - 3; y++) {{
+        for (let x = 2; x < ordinary.width - 3; x++) {{
+          if (edge(ordinary, x, y) < 30) continue
+          if (!near.some(dy => near.some(dx => edge(forced, x + dx, y + dy) >= 20))) lost.push([x, y])
+        }}
+      }}
+      return [lost.length, lost[0]]
+    }})()""")
+    assert lost[0] == 0, f"In {scheme}, {selector} loses {lost[0]} pixels of edge, from {lost[1]}."
+
+
 with served_site() as (address, profile), open_page(address, profile, helpers) as page:
     page.call("Emulation.setDeviceMetricsOverride", width=1440, height=1000, deviceScaleFactor=1,
               mobile=False)
@@ -69,8 +90,12 @@ with served_site() as (address, profile), open_page(address, profile, helpers) a
     page.click("Tom’s “head”")
     page.expect("document.querySelector('.doubted')?.textContent", "F11125 Hz")
     page.expect("document.querySelectorAll('.toast').length", 0)
+    page.expect("document.querySelectorAll('.flagged').length", 14)
 
     for scheme in ["dark", "light"]:
+        for part in [".overview", ".scope", ".slice", ".meter", ".chart"]:
+            expect_every_edge(page, scheme, part)
+
         set_theme(page, scheme, "active")
         for sharpness in ["Sharp frequency", "Sharp timing"]:
             page.click(sharpness)
