@@ -120,6 +120,7 @@ The outliers, the pictures, the layout, the table, the CSV, Undo and the sharing
 - The chart file's title leaves out a speaker who's omitted, unless all are, and a line under its key says why. Its rings are never filled, so that they hide no dot.
 - A word has at most one measurement. The labels can't be edited.
 - In a window of 1366 by 680 or more, the whole scope, the readings, Accept and the advice are in view as the page opens.
+- In a high-contrast theme the scope stays ink on paper, and the flags and the keys keep their colors. A doubted figure in the meter gets an outline, and so does advice that warns.
 - Notices show at the top of the window, on the scope's side, clear of the outliers' buttons.
 - The notebook is kept in Stet's `:unsent` area, which outlasts a crash. One that an earlier version saved in `:local` is carried over by the first save. That copy is left as it was, so an earlier version doesn't see later work, and what it saves after that isn't picked up.
 - If a save fails, the work stays on the screen, and the next change tries again. If another tab saves meanwhile, this one won't save over it, and its own work can only be downloaded.

@@ -6,6 +6,7 @@
 @import "./styles/chart.css";
 @import "./styles/narrow.css";
 @import "./styles/short.css";
+@import "./styles/contrast.css";
 
 @palette { color: #1f6f78; gray: warm }
 
