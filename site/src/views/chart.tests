@@ -1,5 +1,5 @@
 // The normalized chart. Those in hertz are tested in chart_panel.tests.
-import test_tabs { BrowserTab, css, open_tab, wait }
+import test_tabs { BrowserTab, becomes_true, css, open_tab, role, wait }
 import ./driving { cells, download, lines_of, number, open_full, stored, summary_rows, window_at }
 
 with test_tabs
@@ -83,7 +83,7 @@ test "everyone's dots are at the CSV's z-scores, and still lead to their moments
   expect figure(tab, dot_of("Ines", "hid"), "cy") < figure(tab, css(".plot"), "height")
 
   tab.click(dot_of("Tom", "bed"))
-  expect (F64(window_at(tab)) / 16_000.0).to_fixed(2) == "25.15"
+  expect seconds(tab) == "25.15"
   click_scores(tab, -1.0, 0.0)
   [_, f1, _, f2] =
     tab.texts(css(".sung text"))[0].replace(",", "").words().list() else panic("it gives F1 and F2")
@@ -96,6 +96,40 @@ test "everyone's dots are at the CSV's z-scores, and still lead to their moments
   expect tab.count(css(".ellipse")) == 10
   tab.click("Undo")
   expect tab.count(css(".dot")) == 0 and tab.is_disabled("Undo")
+}
+
+fn seconds(tab: BrowserTab) -> Text { (F64(window_at(tab)) / 16_000.0).to_fixed(2) }
+
+// Clicks this far to the right of a dot's middle, once the tooltip there has named its word.
+fn click_beside(tab: BrowserTab, speaker: Str, word: Str, right: F64) {
+  dot = dot_of(speaker, word)
+  tab.point_at(css(".chart"), figure(tab, dot, "cx") + right, figure(tab, dot, "cy"))
+  expect becomes_true(2s, () => tab.count(role(:tooltip), showing: "{speaker}’s “{word}”") == 1)
+  tab.pointer_down()
+  tab.pointer_up()
+}
+
+test "a click on a dot opens its word even in another's ring, and the rest of a ring opens its own" {
+  set_time_limit(120s)
+  tab = open_full()
+  tab.resize(1280, 940)
+  tab.click("Normalized")
+  for (speaker, word, right, moment) in [
+    ("Ines", "net", 0.0, "127.98"),
+    ("Ines", "hod", 0.0, "69.97"),
+    ("Pip", "set", 0.0, "141.72"),
+    ("Ines", "soot", 0.0, "83.09"),
+    ("Tom", "head", 6.4, "2.52"),
+  ] {
+    click_beside(tab, speaker, word, right)
+    expect seconds(tab) == moment
+  }
+
+  // These two are about a pixel apart.
+  for (name, moment) in [("Tom’s “fish”", "49.14"), ("Ines’s “hid”", "67.06")] {
+    tab.click(role(:button, name))
+    expect seconds(tab) == moment
+  }
 }
 
 test "the speakers who can't be normalized are omitted, and have no vowel to hear" {
