@@ -13,19 +13,20 @@ sweep = """(() => {
   const dots = [...chart.querySelectorAll('.token')].map(token => {
     const button = token.querySelector('.dot')
     const middle = new DOMPoint(button.cx.baseVal.value, button.cy.baseVal.value).matrixTransform(toScreen)
-    return { name: button.ariaLabel, middle, mark: token.querySelector('.mark'), ring: token.querySelector('.ring') }
+    const circle = token.querySelector('.ring')
+    const ring = circle ? circle.r.baseVal.value + parseFloat(getComputedStyle(circle).strokeWidth) / 2 : 0
+    return { name: button.ariaLabel, middle, ring, mark: token.querySelector('.mark') }
   })
   const apart = (one, other) => Math.hypot(one.x - other.x, one.y - other.y)
 
   // The names that may open at a place. None means that a click there sings.
   const allowed = (place, around) => {
     const point = place.matrixTransform(toChart)
-    const isIn = shape => shape && (shape.isPointInFill(point) || shape.isPointInStroke(point))
-    let found = around.filter(dot => isIn(dot.mark))
+    let found = around.filter(({ mark }) => mark.isPointInFill(point) || mark.isPointInStroke(point))
     if (found.some(dot => dot.ring)) found = found.filter(dot => dot.ring)
     const aimedAt = found.filter(dot => apart(dot.middle, place) < 0.75)
     if (aimedAt.length) found = found.filter(dot => aimedAt.some(aim => apart(dot.middle, aim.middle) < 3))
-    if (!found.length) found = around.filter(dot => isIn(dot.ring))
+    if (!found.length) found = around.filter(dot => apart(dot.middle, place) < dot.ring * toScreen.a)
     return found.length ? found.map(dot => dot.name) : [undefined]
   }
 

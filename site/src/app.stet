@@ -72,6 +72,6 @@ view Page() {
     if commands.shows_help { <Help/> }
     <dialog.ConfirmDialog/>
     <toasts.ToastList/>
-    <tooltips.Tooltips/>
+    <tooltips.Tooltips popup_class="tip"/>
   </div>
 }

@@ -202,5 +202,5 @@ test "Tab reaches everything that has a tooltip, except the dots that the table 
   tab = open_with([made_up(:tom, "heed", 270, 2300), made_up(:tom, "turn", 1500, 3000)])
   wait(200ms)
   expect tab.count(css(".flag[data-tip]")) == 2
-  expect tab.count(css(`[data-tip]:not(button, [tabindex="0"], .dot)`)) == 0
+  expect tab.count(css(`[data-tip]:not(button, [tabindex="0"], .dot, .target)`)) == 0
 }

@@ -51,6 +51,10 @@
 .outlier line { stroke-dasharray: 3 3; stroke-opacity: 0.8 }
 .ring { fill: var(--warning-soft); stroke: var(--flag); stroke-width: 2 }
 .normalized .ring { fill: none }
+
+/* A ring's fill may hide a dot that can be clicked, so it clears while the pointer is on any. */
+.chart:has(.pointed) .ring { fill: none }
+
 .mark {
   fill: var(--mark);
   stroke: var(--card);
@@ -60,12 +64,21 @@
   transition: scale 120ms;
 }
 .mark.hollow { fill: var(--card); stroke: var(--mark); stroke-width: 1.5 }
-.token:hover .mark { scale: 1.5 }
-.chart .dot { fill: none; pointer-events: all; cursor: pointer }
+.pointed .mark { scale: 1.5 }
+.pointed.outlier .mark { scale: 1.2 }
 
-/* An outlier's whole ring can be clicked. */
-.outlier .dot { stroke: transparent; stroke-width: 12 }
-.outlier:hover .mark { scale: 1.2 }
+/* A target is as large as what's drawn there, with its outline. */
+.chart .target * { fill: none; pointer-events: all; cursor: pointer }
+.target { stroke: transparent; stroke-width: 0.8 }
+.target .left-out { stroke-width: 1.5 }
+.target circle { stroke-width: 2 }
+
+/* A button is only a dot's middle, but its focus is shown around the whole dot or ring. */
+.chart .dot { fill: none; pointer-events: fill; cursor: pointer; outline-offset: 4px }
+.outlier .dot { outline-offset: 10px }
+
+/* One dot's tooltip mustn't take the clicks of those under it. */
+.lab:has(.chart :hover) .tip { pointer-events: none }
 
 /* Until the doubts are known, no dot looks as if it's counted. */
 .chart[aria-busy="true"] .mark { opacity: 0.3 }

@@ -214,10 +214,6 @@ pub fn Plot.telling(self) -> Telling {
   }
 }
 
-pub fn Telling.radius(self) -> F64 {
-  if self == :one_speaker { 4.0 } else { 3.0 }
-}
-
 // A dot's outline, as a path that starts from its middle. The three shapes look about equally
 // large.
 pub table Telling.shape(self, speaker: Speaker) -> Str {

@@ -5,7 +5,7 @@ import ../results/normalizing { z_text }
 import ../results/vowel_space { Position }
 import ../state/bench
 import ../state/player
-import ./chart_parts { Backdrop, Mark }
+import ./chart_parts { Backdrop, Mark, outline, ring_radius }
 import ./revisit { revisit }
 
 // The place that was last asked for, and what was heard there.
@@ -74,9 +74,7 @@ pub view Chart(shown: Plot, is_sketch: Bool) {
         </text>
       </g>
     }
-    for dot in shown.dots_in_layers() key dot.token.word.index {
-      <DotButton dot={dot} axes={@axes} telling={shown.telling()}/>
-    }
+    <Dots shown={shown}/>
     if @in_hand is some(at) and @axes.extent.has(at) {
       <g class="sight" transform="translate({@axes.x(at.f2)} {@axes.y(at.f1)})">
         <path d="M-15 0h8M7 0h8M0 -15v8M0 7v8"/>
@@ -94,22 +92,69 @@ table step_for(key: Str) -> (F64, F64)? {
   else           => none
 }
 
-// The mark is only drawn, and a clear circle on top of it takes the clicks and the keys.
-view DotButton(dot: Dot, axes: Axes, telling: Telling) {
+// The marks are only drawn, and clear shapes take the clicks. Where those overlap the last one
+// wins, so they come in this order: the rings, the plain dots, their middles, the outliers' dots,
+// and their middles.
+view Dots(shown: Plot) {
+  live axes = shown.axes
+  live telling = shown.telling()
+
+  // The word whose dot or ring is under the pointer.
+  var pointed: Int? = none
+
+  for dot in shown.dots.filter(dot => dot.token.is_outlier()) key dot.token.word.index {
+    <Target dot={dot} scale={@axes.scale} pointed={edit @pointed}>
+      <circle cx={@axes.x(dot.at.f2)} cy={@axes.y(dot.at.f1)} r={ring_radius}/>
+    </Target>
+  }
+  for is_outlier in [false, true] {
+    layer = shown.dots.filter(dot => dot.token.is_outlier() == is_outlier)
+    for dot in layer key dot.token.word.index {
+      <Target dot={dot} scale={@axes.scale} pointed={edit @pointed}>
+        <path class.left-out={dot.is_hollow} d={outline(dot, @axes, @telling)}/>
+      </Target>
+    }
+    for dot in layer key dot.token.word.index {
+      <DotButton dot={dot} axes={@axes} telling={@telling} pointed={edit @pointed}/>
+    }
+  }
+}
+
+// The keyboard and a screen reader have the dot's button instead.
+view Target(dot: Dot, scale: Scale, edit pointed: Int?, children: view()) {
+  live word = dot.token.word
+
+  <g
+    class="target"
+    role="presentation"
+    data-tip={name_of(dot, scale)}
+    on.click={revisit(@word.index)}
+    on.pointerenter={@pointed = @word.index}
+    on.pointerleave={@pointed = none}
+  >
+    children()
+  </g>
+}
+
+// The button is just the dot's middle. It's wide enough to hold the nearest pixel on a phone, and
+// too narrow to cover another middle that's 3 pixels away on the largest chart.
+view DotButton(dot: Dot, axes: Axes, telling: Telling, edit pointed: Int?) {
   live word = dot.token.word
   live name = name_of(dot, axes.scale)
 
-  <Mark dot={dot} axes={axes} telling={telling}>
+  <Mark dot={dot} axes={axes} telling={telling} is_pointed={@pointed == @word.index}>
     <circle
       class="dot"
       cx={axes.x(dot.at.f2)}
       cy={axes.y(dot.at.f1)}
-      r={telling.radius()}
+      r="1.25"
       role="button"
       tabindex={if dot.token.is_outlier() { 0 } else { -1 }}
       aria-label={@name}
       data-tip={@name}
       on.click={revisit(@word.index)}
+      on.pointerenter={@pointed = @word.index}
+      on.pointerleave={@pointed = none}
       on.keydown.enter={revisit(@word.index)}
       on.keydown.space.prevent={revisit(@word.index)}
     />

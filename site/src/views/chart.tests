@@ -125,6 +125,13 @@ test "a click on a dot opens its word even in another's ring, and the rest of a 
     expect seconds(tab) == moment
   }
 
+  // A dot that's under another's tooltip can still be clicked.
+  tab.hover(dot_of("Ines", "net"))
+  expect becomes_true(2s, () => tab.count(role(:tooltip), showing: "“net”") == 1)
+  expect tab.bounding_box(role(:tooltip)).overlaps(tab.bounding_box(dot_of("Tom", "hud")))
+  click_beside(tab, "Tom", "hud", 0.0)
+  expect tab.texts(css(".subject h2")) == ["“hud”"]
+
   // These two are about a pixel apart.
   for (name, moment) in [("Tom’s “fish”", "49.14"), ("Ines’s “hid”", "67.06")] {
     tab.click(role(:button, name))

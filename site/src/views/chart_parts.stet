@@ -54,17 +54,24 @@ view VowelSpace(space: Space, axes: Axes) {
   </g>
 }
 
+pub const ring_radius = 9
+
+pub fn outline(dot: Dot, axes: Axes, telling: Telling) -> Text {
+  "M{axes.x(dot.at.f2)} {axes.y(dot.at.f1)}{telling.shape(dot.token.word.speaker)}"
+}
+
 // A spoke ties the dot to where its vowel lies, so an outlier shows where it belongs.
-pub view Mark(dot: Dot, axes: Axes, telling: Telling, children: view()) {
+pub view Mark(dot: Dot, axes: Axes, telling: Telling, is_pointed: Bool, children: view()) {
   (word, x, y) = (dot.token.word, axes.x(dot.at.f2), axes.y(dot.at.f1))
 
   <g
     class="token vowel-{word.syllable.vowel.name} speaker-{word.speaker.name}"
     class.outlier={dot.token.is_outlier()}
+    class.pointed={is_pointed}
   >
     <line x1={x} y1={y} x2={axes.x(dot.home.f2)} y2={axes.y(dot.home.f1)}/>
-    if dot.token.is_outlier() { <circle class="ring" cx={x} cy={y} r="9"/> }
-    <path class="mark" class.hollow={dot.is_hollow} d="M{x} {y}{telling.shape(word.speaker)}"/>
+    if dot.token.is_outlier() { <circle class="ring" cx={x} cy={y} r={ring_radius}/> }
+    <path class="mark" class.hollow={dot.is_hollow} d={outline(dot, axes, telling)}/>
     children()
   </g>
 }
