@@ -118,7 +118,7 @@ The outliers, the pictures, the layout, the table, the CSV, Undo and the sharing
 - A letter is drawn just beside its place, so as not to hide the dots. On the normalized chart it takes the clearest side, and Everyone has one for each vowel, at the mean of the pooled dots.
 - A speaker has no vowel at a place on the normalized chart if they can't be normalized, or if it stands for a formant outside 1 to 8000 Hz. The chart then says so, and plays nothing.
 - The chart file's title leaves out a speaker who's omitted, unless all are, and a line under its key says why. Its rings are never filled, so that they hide no dot.
-- A click on a dot opens its word, even inside another's ring, and a click elsewhere in a ring opens that outlier. Where dots overlap, an outlier wins over a plain dot. The tooltip names the word that a click would open. In Hertz a ring's fill can hide a dot, so the fills clear while the pointer is on any dot or ring.
+- A click on a dot opens its word, even inside another's ring, and a click elsewhere in a ring opens that outlier. Where dots overlap, an outlier wins over a plain dot. The tooltip names the word that a click would open. In Hertz a ring's fill can hide a dot, so the fills clear while the pointer is on the chart.
 - A word has at most one measurement. The labels can't be edited.
 - In a window of 1366 by 680 or more, the whole scope, the readings, Accept and the advice are in view as the page opens.
 - In a high-contrast theme the scope stays ink on paper, and the flags and the keys keep their colors. A doubted figure in the meter gets an outline, and so does advice that warns.

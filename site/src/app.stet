@@ -56,7 +56,7 @@ claim never uses pitch.pitch_of except [reading.pitch_in]
 claim never uses track.doubts except [recording.doubts_about]
 
 view Page() {
-  <div class="lab" on.keydown={commands.press(event)}>
+  <div class="lab" class.has-unsaved={saved.has_failed} on.keydown={commands.press(event)}>
     <Masthead/>
     <Overview/>
     <main>

@@ -52,8 +52,8 @@
 .ring { fill: var(--warning-soft); stroke: var(--flag); stroke-width: 2 }
 .normalized .ring { fill: none }
 
-/* A ring's fill may hide a dot that can be clicked, so it clears while the pointer is on any. */
-.chart:has(.pointed) .ring { fill: none }
+/* A ring's fill may hide a dot that can be clicked, so it clears while the pointer is on the chart. */
+.chart:hover .ring { fill: none }
 
 .mark {
   fill: var(--mark);
@@ -68,7 +68,7 @@
 .pointed.outlier .mark { scale: 1.2 }
 
 /* A target is as large as what's drawn there, with its outline. */
-.chart .target * { fill: none; pointer-events: all; cursor: pointer }
+.target circle, .target path { fill: none; pointer-events: all; cursor: pointer }
 .target { stroke: transparent; stroke-width: 0.8 }
 .target .left-out { stroke-width: 1.5 }
 .target circle { stroke-width: 2 }
@@ -78,7 +78,7 @@
 .outlier .dot { outline-offset: 10px }
 
 /* One dot's tooltip mustn't take the clicks of those under it. */
-.lab:has(.chart :hover) .tip { pointer-events: none }
+.lab:has(.chart:hover) .tip { pointer-events: none }
 
 /* Until the doubts are known, no dot looks as if it's counted. */
 .chart[aria-busy="true"] .mark { opacity: 0.3 }

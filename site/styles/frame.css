@@ -12,7 +12,7 @@
 /* It takes the place of the masthead's sentence, so it covers nothing and a laptop's meter stays in view. */
 .unsaved { display: block; align-self: center; padding: 0.2rem 0.6rem }
 @media (width >= 66rem) {
-  .lab:has(.unsaved) .toasts { margin-top: 3.75rem }
+  .has-unsaved .toasts { margin-top: 3.75rem }
 }
 
 main { display: grid; grid-template-columns: minmax(0, 1fr) clamp(22rem, 33%, 36rem); gap: 1.5rem }

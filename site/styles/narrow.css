@@ -4,7 +4,7 @@
   .toasts { --toasts-inset: 0 auto auto 0.75rem }
   main { grid-template-columns: minmax(0, 1fr) }
   .masthead p { display: none }
-  .masthead:has(.unsaved) { flex-wrap: wrap; row-gap: 0.25rem }
+  .has-unsaved .masthead { flex-wrap: wrap; row-gap: 0.25rem }
   .unsaved { order: 1; width: 100% }
   .spectrogram { height: clamp(12rem, 30vh, 22rem) }
   .chart-panel { width: 100%; max-width: 34rem; margin-inline: auto }
