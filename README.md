@@ -7,10 +7,6 @@ A phonetics lab in a web page. It synthesizes three and a quarter minutes of a m
 
 It's written in Stet, whose pages are experimental. It has been tried only in Chromium.
 
-## An open question
-
-**What should F2 at 10% or 90% be in a short vowel?** The window on the nearest frame would take in some of the consonant, and a measurement may use only samples inside its vowel. So the window stops at the nearest frame where it fits, as the meter's does. That moves 35 of a full notebook's 348 figures, in 23 words, by one frame each, to at most 17% from the vowel's end. They aren't marked, and may understate the bend. The other way to keep the rule is to give "none" for them.
-
 ## Using it
 
 1. Click a vowel where its dark bands are steady, or drag the teal window there. Check that the colored dots sit on the bands, and press **Accept**.
@@ -20,7 +16,7 @@ It's written in Stet, whose pages are experimental. It has been tried only in Ch
 5. Click an empty part of the chart to hear the vowel there.
 6. For a lab report, read the **Summary**, choose **Normalized** to put the speakers on one scale, and download the chart, the summary and the measurements.
 
-Measurements stay in the browser, can be undone, and download as CSV. **Help** has a short lesson and the keys, and all of this can be done without a mouse.
+Measurements stay in the browser, can be undone, and download as CSV. **Help** has a short lesson and the keys, and all of this can be done without a mouse, except scrolling the summary in a narrow window.
 
 After any click or tap, **Space** plays or stops, except in a field, or while a menu or a dialog is open. It presses a control only once the keyboard has moved the focus there.
 
@@ -36,6 +32,7 @@ After any click or tap, **Space** plays or stops, except in a field, or while a 
 
 - Each measurement has **F2 at 10%** and **F2 at 90%** of the way through its vowel, in hertz. They follow F3 in the table, where they sort as numbers, and end the CSV as `f2_10_hz` and `f2_90_hz`.
 - Each is read as the meter reads F2, with the measurement's own number of formants, wherever its own window is. The 40 ms window is centered on the nearest 10 ms frame that keeps it inside the vowel, and a tie goes to the later frame.
+- So in a short vowel the window stays on the nearest frame that fits, and the figure isn't marked, though it may understate the bend. That moves 35 of a full notebook's 348 figures, in 23 words, by one frame each, to at most 17% from the vowel's end.
 - Where three formants can't be found, the table says "none" and the CSV's cell is blank. The measurement can still be accepted.
 - They're unchecked: they get no doubt marks, and have no say in the outliers, the summary or the chart.
 - They aren't saved but worked out from the recording, so older measurements have them too.
@@ -103,9 +100,9 @@ Also proved:
 - The view never leaves the recording.
 - A value that halves or doubles counts as a jump, and a change of up to 10% doesn't. A track has a frame every 10 ms through its word, lists every jump between neighboring points, and lists no change that's too small to be one. Picking those points out in order, the exact thresholds, the flags and the advice are only tested.
 
-The proofs don't rule out an error that stops a calculation partway (a panic). Those about keys and Start over rest on Stet's experimental model of a page.
+The proofs don't rule out an error that stops a calculation partway (a panic). Those about keys, Start over and opening the page rest on Stet's experimental model of a page.
 
-The outliers, the pictures, the layout, the table, the CSV, Undo and the sharing between tabs are only tested. Page tests read them back, and compare them with what the synthesizer was given or with made-up measurements. The scripts in test/ drive a real Chromium. One kills it, and finds the measurements again. One opens the downloaded chart. The third checks the length, rate and level of the sound that's played, though no test listens to it.
+The outliers, the pictures, the clicks on the chart, high contrast, the layout, the table, the CSV, Undo and the sharing between tabs are only tested. Page tests read them back, and compare them with what the synthesizer was given or with made-up measurements. The scripts in test/ drive a real Chromium. They kill it and find the measurements again, open the downloaded chart, try each pixel near a dot, and compare screenshots of the themes. High contrast is Chromium's emulation of it, and hasn't been tried on Windows. One script checks the length, rate and level of the sound that's played, though no test listens to it.
 
 ## What the brief left open
 
@@ -132,6 +129,8 @@ The outliers, the pictures, the layout, the table, the CSV, Undo and the sharing
 - A change that's waiting for the page to open is lost if the page is closed first. It isn't shown as made until then. A crash can take a save from its last instant, and nothing comes back if the browser refuses IndexedDB, or if the site's storage has no room left for the notebook.
 - If two dots' middles are under 3 pixels apart, and both or neither are outliers, a click may open either. So may a click where two rings overlap. The outliers' buttons and the table's words always open their own.
 - Two tabs that save at the very same instant may lose one change, since a browser has no lock on its storage.
+- The keyboard can't scroll the summary sideways, since the arrow keys move the measuring window. So in a narrow window its last columns take a mouse, a finger or Download summary.
+- The table's search goes by the values, and not by all that the cells show. `16.4` finds the time 16.40, but `16.40` doesn't, and "outlier", "doubted" and "none" find nothing.
 - In a window under 1056 pixels wide the page is one column, so anything that's scrolled to the very top passes under a notice, for the five seconds that it shows.
 
 ## The code
