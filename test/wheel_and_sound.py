@@ -22,6 +22,7 @@ listen = """
 
 with served_site() as (address, profile), open_page(address, profile) as page:
     page.press("a")
+    page.expect("document.querySelectorAll('.dot').length", 1)
     page.press("n")
     page.expect("document.querySelector('.verdict').textContent", "Accept")
     before = page.evaluate(work)
