@@ -36,9 +36,12 @@ work = """[
 
 
 def point(page, act, control):
-    x, y = page.evaluate(f"""(() => {{
+    x, y = page.evaluate(f"""(async () => {{
       const control = {control}
       control.scrollIntoView({{ block: 'center', behavior: 'instant' }})
+
+      // A menu follows its button only once the scroll has been drawn.
+      for (let frames = 0; frames < 3; frames++) await new Promise(requestAnimationFrame)
       const box = control.getBoundingClientRect()
       return [box.x + box.width / 2, box.y + box.height / 2]
     }})()""")
@@ -104,5 +107,7 @@ with served_site() as (address, profile), open_page(address, profile, listen) as
     # In a menu, Space ticks a box.
     point(page, page.click_at, button("Filter by Vowel"))
     point(page, page.click_at, "document.querySelector(':popover-open input')")
+    ticked = f"[document.querySelectorAll(':popover-open :checked').length, {is_playing}]"
+    page.expect(ticked, [1, False])
     page.press(" ")
-    page.expect(f"[document.querySelectorAll(':popover-open :checked').length, {is_playing}]", [0, False])
+    page.expect(ticked, [0, False])
