@@ -204,3 +204,13 @@ test "Tab reaches everything that has a tooltip, except the dots that the table 
   expect tab.count(css(".flag[data-tip]")) == 2
   expect tab.count(css(`[data-tip]:not(button, [tabindex="0"], .dot, .target)`)) == 0
 }
+
+test "once an arrow has moved among the tabs Space is theirs, until the next click" {
+  tab = open_tab("/")
+  tab.click(role(:tab, "Tom"))
+  for key in ["right", "space"] { tab.press(key) }
+  expect tab.texts(css(".play, [role=tab][aria-selected=true]")) == ["Play", "Ines"]
+  tab.click(role(:tab, "Pip"))
+  tab.press("space")
+  expect tab.texts(css(".play, [role=tab][aria-selected=true]")) == ["Stop", "Pip"]
+}

@@ -20,6 +20,12 @@ fn words(file: Str, class: Str) -> List<Text> {
   tags(file, class).map(tag => "{tag.cut('>').1 else ""}")
 }
 
+// What each line of the key says.
+fn key_words(file: Str) -> List<Text> {
+  lines = file.replace("'", `"`).lines().filter(line => line.contains(`class="key"`))
+  lines.map(line => "{line.cut_text("</text>").0.cut_last('>').1 else ""}")
+}
+
 fn chart_file(tab: BrowserTab) -> Text { download(tab, "Download chart").text() }
 
 test "the file has the page's letters and ellipses, a title and a key, in either theme" {
@@ -99,4 +105,41 @@ test "the key says that each letter is beside its vowel's median, or its mean wh
   expect in_hertz.contains(">With fewer than three measurements, it’s beside the textbook value.<")
   expect normalized.contains(">Each letter is beside its vowel’s mean.<")
   expect not in_hertz.contains("vowel’s mean") and not normalized.contains("median")
+}
+
+test "one speaker's file has the textbook's outline and ellipses, and Everyone's has neither" {
+  set_time_limit(120s)
+  tab = open_tab("/")
+  tab.click("Measure the rest")
+  wait(300ms)
+  (toms, dotted) = (chart_file(tab), `stroke-dasharray="2 4"`)
+  expect [".mark", ".ring", ".ellipse", ".letter"].map(part => tab.count(css(part)))
+    == [58, 3, 10, 10]
+
+  // One ring is in the key.
+  expect ["token", "ring", "ellipse", "letter"].map(class => tags(toms, class).size)
+    == [58, 3 + 1, 10, 10]
+  expect toms.contains(dotted) and tab.count(css(".textbook")) == 1
+  expect key_words(toms).last() == "The dotted outline is the textbook’s."
+
+  tab.click("Everyone")
+  everyones = chart_file(tab)
+  expect not everyones.contains(dotted) and not everyones.contains("The dotted outline")
+  expect tags(everyones, "ellipse").is_empty()
+  letters = tags(everyones, "letter")
+  expect letters.size == 30 and letters.count(tag => attribute(tag, "opacity") == "0.55") == 20
+}
+
+test "with nothing measured, the normalized file names everyone, and says what each lacks" {
+  tab = open_tab("/")
+  for control in ["Normalized", "Everyone"] { tab.click(control) }
+  expect tab.texts(css(".outliers"))
+    == ["Measure each of a speaker’s ten vowels, and their dots appear here."]
+  file = chart_file(tab)
+  expect words(file, "title") == ["Vowels of Tom, Ines and Pip, normalized"]
+  expect tags(file, "token").is_empty() and tags(file, "letter").is_empty()
+  key = key_words(file)
+  expect key[key.size - 3..] == ["Tom", "Ines", "Pip"].map(
+    name => "{name} can’t be normalized, and lacks all ten vowels: i ɪ ɛ æ ɑ ɔ ʊ u ʌ ɝ."
+  )
 }

@@ -165,3 +165,16 @@ test "a damaged notebook in the old area is salvaged too" {
   tab.press("a")
   expect listed(tab) == ["heed", "hid"] and tab.count(role(:alert)) == 0
 }
+
+test "Measure the rest is one step to undo, and a reload ends Undo and Redo" {
+  set_time_limit(120s)
+  tab = open_tab("/")
+  for control in ["Measure the rest", "Remove", "Measure the rest"] { tab.click(control) }
+  expect tab.count(css(".toast"), showing: "Measured 1 vowel at the midpoint") == 1
+  tab.click("Undo")
+  expect tab.texts(css(".tally b")) == ["57 of 58"]
+  expect tab.is_enabled("Undo") and tab.is_enabled("Redo")
+  tab.reload()
+  expect tab.texts(css(".tally b")) == ["57 of 58"]
+  expect tab.is_disabled("Undo") and tab.is_disabled("Redo")
+}

@@ -227,3 +227,26 @@ test "as the page opens, the dots are there at once, and faint until it's known 
   wait(600ms)
   expect tab.count(css(`.chart:not([aria-busy="true"]) .mark`)) == 58
 }
+
+// The meter's word, moment and number of formants, then the chosen chart and its tally.
+fn whereabouts(tab: BrowserTab) -> List<Text> {
+  [
+    tab.texts(css(".subject h2"))[0],
+    tab.attribute(css(".window"), "aria-valuetext") else "",
+    tab.texts(css("output"))[0],
+    tab.texts(css("[role=tab][aria-selected=true]"))[0],
+    tab.texts(css(".tally b"))[0],
+  ]
+}
+
+test "choosing a speaker moves the meter to them, and the report follows the meter back" {
+  set_time_limit(120s)
+  tab = open_tab("/")
+  for control in ["Measure the rest", "Ines"] { tab.click(control) }
+  wait(300ms)
+  expect whereabouts(tab) == ["“heed”", "66.00 s", "7", "Ines", "0 of 58"]
+  expect summary_rows(tab).is_empty()
+  tab.click("Previous word")
+  expect whereabouts(tab) == ["“moose”", "64.11 s", "8", "Tom", "58 of 58"]
+  expect summary_rows(tab).size == 10 and summary_rows(tab).all(row => row.starts_with("Tom,"))
+}

@@ -206,3 +206,17 @@ test "where only some of the doubted tracks jump, the advice says that of just t
   expect advice(tab)
     == "A sudden jump in Pitch is probably a tracking mistake. F1 and F3 are far from what’s usual in this word, and probably mistracked. To check, fit 8 formants."
 }
+
+test "a click on a measured word brings back its number of formants, but not its moment" {
+  tab = open_tab("/")
+  click_moment(tab, 24_000)
+  fit(tab, 7)
+  tab.click("Accept")
+  expect readings(tab)[..2] == ["394 Hz", "2016 Hz"]
+  tab.click("Previous word")
+  expect tab.texts(css("output")) == ["8"]
+  click_moment(tab, 23_360)
+  expect tab.texts(css("output")) == ["7"] and readings(tab)[..2] == ["395 Hz", "2002 Hz"]
+  expect tab.is_enabled("Replace")
+  expect advice(tab) == "On the chart: F1 394 Hz, F2 2016 Hz, measured at 1.50 s."
+}

@@ -255,3 +255,16 @@ test "F2 near each end sorts as a number" {
     }
   }
 }
+
+test "a search and a sort change the table, but neither the CSV nor what Start over removes" {
+  set_time_limit(120s)
+  tab = open_full()
+  before = csv_file(tab)
+  tab.type(css("input[type=search]"), "heed")
+  wait(500ms)
+  for _ in 0..2 { tab.click("F1 (Hz)") }
+  expect table_rows(tab).map(row => "{row[1]} {row[3]}") == ["Pip 399", "Ines 355", "Tom 305"]
+  expect csv_file(tab) == before and csv_lines(tab).size == 174
+  tab.click("Start over")
+  expect tab.is_visible("Remove all 174 measurements?")
+}
