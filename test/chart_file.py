@@ -16,6 +16,11 @@ marks = """[...document.querySelectorAll('.token .mark, .token .ring, polygon.el
     return [mark.classList[0], x, y, ...pen.getImageData(0, 0, 1, 1).data]
   })"""
 
+# The opacities and dashes of the outlines, the letters and their circles, and the spokes.
+paints = """[...document.querySelectorAll('polygon, .letter, .letter + circle, .token > :first-child')]
+  .map(part => getComputedStyle(part))
+  .map(style => [style.opacity, style.fillOpacity, style.strokeOpacity, style.strokeDasharray])"""
+
 
 def set_theme(page, theme):
     page.call("Emulation.setEmulatedMedia", features=[
@@ -23,13 +28,16 @@ def set_theme(page, theme):
         {"name": "prefers-reduced-motion", "value": "reduce"}])
 
 
-for scale, count in [("Normalized", 174 + 9 + 10 + 10), ("Hertz", 174 + 9 + 30)]:
+for chart, scale, count in [("Everyone", "Normalized", 174 + 9 + 10 + 10),
+                            ("Everyone", "Hertz", 174 + 9 + 30), ("Tom", "Hertz", 58 + 3 + 10 + 10)]:
     with served_site() as (address, profile), open_page(address, profile) as page:
         set_theme(page, "light")
-        for label in ["Everyone", "Measure the rest", scale]:
+        for label in ["Everyone", "Measure the rest"]:
             page.click(label)
         page.expect("document.querySelectorAll('.summary td.ipa').length", 30)
-        on_page = page.evaluate(marks)
+        page.click(chart)
+        page.click(scale)
+        on_page, painted = page.evaluate(marks), page.evaluate(paints)
 
         set_theme(page, "dark")
         page.call("Page.setDownloadBehavior", behavior="allow", downloadPath=profile)
@@ -42,6 +50,7 @@ for scale, count in [("Normalized", 174 + 9 + 10 + 10), ("Hertz", 174 + 9 + 30)]
         page.expect("[document.contentType, document.readyState]", ["image/svg+xml", "complete"])
         page.expect("document.querySelectorAll('parsererror').length", 0)
         page.expect("getComputedStyle(document.querySelector('rect')).fill", "rgb(255, 255, 255)")
+        assert len(painted) > 58 and page.evaluate(paints) == painted, (chart, scale)
         in_file = page.evaluate(marks)
         assert len(on_page) == len(in_file) == count, (len(on_page), len(in_file))
         for one, other in zip(on_page, in_file):

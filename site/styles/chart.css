@@ -1,4 +1,7 @@
-/* The vowel chart and what's around it. */
+/* The vowel chart and what's around it. The chart's places and sizes are in chart_layout.stet.
+
+   The downloaded chart has no style sheet, so figure.stet has a copy of the marks' colors (as they
+   are in the light theme), opacities and dashes. Change them there too. */
 
 .chart-panel { min-width: 0 }
 .chart-panel header { display: flex; flex-wrap: wrap; align-items: center; gap: 0.4rem }
@@ -33,8 +36,8 @@
 .chart * { pointer-events: none }
 .plot { fill: var(--card); stroke: var(--border); pointer-events: all; cursor: crosshair }
 
-.grid line { stroke: var(--border); stroke-width: 0.7 }
-.grid text { fill: var(--muted-foreground); font-size: 10.5px }
+.grid line { stroke: var(--border) }
+.grid text { fill: var(--muted-foreground) }
 .f2-tick, .axis-name { text-anchor: middle }
 .f1-tick { dominant-baseline: middle }
 
@@ -42,14 +45,12 @@
 .rim { fill: var(--mark); fill-opacity: 0.07; stroke: var(--mark); stroke-opacity: 0.5; stroke-linejoin: round }
 .usual { fill: var(--mark); fill-opacity: 0.1 }
 .ellipse { fill: var(--mark); fill-opacity: 0.1; stroke: var(--mark); stroke-linejoin: round }
-.letter { fill: var(--mark); font-size: 22px; text-anchor: middle; stroke: var(--card); stroke-width: 3; paint-order: stroke }
+.letter { fill: var(--mark); text-anchor: middle; stroke: var(--card); stroke-width: 3; paint-order: stroke }
 .letter.unmeasured { opacity: 0.55 }
-.compares .letter { font-size: 15px; translate: -4px 3px }
-.compares .usual, .compares .textbook, .normalized .usual { display: none }
 
 .token line { stroke: var(--mark); stroke-opacity: 0.45 }
 .outlier line { stroke-dasharray: 3 3; stroke-opacity: 0.8 }
-.ring { fill: var(--warning-soft); stroke: var(--flag); stroke-width: 2 }
+.ring { fill: var(--warning-soft); stroke: var(--flag) }
 .normalized .ring { fill: none }
 
 /* A ring's fill may hide a dot that can be clicked, so it clears while the pointer is on the chart. */
@@ -58,20 +59,17 @@
 .mark {
   fill: var(--mark);
   stroke: var(--card);
-  stroke-width: 0.8;
   transform-box: fill-box;
   transform-origin: center;
   transition: scale 120ms;
 }
-.mark.hollow { fill: var(--card); stroke: var(--mark); stroke-width: 1.5 }
+.mark.hollow { fill: var(--card); stroke: var(--mark) }
 .pointed .mark { scale: 1.5 }
 .pointed.outlier .mark { scale: 1.2 }
 
 /* A target is as large as what's drawn there, with its outline. */
 .target circle, .target path { fill: none; pointer-events: all; cursor: pointer }
-.target { stroke: transparent; stroke-width: 0.8 }
-.target .left-out { stroke-width: 1.5 }
-.target circle { stroke-width: 2 }
+.target { stroke: transparent }
 
 /* A button is only a dot's middle, but its focus is shown around the whole dot or ring. */
 .chart .dot { fill: none; pointer-events: fill; cursor: pointer; outline-offset: 4px }

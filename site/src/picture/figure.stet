@@ -1,9 +1,15 @@
-// The chart as a file to hand in, with a title and a key. It's drawn from the same plot as the
-// page's chart, but has no style sheet, so that a word processor can draw it too.
+// The chart as a file to hand in, with a title and a key. It has the same plot and layout as the
+// page's chart, but no style sheet, so that a word processor can draw it too. So the marks' colors,
+// opacities and dashes are copies of chart.css's, and test/chart_file.py checks that they agree.
 import markup
 import ../results/wording { listed }
 import ../speech/phones { Speaker, Vowel }
 import ./chart_axes { Axes, height, width }
+import ./chart_layout {
+  corner_radius, f1_name_transform, f1_ticks_x, f2_name_x, f2_name_y, f2_ticks_y, grid_width,
+  label_size, letter_offset, letter_style, outline, outline_width, ring_radius, ring_width, shape,
+  usual_radius,
+}
 import ./plot { Dot, Plot, Space }
 
 const line_height = 20
@@ -37,14 +43,14 @@ pub fn svg(shown: Plot) -> Text {
   key = key_lines(shown)
   full_height = 510 + line_height * key.size
   file: Html = """
-    <svg xmlns="http://www.w3.org/2000/svg" viewBox="-16 -72 456 {full_height}" width="684" height="{full_height * 3 / 2}" font-family="Segoe UI, Helvetica, Arial, sans-serif" font-size="10.5" fill="{ink}">
+    <svg xmlns="http://www.w3.org/2000/svg" viewBox="-16 -72 456 {full_height}" width="684" height="{full_height * 3 / 2}" font-family="Segoe UI, Helvetica, Arial, sans-serif" font-size="{label_size}" fill="{ink}">
     <title>{title(shown)}</title>
     <rect x="-16" y="-72" width="456" height="{full_height}" fill="#ffffff"/>
     <text class="title" x="{width / 2.0}" y="-48" font-size="14" font-weight="bold" text-anchor="middle">{title(shown)}</text>
     {grid(shown.axes)}
     {shown.spaces.map(space => vowel_space(shown, space))}
     {ellipses(shown)}
-    {shown.dots_in_layers().map(dot => token(shown, dot))}
+    {shown.layers().flat_map(layer => layer.map(dot => token(shown, dot)))}
     {List.filled_by(key.size, i => on_line(i, key[i]))}
     </svg>
     """
@@ -67,32 +73,31 @@ fn grid(axes: Axes) -> Html {
   for f2 in axes.f2_ticks() {
     x = axes.x(F64(f2))
     ticks.push("""
-      <path d="M{x} 0v{height}" stroke="#dddddd" stroke-width="0.7"/>
-      <text class="f2-tick" x="{x}" y="-6" text-anchor="middle">{f2}</text>
+      <path d="M{x} 0v{height}" stroke="#dddddd" stroke-width="{grid_width}"/>
+      <text class="f2-tick" x="{x}" y="{f2_ticks_y}" text-anchor="middle">{f2}</text>
       """)
   }
 
   for f1 in axes.f1_ticks() {
     y = axes.y(F64(f1))
     ticks.push("""
-      <path d="M0 {y}h{width}" stroke="#dddddd" stroke-width="0.7"/>
-      <text class="f1-tick" x="{width + 5.0}" y="{y}" dy="3.5">{f1}</text>
+      <path d="M0 {y}h{width}" stroke="#dddddd" stroke-width="{grid_width}"/>
+      <text class="f1-tick" x="{f1_ticks_x}" y="{y}" dy="3.5">{f1}</text>
       """)
   }
 
   """
     {ticks}
-    <rect class="plot" width="{width}" height="{height}" rx="6" fill="none" stroke="#888888"/>
-    <text class="axis-name" x="{width / 2.0}" y="-24" text-anchor="middle">{axes.f2_name()}</text>
-    <text class="axis-name" transform="translate({width + 37.0} {height / 2.0}) rotate(90)" text-anchor="middle">{axes.f1_name()}</text>
+    <rect class="plot" width="{width}" height="{height}" rx="{corner_radius}" fill="none" stroke="#888888"/>
+    <text class="axis-name" x="{f2_name_x}" y="{f2_name_y}" text-anchor="middle">{axes.f2_name()}</text>
+    <text class="axis-name" transform="{f1_name_transform}" text-anchor="middle">{axes.f1_name()}</text>
     """
 }
 
 fn vowel_space(shown: Plot, space: Space) -> Html {
   axes = shown.axes
-  has_textbook = shown.telling() == :one_speaker and axes.scale == :hertz
   var parts = List<Html>()
-  if has_textbook {
+  if shown.shows_textbook() {
     parts.push("""
       <polygon points="{axes.polygon(space.textbook)}" fill="none" stroke="#888888" stroke-dasharray="2 4"/>
       """)
@@ -103,17 +108,17 @@ fn vowel_space(shown: Plot, space: Space) -> Html {
     <polygon points="{axes.polygon(space.rim)}" fill="{rim}" fill-opacity="0.07" stroke="{rim}" stroke-opacity="0.5"/>
     """)
 
-  // Three speakers' letters are smaller, and sit closer in.
-  (size, nudge_x, nudge_y) = if shown.telling() == :by_color { (15, -4, 3) } else { (22, 0, 0) }
+  (size, nudge) = letter_style(shown.telling())
   for letter in space.letters {
     (x, y) = (axes.x(letter.at.f2), axes.y(letter.at.f1))
+    (dx, dy) = letter_offset(letter)
     color = color_of(shown, space.speaker, vowel_color(letter.vowel))
     opacity = if letter.is_measured { 1.0 } else { 0.55 }
     parts.push("""
-      <text class="letter" x="{x}" y="{y}" dx="{letter.corner.0}" dy="{letter.corner.1 + 6.0}" transform="translate({nudge_x} {nudge_y})" fill="{color}" opacity="{opacity}" font-family="Charis SIL, Gentium Plus, Lucida Grande, Segoe UI, DejaVu Sans, sans-serif" font-size="{size}" text-anchor="middle">{letter.vowel.symbol}</text>
+      <text class="letter" x="{x}" y="{y}" dx="{dx}" dy="{dy}" transform="{nudge}" fill="{color}" opacity="{opacity}" font-family="Charis SIL, Gentium Plus, Lucida Grande, Segoe UI, DejaVu Sans, sans-serif" font-size="{size}" text-anchor="middle">{letter.vowel.symbol}</text>
       """)
-    if has_textbook {
-      parts.push("<circle cx='{x}' cy='{y}' r='13' fill='{color}' fill-opacity='0.1'/>")
+    if shown.shows_textbook() {
+      parts.push("<circle cx='{x}' cy='{y}' r='{usual_radius}' fill='{color}' fill-opacity='0.1'/>")
     }
   }
 
@@ -139,31 +144,32 @@ fn token(shown: Plot, dot: Dot) -> Html {
     "<path d='{spoke}' stroke='{color}' stroke-opacity='0.45'/>"
   }
 
-  outline = "M{x} {y}{shown.telling().shape(word.speaker)}"
-  "<g class='token'>{under}{mark(outline, color, is_hollow: dot.is_hollow)}</g>\n"
+  over = mark(outline(dot, axes, shown.telling()), color, is_hollow: dot.is_hollow)
+  "<g class='token'>{under}{over}</g>\n"
 }
 
 fn ring(x: F64, y: F64) -> Html {
-  "<circle class='ring' cx='{x}' cy='{y}' r='9' fill='none' stroke='#d97a00' stroke-width='2'/>"
+  "<circle class='ring' cx='{x}' cy='{y}' r='{ring_radius}' fill='none' stroke='#d97a00' stroke-width='{ring_width}'/>"
 }
 
-fn mark(outline: Str, color: Literal, is_hollow: Bool = false) -> Html {
+fn mark(path: Str, color: Literal, is_hollow: Bool = false) -> Html {
+  edge = outline_width(is_hollow)
   if is_hollow {
-    "<path class='mark hollow' d='{outline}' fill='#ffffff' stroke='{color}' stroke-width='1.5'/>"
+    "<path class='mark hollow' d='{path}' fill='#ffffff' stroke='{color}' stroke-width='{edge}'/>"
   } else {
-    "<path class='mark' d='{outline}' fill='{color}' stroke='#ffffff' stroke-width='0.8'/>"
+    "<path class='mark' d='{path}' fill='{color}' stroke='#ffffff' stroke-width='{edge}'/>"
   }
 }
 
 fn key_lines(shown: Plot) -> List<Html> {
   var lines = speakers_shown(shown).map(
     speaker => explained(
-      mark("M0 0{shown.telling().shape(speaker)}", color_of(shown, speaker, ink)),
+      mark("M0 0{shape(shown.telling(), speaker)}", color_of(shown, speaker, ink)),
       "{speaker.label}, a {speaker.kind}",
     )
   )
 
-  hollow = mark("M0 0{shown.telling().shape(:tom)}", ink, is_hollow: true)
+  hollow = mark("M0 0{shape(shown.telling(), :tom)}", ink, is_hollow: true)
   lines.push(explained(hollow, "Hollow: left out, as an outlier or for a doubted formant"))
   lines.push(explained(ring(0.0, 0.0), "Ringed: an outlier, with a dashed line to its own vowel"))
   if not shown.ellipses.is_empty() {
@@ -190,7 +196,7 @@ fn remarks(shown: Plot) -> List<Text> {
     "With fewer than three measurements, it’s beside the textbook value.",
   ]
 
-  if shown.speakers.size == 1 { lines.push("The dotted outline is the textbook’s.") }
+  if shown.shows_textbook() { lines.push("The dotted outline is the textbook’s.") }
   lines
 }
 

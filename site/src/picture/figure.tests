@@ -125,7 +125,7 @@ test "one speaker's file has the textbook's outline and ellipses, and Everyone's
   tab.click("Everyone")
   everyones = chart_file(tab)
   expect not everyones.contains(dotted) and not everyones.contains("The dotted outline")
-  expect tags(everyones, "ellipse").is_empty()
+  expect tags(everyones, "ellipse").is_empty() and tab.count(css(".textbook, .usual")) == 0
   letters = tags(everyones, "letter")
   expect letters.size == 30 and letters.count(tag => attribute(tag, "opacity") == "0.55") == 20
 }

@@ -198,8 +198,15 @@ fn reason(obstacle: Obstacle) -> Text {
   }
 }
 
-// The outliers come last, so that nothing covers them.
-pub fn Plot.dots_in_layers(self) -> List<Dot> { @dots.sorted_by(dot => dot.token.is_outlier()) }
+// The plain dots and then the outliers, which are drawn last so that nothing covers them.
+pub fn Plot.layers(self) -> List<List<Dot>> {
+  [@dots.filter(dot => not dot.token.is_outlier()), @outliers()]
+}
+
+pub fn Plot.outliers(self) -> List<Dot> { @dots.filter(dot => dot.token.is_outlier()) }
+
+// The textbook's values are in hertz, and three speakers' would crowd the chart.
+pub fn Plot.shows_textbook(self) -> Bool { @speakers.size == 1 and @axes.scale == :hertz }
 
 // How the dots tell the speakers apart.
 pub type Telling = one_speaker | by_color | by_shape
@@ -212,13 +219,4 @@ pub fn Plot.telling(self) -> Telling {
   } else {
     :by_shape
   }
-}
-
-// A dot's outline, as a path that starts from its middle. The three shapes look about equally
-// large.
-pub table Telling.shape(self, speaker: Speaker) -> Str {
-  :one_speaker | _     => "m-4 0a4 4 0 0 0 8 0a4 4 0 0 0 -8 0z"
-  :by_shape    | :ines => "m-2.8 -2.8h5.6v5.6h-5.6z"
-  :by_shape    | :pip  => "m0 -4.6l4 6.9h-8z"
-  _            | _     => "m-3 0a3 3 0 0 0 6 0a3 3 0 0 0 -6 0z"
 }

@@ -41,6 +41,5 @@ test "a normalized letter keeps clear of an outlier that's beside its mean" {
   expect shown.spaces[0].letters[1].corner == corners[0]
 }
 
-expect Set.of(Speaker.all.map(speaker => "{Telling.by_shape.shape(speaker)}")).size == 3
 expect reason(:lacks([:kit, :goose])) == " without a counted measurement of ɪ u"
 expect reason(:no_spread) == ", since every vowel has the same mean F1 or F2"

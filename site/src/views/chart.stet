@@ -1,11 +1,12 @@
 // The vowel chart, on which each accepted measurement is a dot.
 import ../picture/chart_axes { Axes, Scale, height, width }
+import ../picture/chart_layout { corner_radius, outline, outline_width, ring_radius, ring_width }
 import ../picture/plot { Dot, Plot, Telling }
 import ../results/normalizing { z_text }
 import ../results/vowel_space { Position }
 import ../state/bench
 import ../state/player
-import ./chart_parts { Backdrop, Mark, outline, ring_radius }
+import ./chart_parts { Backdrop, Mark }
 import ./revisit { revisit }
 
 // The place that was last asked for, and what was heard there.
@@ -57,7 +58,7 @@ pub view Chart(shown: Plot, is_sketch: Bool) {
       class="plot"
       width={width}
       height={height}
-      rx="6"
+      rx={corner_radius}
       role="button"
       tabindex="0"
       aria-label="Hear a place on the chart, and choose it with the arrow keys"
@@ -102,16 +103,20 @@ view Dots(shown: Plot) {
   // The word whose dot or ring is under the pointer.
   var pointed: Int? = none
 
-  for dot in shown.dots.filter(dot => dot.token.is_outlier()) key dot.token.word.index {
+  for dot in shown.outliers() key dot.token.word.index {
     <Target dot={dot} scale={@axes.scale} pointed={edit @pointed}>
-      <circle cx={@axes.x(dot.at.f2)} cy={@axes.y(dot.at.f1)} r={ring_radius}/>
+      <circle
+        cx={@axes.x(dot.at.f2)}
+        cy={@axes.y(dot.at.f1)}
+        r={ring_radius}
+        stroke-width={ring_width}
+      />
     </Target>
   }
-  for is_outlier in [false, true] {
-    layer = shown.dots.filter(dot => dot.token.is_outlier() == is_outlier)
+  for i, layer in shown.layers() key i {
     for dot in layer key dot.token.word.index {
       <Target dot={dot} scale={@axes.scale} pointed={edit @pointed}>
-        <path class.left-out={dot.is_hollow} d={outline(dot, @axes, @telling)}/>
+        <path d={outline(dot, @axes, @telling)} stroke-width={outline_width(dot.is_hollow)}/>
       </Target>
     }
     for dot in layer key dot.token.word.index {

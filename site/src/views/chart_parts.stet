@@ -1,11 +1,15 @@
 // The parts of the vowel chart that are only drawn, and take no clicks.
 import ../picture/chart_axes { Axes, height, width }
+import ../picture/chart_layout {
+  f1_name_transform, f1_ticks_x, f2_name_x, f2_name_y, f2_ticks_y, grid_width, label_size,
+  letter_offset, letter_style, outline, outline_width, ring_radius, ring_width, usual_radius,
+}
 import ../picture/plot { Dot, Plot, Space, Telling }
 
 // All that lies under the dots.
 pub view Backdrop(shown: Plot) {
   <Grid axes={shown.axes}/>
-  for space in shown.spaces key space.speaker { <VowelSpace space={space} axes={shown.axes}/> }
+  for space in shown.spaces key space.speaker { <VowelSpace space={space} shown={shown}/> }
   <g>
     for ellipse in shown.ellipses {
       <polygon
@@ -17,47 +21,49 @@ pub view Backdrop(shown: Plot) {
 }
 
 view Grid(axes: Axes) {
-  <g class="grid">
+  <g class="grid" stroke-width={grid_width} font-size={label_size}>
     for f2 in axes.f2_ticks() {
       <line x1={axes.x(F64(f2))} x2={axes.x(F64(f2))} y2={height}/>
-      <text class="f2-tick" x={axes.x(F64(f2))} y="-6">"{f2}"</text>
+      <text class="f2-tick" x={axes.x(F64(f2))} y={f2_ticks_y}>"{f2}"</text>
     }
     for f1 in axes.f1_ticks() {
       <line y1={axes.y(F64(f1))} y2={axes.y(F64(f1))} x2={width}/>
-      <text class="f1-tick" x={width + 5.0} y={axes.y(F64(f1))}>"{f1}"</text>
+      <text class="f1-tick" x={f1_ticks_x} y={axes.y(F64(f1))}>"{f1}"</text>
     }
-    <text class="axis-name" x={width / 2.0} y="-24">{axes.f2_name()}</text>
-    <text class="axis-name" transform="translate({width + 37.0} {height / 2.0}) rotate(90)">
-      {axes.f1_name()}
-    </text>
+    <text class="axis-name" x={f2_name_x} y={f2_name_y}>{axes.f2_name()}</text>
+    <text class="axis-name" transform={f1_name_transform}>{axes.f1_name()}</text>
   </g>
 }
 
-view VowelSpace(space: Space, axes: Axes) {
+view VowelSpace(space: Space, shown: Plot) {
+  axes = shown.axes
+  (size, nudge) = letter_style(shown.telling())
+
   <g class="space speaker-{if space.speaker is some(speaker) { speaker.name }}">
-    <polygon class="textbook" points={axes.polygon(space.textbook)}/>
+    if shown.shows_textbook() {
+      <polygon class="textbook" points={axes.polygon(space.textbook)}/>
+    }
     <polygon class="rim" points={axes.polygon(space.rim)}/>
     for letter in space.letters {
       (x, y) = (axes.x(letter.at.f2), axes.y(letter.at.f1))
+      (dx, dy) = letter_offset(letter)
       <text
         class="letter ipa vowel-{letter.vowel.name}"
         class.unmeasured={not letter.is_measured}
         x={x}
         y={y}
-        dx={letter.corner.0}
-        dy={letter.corner.1 + 6.0}
+        dx={dx}
+        dy={dy}
+        transform={nudge}
+        font-size={size}
       >
         {letter.vowel.symbol}
       </text>
-      <circle class="usual vowel-{letter.vowel.name}" cx={x} cy={y} r="13"/>
+      if shown.shows_textbook() {
+        <circle class="usual vowel-{letter.vowel.name}" cx={x} cy={y} r={usual_radius}/>
+      }
     }
   </g>
-}
-
-pub const ring_radius = 9
-
-pub fn outline(dot: Dot, axes: Axes, telling: Telling) -> Text {
-  "M{axes.x(dot.at.f2)} {axes.y(dot.at.f1)}{telling.shape(dot.token.word.speaker)}"
 }
 
 // A spoke ties the dot to where its vowel lies, so an outlier shows where it belongs.
@@ -70,8 +76,15 @@ pub view Mark(dot: Dot, axes: Axes, telling: Telling, is_pointed: Bool, children
     class.pointed={is_pointed}
   >
     <line x1={x} y1={y} x2={axes.x(dot.home.f2)} y2={axes.y(dot.home.f1)}/>
-    if dot.token.is_outlier() { <circle class="ring" cx={x} cy={y} r={ring_radius}/> }
-    <path class="mark" class.hollow={dot.is_hollow} d={outline(dot, axes, telling)}/>
+    if dot.token.is_outlier() {
+      <circle class="ring" cx={x} cy={y} r={ring_radius} stroke-width={ring_width}/>
+    }
+    <path
+      class="mark"
+      class.hollow={dot.is_hollow}
+      d={outline(dot, axes, telling)}
+      stroke-width={outline_width(dot.is_hollow)}
+    />
     children()
   </g>
 }
