@@ -104,7 +104,7 @@ view Dots(shown: Plot) {
   var pointed: Int? = none
 
   for dot in shown.outliers() key dot.token.word.index {
-    <Target dot={dot} scale={@axes.scale} pointed={edit @pointed}>
+    <Target dot={dot} pointed={edit @pointed} class="target" data-tip={name_of(dot, @axes.scale)}>
       <circle
         cx={@axes.x(dot.at.f2)}
         cy={@axes.y(dot.at.f1)}
@@ -115,7 +115,7 @@ view Dots(shown: Plot) {
   }
   for i, layer in shown.layers() key i {
     for dot in layer key dot.token.word.index {
-      <Target dot={dot} scale={@axes.scale} pointed={edit @pointed}>
+      <Target dot={dot} pointed={edit @pointed} class="target" data-tip={name_of(dot, @axes.scale)}>
         <path d={outline(dot, @axes, @telling)} stroke-width={outline_width(dot.is_hollow)}/>
       </Target>
     }
@@ -125,17 +125,15 @@ view Dots(shown: Plot) {
   }
 }
 
-// The keyboard and a screen reader have the dot's button instead.
-view Target(dot: Dot, scale: Scale, edit pointed: Int?, children: view()) {
-  live word = dot.token.word
-
+// Whatever takes the pointer in here stands for the dot. The keyboard and a screen reader have the
+// dot's button instead.
+view Target(dot: Dot, edit pointed: Int?, children: view(), ...g) {
   <g
-    class="target"
     role="presentation"
-    data-tip={name_of(dot, scale)}
-    on.click={revisit(@word.index)}
-    on.pointerenter={@pointed = @word.index}
+    on.click={revisit(dot.token.word.index)}
+    on.pointerenter={@pointed = dot.token.word.index}
     on.pointerleave={@pointed = none}
+    ...
   >
     children()
   </g>
@@ -147,7 +145,14 @@ view DotButton(dot: Dot, axes: Axes, telling: Telling, edit pointed: Int?) {
   live word = dot.token.word
   live name = name_of(dot, axes.scale)
 
-  <Mark dot={dot} axes={axes} telling={telling} is_pointed={@pointed == @word.index}>
+  <Target
+    dot={dot}
+    pointed={edit @pointed}
+    class="token vowel-{@word.syllable.vowel.name} speaker-{@word.speaker.name}"
+    class.outlier={dot.token.is_outlier()}
+    class.pointed={@pointed == @word.index}
+  >
+    <Mark dot={dot} axes={axes} telling={telling}/>
     <circle
       class="dot"
       cx={axes.x(dot.at.f2)}
@@ -157,13 +162,10 @@ view DotButton(dot: Dot, axes: Axes, telling: Telling, edit pointed: Int?) {
       tabindex={if dot.token.is_outlier() { 0 } else { -1 }}
       aria-label={@name}
       data-tip={@name}
-      on.click={revisit(@word.index)}
-      on.pointerenter={@pointed = @word.index}
-      on.pointerleave={@pointed = none}
       on.keydown.enter={revisit(@word.index)}
       on.keydown.space.prevent={revisit(@word.index)}
     />
-  </Mark>
+  </Target>
 }
 
 fn name_of(dot: Dot, scale: Scale) -> Text {

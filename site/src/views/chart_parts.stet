@@ -67,24 +67,17 @@ view VowelSpace(space: Space, shown: Plot) {
 }
 
 // A spoke ties the dot to where its vowel lies, so an outlier shows where it belongs.
-pub view Mark(dot: Dot, axes: Axes, telling: Telling, is_pointed: Bool, children: view()) {
-  (word, x, y) = (dot.token.word, axes.x(dot.at.f2), axes.y(dot.at.f1))
+pub view Mark(dot: Dot, axes: Axes, telling: Telling) {
+  (x, y) = (axes.x(dot.at.f2), axes.y(dot.at.f1))
 
-  <g
-    class="token vowel-{word.syllable.vowel.name} speaker-{word.speaker.name}"
-    class.outlier={dot.token.is_outlier()}
-    class.pointed={is_pointed}
-  >
-    <line x1={x} y1={y} x2={axes.x(dot.home.f2)} y2={axes.y(dot.home.f1)}/>
-    if dot.token.is_outlier() {
-      <circle class="ring" cx={x} cy={y} r={ring_radius} stroke-width={ring_width}/>
-    }
-    <path
-      class="mark"
-      class.hollow={dot.is_hollow}
-      d={outline(dot, axes, telling)}
-      stroke-width={outline_width(dot.is_hollow)}
-    />
-    children()
-  </g>
+  <line x1={x} y1={y} x2={axes.x(dot.home.f2)} y2={axes.y(dot.home.f1)}/>
+  if dot.token.is_outlier() {
+    <circle class="ring" cx={x} cy={y} r={ring_radius} stroke-width={ring_width}/>
+  }
+  <path
+    class="mark"
+    class.hollow={dot.is_hollow}
+    d={outline(dot, axes, telling)}
+    stroke-width={outline_width(dot.is_hollow)}
+  />
 }
