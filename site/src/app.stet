@@ -5,7 +5,9 @@ import widgets/tooltips
 import ./analysis/pitch
 import ./analysis/reading
 import ./analysis/track
+import ./state/changes
 import ./state/commands
+import ./state/opening
 import ./state/recording
 import ./state/saved
 import ./views/chart_panel { ChartPanel }
@@ -20,13 +22,16 @@ import ./views/toolbar { Toolbar }
 
 // Nothing on the page writes what's saved, except through the student's own six changes to it.
 claim never uses Storage.set except [
-  saved.accept,
-  saved.fill_in,
-  saved.remove,
-  saved.clear,
-  saved.undo_change,
-  saved.redo_change,
+  changes.accept,
+  changes.measure_the_rest,
+  changes.remove,
+  changes.start_over,
+  changes.undo_change,
+  changes.redo_change,
 ]
+
+// They all save in the same way.
+claim never uses Storage.set except [changes.make]
 
 // Only the keyboard and these views' buttons can set one off, so nothing that follows the pointer,
 // the wheel or the camera can. Each of them claims in turn that it leaves the camera alone.
@@ -39,7 +44,7 @@ claim never uses Storage.set except [
 ]
 
 // Nothing is saved until what a crash took has had its chance to come back.
-claim before Storage.set(_, _, _) { saved.may_change returned true }
+claim before Storage.set(_, _, _) { opening.wait_or_decline returned :go_ahead }
 
 // No key writes what's saved unless it stands for one of these three commands.
 claim before commands.change_notebook(_) {
@@ -47,7 +52,7 @@ claim before commands.change_notebook(_) {
 }
 
 // The notebook is emptied only after a yes.
-claim before saved.clear() { dialog.confirm returned true }
+claim before changes.clear() { dialog.confirm returned true }
 
 // Every pitch is checked against the labels.
 claim never uses pitch.pitch_of except [reading.pitch_in]

@@ -25,10 +25,6 @@ pub live doubts = if @found is some(found) { recording.doubts_about(found) } els
 pub live accepted: Measurement? = saved.entries.get(@word_index)
 pub live can_accept = @found is not none and @found != @accepted
 
-pub fn accept() {
-  if @found is some(found) { saved.accept(found) }
-}
-
 pub fn change_formant_count(step: Int) {
   @formant_count = FormantCount.of(@formant_count + step) else return
 }
@@ -65,15 +61,6 @@ pub fn go_to_word(index: Int) {
   @cursor = entry?.at() else next.nucleus.middle()
   @formant_count = entry?.count else next.speaker.formant_count
   camera.bring_into_view(next.span, @cursor)
-}
-
-// A reload keeps the notebook, so the first word may have a measurement to return to.
-task resume {
-  go_to_word(0)
-
-  // So may the chosen word after a crash. If the meter stayed off it, an early A would replace it.
-  await until saved.opening == :recovered
-  if @accepted is not none { go_to_word(@word_index) }
 }
 
 pub live flagged_words = script.words.filter(word => track_of(word)?.jumps.is_empty() == false)

@@ -5,8 +5,8 @@ import ../analysis/track
 import ../picture/viewport
 import ./bench
 import ./camera
+import ./changes
 import ./player
-import ./saved
 
 pub table Command | label: Str                 | keys: Keys {
   accept          | "Accept the measurement"   | "a"
@@ -110,9 +110,9 @@ fn change_notebook(command: Command) {
   claim never uses track.doubts
 
   match command {
-    :accept => bench.accept()
-    :undo => saved.undo_change()
-    :redo => saved.redo_change()
+    :accept => changes.accept()
+    :undo => changes.undo_change()
+    :redo => changes.redo_change()
     else => panic("that command doesn't change the notebook")
   }
 }

@@ -2,7 +2,6 @@
 import browser
 import icons { Icon }
 import widgets/tabs
-import widgets/toasts
 import ../analysis/ends
 import ../picture/chart_axes { Scale }
 import ../picture/figure
@@ -15,12 +14,12 @@ import ../speech/phones { Speaker }
 import ../speech/script
 import ../state/bench
 import ../state/camera
-import ../state/recording
+import ../state/changes
 import ../state/report
 import ../state/saved
 import ./chart { Chart }
 import ./revisit { revisit }
-import ./unsaved { UnsavedBadge }
+import ./storage_warnings { DamageWarning, UnsavedBadge }
 
 // The chart always includes whoever is being measured, so a new dot is never out of sight.
 var shows_everyone = false
@@ -45,17 +44,6 @@ fn choose(choice: Speaker?) {
   if choice is some(speaker) and speaker != bench.word.speaker {
     bench.go_to_word(script.words_of(speaker)[0].index)
   }
-}
-
-action measure_the_rest() {
-  skip if running
-
-  left = @words.filter(word => not saved.entries.has(word.index))
-  found = left.filter_map(word => measurement.at_midpoint(recording.samples, word))
-  if not await saved.fill_in(found) { return }
-  toasts.show(
-    "Measured {found.size.with_noun("vowel", "vowels")} at the midpoint, unchecked. Now look over the outliers."
-  )
 }
 
 fn download_chart() {
@@ -106,7 +94,10 @@ pub view ChartPanel() {
         <UnsavedBadge/>
         <MeasureTheRest/>
       </div>
-      <Outliers outliers={@tokens.filter(token => token.is_outlier())}/>
+      <div class="outliers">
+        <DamageWarning/>
+        <Outliers outliers={@tokens.filter(token => token.is_outlier())}/>
+      </div>
       <footer>
         <small>
           "A hollow dot is left out of the summary. An ellipse lies two SDs from its vowel’s mean."
@@ -138,35 +129,32 @@ view MeasureTheRest() {
   // A doubted vowel is measured and saved like any other.
   claim never uses track.doubts
 
-  <button class="small" disabled={@tokens.size == @measurable} on.click={measure_the_rest()}>
+  <button
+    class="small"
+    disabled={@tokens.size == @measurable}
+    on.click={changes.measure_the_rest(@words)}
+  >
     <Icon name={icons.wand_sparkles}/>"Measure the rest"
   </button>
 }
 
 view Outliers(outliers: [Token]) {
-  <div class="outliers">
-    if saved.is_damaged {
-      <p role="alert">
-        "Some of what was saved here is damaged, or doesn’t fit this recording, so it’s been left out."
-      </p>
+  if @tokens.is_empty() and @scale == :normalized {
+    <p>"Measure each of a speaker’s ten vowels, and their dots appear here."</p>
+  } else if @tokens.is_empty() {
+    <p>
+      "The faint letters are textbook values. Accept a measurement, and it lands here as a dot. Click anywhere on the chart to hear the vowel there."
+    </p>
+  } else if outliers.is_empty() {
+    <p>"No outliers. Click any dot to return to its moment in the recording."</p>
+  } else {
+    <p>
+      "{outliers.size.with_noun("outlier", "outliers")}. Click a ringed dot, or its word, to see what happened."
+    </p>
+    for token in outliers key token.word.index {
+      <button class="small" on.click={revisit(token.word.index)}>
+        "{token.word.speaker.label}’s “{token.word.syllable.spelling}”"
+      </button>
     }
-    if @tokens.is_empty() and @scale == :normalized {
-      <p>"Measure each of a speaker’s ten vowels, and their dots appear here."</p>
-    } else if @tokens.is_empty() {
-      <p>
-        "The faint letters are textbook values. Accept a measurement, and it lands here as a dot. Click anywhere on the chart to hear the vowel there."
-      </p>
-    } else if outliers.is_empty() {
-      <p>"No outliers. Click any dot to return to its moment in the recording."</p>
-    } else {
-      <p>
-        "{outliers.size.with_noun("outlier", "outliers")}. Click a ringed dot, or its word, to see what happened."
-      </p>
-      for token in outliers key token.word.index {
-        <button class="small" on.click={revisit(token.word.index)}>
-          "{token.word.speaker.label}’s “{token.word.syllable.spelling}”"
-        </button>
-      }
-    }
-  </div>
+  }
 }

@@ -1,10 +1,11 @@
 import icons { Icon }
 import ../picture/viewport
 import ../state/camera
+import ../state/changes
 import ../state/commands
 import ../state/saved
 import ./icon_button { IconButton }
-import ./unsaved { UnsavedWarning }
+import ./storage_warnings { UnsavedWarning }
 
 pub view Masthead() {
   <header class="masthead">
@@ -30,13 +31,13 @@ view UndoAndRedo() {
   <IconButton
     label="Undo"
     icon={icons.undo_2}
-    disabled={not saved.can_undo}
-    on.click={saved.undo_change()}
+    disabled={not changes.can_undo}
+    on.click={changes.undo_change()}
   />
   <IconButton
     label="Redo"
     icon={icons.redo_2}
-    disabled={not saved.can_redo}
-    on.click={saved.redo_change()}
+    disabled={not changes.can_redo}
+    on.click={changes.redo_change()}
   />
 }

@@ -7,11 +7,11 @@ import ../analysis/reading { Hertz }
 import ../analysis/track { Quantity }
 import ../state/bench
 import ../state/camera
+import ../state/changes
 import ../state/player
-import ../state/saved
 import ./advice { Advice }
 import ./icon_button { IconButton }
-import ./unsaved { UnsavedBadge }
+import ./storage_warnings { UnsavedBadge }
 
 pub view Meter() {
   live word = bench.word
@@ -55,9 +55,9 @@ view Verdict() {
   <div class="verdict">
     <button
       class="primary"
-      aria-busy={saved.accept.running}
+      aria-busy={changes.accept.running}
       disabled={not bench.can_accept}
-      on.click={bench.accept()}
+      on.click={changes.accept()}
     >
       <Icon name={icons.check}/>
       if bench.accepted is none {
@@ -69,7 +69,7 @@ view Verdict() {
       }
     </button>
     if bench.accepted is not none {
-      <button class="ghost" on.click={saved.remove(bench.word.index)}>"Remove"</button>
+      <button class="ghost" on.click={changes.remove(bench.word.index)}>"Remove"</button>
     }
   </div>
 }

@@ -2,10 +2,10 @@
 import browser
 import icons { Icon }
 import extra/data_table { column }
-import widgets/dialog
 import ../picture/viewport
 import ../results/sheet { Row }
 import ../state/camera
+import ../state/changes
 import ../state/recording
 import ../state/report
 import ../state/saved
@@ -13,17 +13,6 @@ import ../state/saved_ends
 import ./revisit { revisit }
 
 live rows = saved.tokens.map(token => sheet.row_of(token, saved_ends.by_entry[token.measurement]))
-
-action ask_to_clear() {
-  skip if running
-
-  // The question counts the measurements, so it waits for any that are coming back.
-  if not await saved.may_change() { return }
-  question = "Remove all {saved.entries.size.with_noun("measurement", "measurements")}?"
-  if await dialog.confirm(question, accept: "Remove all", is_destructive: true) {
-    await saved.clear()
-  }
-}
 
 fn download() {
   text = sheet.to_csv(report.judge_now(), entry => saved_ends.by_entry[entry])
@@ -73,7 +62,9 @@ view StartOver() {
   claim never uses viewport.Viewport.new
   claim never uses camera.set_sharpness
 
-  <button class="ghost" disabled={@rows.is_empty()} on.click={ask_to_clear()}>"Start over"</button>
+  <button class="ghost" disabled={@rows.is_empty()} on.click={changes.start_over()}>
+    "Start over"
+  </button>
 }
 
 // Doubts may need their word tracked, so they're worked out once, and only for the rows on show.

@@ -1,4 +1,5 @@
-// What the page says for as long as it shows work that couldn't be saved.
+// What the page says when work couldn't be saved, or couldn't be loaded.
+import ../state/opening
 import ../state/saved
 
 pub view UnsavedWarning() {
@@ -11,4 +12,12 @@ pub view UnsavedWarning() {
 // The warning may have been scrolled away, so this goes beside whatever would look saved.
 pub view UnsavedBadge() {
   if saved.has_failed { <span class="badge danger">"Changes not saved"</span> }
+}
+
+pub view DamageWarning() {
+  if opening.is_damaged {
+    <p role="alert">
+      "Some of what was saved here is damaged, or doesn’t fit this recording, so it’s been left out."
+    </p>
+  }
 }
