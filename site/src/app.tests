@@ -1,6 +1,6 @@
 import test_tabs { becomes_true, css, open_tab, role, wait }
-import ./results/made_up { made_up }
-import ./views/driving { choose, open_full, open_with, stored, window_at, word_of }
+import ./results/made_up { made_up, word_of }
+import ./views/driving { choose, open_full, open_with, stored, window_at }
 
 with test_tabs
 

@@ -1,9 +1,9 @@
-import ../results/made_up { index_of }
+import ../results/made_up { word_of }
 import ../speech/script
 import ../speech/synthesis
 import ./track
 
-fn vowel_of(spelling: Str) -> Span { script.words[index_of(:tom, spelling)].nucleus }
+fn vowel_of(spelling: Str) -> Span { word_of(:tom, spelling).nucleus }
 
 fn times(vowel: Span) -> List<Text> {
   [10, 90].map(percent => span.time_text(window_at(vowel, percent).middle()))
@@ -45,7 +45,7 @@ test "in every word, each figure is the nearest dot of the F2 track, wherever th
 
 test "a din outside the vowel changes neither figure" {
   samples = synthesis.recording()
-  word = script.words[index_of(:tom, each("heed", "soot", "kid"))]
+  word = word_of(:tom, each("heed", "soot", "kid"))
   din = List.filled_by(word.turn.end, i => {
     if word.nucleus.has(i) { samples[i] } else { F64(i % 7) - 3.0 }
   })

@@ -5,12 +5,13 @@ import ../analysis/track
 import ../speech/phones { Speaker }
 import ../speech/script
 import ../speech/synthesis
+import ../speech/word { Word }
 import ./counting { Judged }
 import ./vowel_space
 
-pub fn index_of(speaker: Speaker, spelling: Str) -> Int {
-  found = script.words_of(speaker).first_where(word => word.syllable.spelling == spelling)
-  found?.index else panic("that isn't in the word list")
+pub fn word_of(speaker: Speaker, spelling: Str) -> Word {
+  script.words_of(speaker).first_where(word => word.syllable.spelling == spelling)
+    else panic("that isn't in the word list")
 }
 
 pub fn made_up(
@@ -20,7 +21,7 @@ pub fn made_up(
   f2: Int,
   pitch: Int? = 120,
 ) -> Measurement {
-  word = script.words[index_of(speaker, spelling)]
+  word = word_of(speaker, spelling)
 
   // It's off the midpoint, so that a test can tell the two apart.
   window =

@@ -1,5 +1,5 @@
 import ../speech/synthesis
-import ./made_up { index_of, made_up }
+import ./made_up { made_up, word_of }
 
 test "a word has one measurement, and filling in the rest leaves it alone" {
   var notebook = Notebook()
@@ -38,7 +38,7 @@ fn loads_with(part: Str, edited: Str) -> Bool {
 test "what the first version saved still loads, and is what measuring gives today" {
   notebook = json.try_decode<Notebook>(first_version) else panic("it doesn't load")
   samples = synthesis.recording()
-  expect notebook.in_order().map(entry => entry.word) == [0, index_of(:tom, "shoot")]
+  expect notebook.in_order().map(entry => entry.word) == [0, word_of(:tom, "shoot").index]
   for entry in notebook.in_order() {
     expect measurement.at_midpoint(samples, script.words[entry.word]) == entry
   }

@@ -1,5 +1,6 @@
 import test_tabs { css, open_tab, wait }
-import ../views/driving { edges, number, opening_x, word_of }
+import ../results/made_up { word_of }
+import ../views/driving { click_at, edges, number, number_in, opening_x }
 
 with test_tabs
 
@@ -33,11 +34,9 @@ test "hearing a word takes over from the recording, and ends with the word" {
 test "a click on the bare chart sings the vowel at that place, and measures nothing" {
   tab = open_tab("/")
   tab.click("Play")
-  x = number(tab.attribute(css(".f2-tick", text: "1500"), "x") else "")
-  y = number(tab.attribute(css(".f1-tick", text: "400"), "y") else "")
-  tab.point_at(css(".chart"), x, y)
-  tab.pointer_down()
-  tab.pointer_up()
+  x = number_in(tab, css(".f2-tick", text: "1500"), "x")
+  y = number_in(tab, css(".f1-tick", text: "400"), "y")
+  click_at(tab, css(".chart"), x, y)
   [_, f1, _, f2] =
     tab.texts(css(".sung text"))[0].replace(",", "").words().list() else panic("it gives F1 and F2")
   expect number(f1).is_near(400.0, 4.0) and number(f2).is_near(1500.0, 15.0)

@@ -2,12 +2,10 @@ import json
 import random
 import test_tabs { BrowserTab, css, open_blank_tab, open_tab, role, wait }
 import ../results/made_up { made_up }
-import ../views/driving { download, lines_of, stored }
+import ../views/driving { download_csv, lines_of, listed, stored }
 import ../speech/script
 
 with test_tabs
-
-fn listed(tab: BrowserTab) -> List<Text> { tab.texts(css("tbody .link")) }
 
 // Another tab saves Tom's "had", and this one hasn't heard of it yet.
 fn save_elsewhere(tab: BrowserTab) {
@@ -73,7 +71,7 @@ test "the warning of a failed save can't be dismissed, and goes once a save succ
     expect box.y >= 0.0 and box.y + box.height <= 680.0
   }
 
-  expect lines_of(download(tab, "Download CSV")).size == 3
+  expect lines_of(download_csv(tab)).size == 3
   tab.set_storage_full(false)
   for key in ["n", "a"] { tab.press(key) }
   expect not is_warning(tab)

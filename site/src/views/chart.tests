@@ -1,33 +1,31 @@
 // The normalized chart. Those in hertz are tested in chart_panel.tests.
 import test_tabs { BrowserTab, becomes_true, css, open_tab, role, wait }
-import ./driving { cells, download, lines_of, number, open_full, stored, summary_rows, window_at }
+import ./driving {
+  cells, click_at, download_csv, lines_of, number, number_in, open_full, stored, summary_rows,
+  window_at,
+}
 
 with test_tabs
-
-fn figure(tab: BrowserTab, target: Str, name: Str) -> F64 {
-  number(tab.attribute(target, name) else "")
-}
 
 // Where the chart's own ticks put these z-scores.
 fn by_the_ticks(tab: BrowserTab, f1: F64, f2: F64) -> (F64, F64) {
   [x0, x1] =
-    ["0", "1"].map(z => figure(tab, css(".f2-tick", text: z), "x")) else panic("it has two")
+    ["0", "1"].map(z => number_in(tab, css(".f2-tick", text: z), "x")) else panic("it has two")
   [y0, y1] =
-    ["0", "1"].map(z => figure(tab, css(".f1-tick", text: z), "y")) else panic("it has two")
+    ["0", "1"].map(z => number_in(tab, css(".f1-tick", text: z), "y")) else panic("it has two")
   (x0 + f2 * (x1 - x0), y0 + f1 * (y1 - y0))
 }
 
 fn dot_of(speaker: Str, word: Str) -> Text { css(".dot[aria-label^=\"{speaker}’s “{word}”\"]") }
 
 fn is_at(tab: BrowserTab, dot: Str, place: (F64, F64)) -> Bool {
-  figure(tab, dot, "cx").is_near(place.0, 1.0) and figure(tab, dot, "cy").is_near(place.1, 1.0)
+  number_in(tab, dot, "cx").is_near(place.0, 1.0)
+    and number_in(tab, dot, "cy").is_near(place.1, 1.0)
 }
 
 fn click_scores(tab: BrowserTab, f1: F64, f2: F64) {
   (x, y) = by_the_ticks(tab, f1, f2)
-  tab.point_at(css(".chart"), x, y)
-  tab.pointer_down()
-  tab.pointer_up()
+  click_at(tab, css(".chart"), x, y)
 }
 
 test "a speaker appears once their last vowel has a counted measurement, and goes with Undo" {
@@ -42,12 +40,12 @@ test "a speaker appears once their last vowel has a counted measurement, and goe
   tab.press_in("Normalized", "space")
   lacking: List<Text> = ["Tom can’t be normalized without a counted measurement of ɛ."]
   expect tab.count(css(".dot, .letter, .sight")) == 0 and tab.texts(css(".omitted p")) == lacking
-  expect lines_of(download(tab, "Download CSV")).all(line => cells(line)[13..15] == ["", ""])
+  expect lines_of(download_csv(tab)).all(line => cells(line)[13..15] == ["", ""])
 
   tab.click("Go to Tom’s head")
   for _ in 0..10 { tab.press("left") }
   tab.click("Replace")
-  lines = lines_of(download(tab, "Download CSV"))
+  lines = lines_of(download_csv(tab))
   expect lines[2].starts_with("Tom,head,ɛ,2.42,") and lines[2].contains(",513,1791,2534,")
   expect lines[0].ends_with("yes,-1.37,1.61,2222,2158")
   expect tab.count(css(".dot")) == 10 and tab.count(css(".omitted p")) == 0
@@ -55,9 +53,10 @@ test "a speaker appears once their last vowel has a counted measurement, and goe
     == "Tom’s “heed”: F1 305 Hz, F2 2209 Hz, z-scores -1.37 and 1.61"
 
   // Each vowel's mean is its one dot, and the crosshair is on the one in hand.
-  (x, y) = (figure(tab, dot_of("Tom", "head"), "cx"), figure(tab, dot_of("Tom", "head"), "cy"))
+  (x, y) =
+    (number_in(tab, dot_of("Tom", "head"), "cx"), number_in(tab, dot_of("Tom", "head"), "cy"))
   letter = css(".letter.vowel-dress")
-  expect (figure(tab, letter, "x"), figure(tab, letter, "y")) == (x, y)
+  expect (number_in(tab, letter, "x"), number_in(tab, letter, "y")) == (x, y)
   expect tab.attribute(css(".sight"), "transform") == "translate({x} {y})"
 
   tab.click("Undo")
@@ -67,7 +66,7 @@ test "a speaker appears once their last vowel has a counted measurement, and goe
 test "everyone's dots are at the CSV's z-scores, and still lead to their moments and sounds" {
   set_time_limit(120s)
   tab = open_full()
-  before = (stored(tab), tab.texts(css(".outliers button")), download(tab, "Download CSV"))
+  before = (stored(tab), tab.texts(css(".outliers button")), download_csv(tab))
   tab.click("Normalized")
   expect tab.count(css(".dot")) == 174 and tab.count(css(".ring")) == 9
   expect tab.count(css(".letter")) == 10 and tab.count(css(".ellipse")) == 10
@@ -80,7 +79,7 @@ test "everyone's dots are at the CSV's z-scores, and still lead to their moments
   }
 
   expect tab.name_of(dot_of("Ines", "hid")).contains("z-scores 4.55 and")
-  expect figure(tab, dot_of("Ines", "hid"), "cy") < figure(tab, css(".plot"), "height")
+  expect number_in(tab, dot_of("Ines", "hid"), "cy") < number_in(tab, css(".plot"), "height")
 
   tab.click(dot_of("Tom", "bed"))
   expect seconds(tab) == "25.15"
@@ -89,7 +88,7 @@ test "everyone's dots are at the CSV's z-scores, and still lead to their moments
     tab.texts(css(".sung text"))[0].replace(",", "").words().list() else panic("it gives F1 and F2")
   expect number(f1).is_near(360.0, 4.0) and number(f2).is_near(1423.0, 8.0)
 
-  expect (stored(tab), tab.texts(css(".outliers button")), download(tab, "Download CSV")) == before
+  expect (stored(tab), tab.texts(css(".outliers button")), download_csv(tab)) == before
   tab.click("Hertz")
   expect tab.count(css(".compares .dot")) == 174 and tab.count(css(".ellipse")) == 0
   tab.click(css("[role=tab]", text: "Tom"))
@@ -103,10 +102,10 @@ fn seconds(tab: BrowserTab) -> Text { (F64(window_at(tab)) / 16_000.0).to_fixed(
 // Clicks this far to the right of a dot's middle, once the tooltip there has named its word.
 fn click_beside(tab: BrowserTab, speaker: Str, word: Str, right: F64) {
   dot = dot_of(speaker, word)
-  tab.point_at(css(".chart"), figure(tab, dot, "cx") + right, figure(tab, dot, "cy"))
+  (x, y) = (number_in(tab, dot, "cx") + right, number_in(tab, dot, "cy"))
+  tab.point_at(css(".chart"), x, y)
   expect becomes_true(2s, () => tab.count(role(:tooltip), showing: "{speaker}’s “{word}”") == 1)
-  tab.pointer_down()
-  tab.pointer_up()
+  click_at(tab, css(".chart"), x, y)
 }
 
 test "a click on a dot opens its word even in another's ring, and the rest of a ring opens its own" {

@@ -1,26 +1,25 @@
 import json
 import test_tabs { BrowserTab, css, open_tab, role, wait }
-import ../results/made_up { made_up }
+import ../results/made_up { made_up, word_of }
 import ../results/notebook { Notebook }
 import ../speech/synthesis
 import ./driving {
-  click_moment, download, fit, lines_of, number, open_full, open_with, open_with_text, readings,
-  stored, summary_rows, window_at, word_of,
+  click_moment, download, fit, lines_of, listed, number, number_in, open_full, open_with,
+  open_with_text, readings, stored, summary_rows, window_at,
 }
 
 with test_tabs
 
-fn figure(tab: BrowserTab, target: Str, name: Str) -> F64 {
-  number(tab.attribute(target, name) else "")
-}
-
 // Where the chart's own scales put these formants, both of which have to be at a tick.
 fn by_the_scales(tab: BrowserTab, f1: Int, f2: Int) -> (F64, F64) {
-  (figure(tab, css(".f2-tick", text: "{f2}"), "x"), figure(tab, css(".f1-tick", text: "{f1}"), "y"))
+  (
+    number_in(tab, css(".f2-tick", text: "{f2}"), "x"),
+    number_in(tab, css(".f1-tick", text: "{f1}"), "y"),
+  )
 }
 
 fn center(tab: BrowserTab, selector: Str) -> (F64, F64) {
-  (figure(tab, css(selector), "cx"), figure(tab, css(selector), "cy"))
+  (number_in(tab, css(selector), "cx"), number_in(tab, css(selector), "cy"))
 }
 
 test "an accepted measurement lands on the chart, under the crosshair" {
@@ -52,7 +51,7 @@ test "the dots, the medians and the outline are where the scales say" {
   expect center(tab, ".vowel-fleece .dot") == fleece and center(tab, ".vowel-goose .dot") == goose
   expect center(tab, ".usual.vowel-lot") == lot
   spoke = css(".vowel-lot.token:nth-child(1 of .vowel-lot) line")
-  expect (figure(tab, spoke, "x2"), figure(tab, spoke, "y2")) == lot
+  expect (number_in(tab, spoke, "x2"), number_in(tab, spoke, "y2")) == lot
   expect tab.attribute(css(".rim"), "points")
     == "{fleece.0},{fleece.1} {lot.0},{lot.1} {goose.0},{goose.1}"
   expect tab.texts(css(".outliers button")) == ["Tom’s “food”"]
@@ -126,7 +125,7 @@ test "a measurement that's been given to a clipped or a whispered word isn't sho
   edited = (stored(tab) else "").replace(`[0,{"word":0,`, "[{index},\{\"word\":{index},")
   tab.store(:unsent, "vowel-lab-notebook", edited)
   wait(100ms)
-  expect tab.texts(css("tbody .link")) == ["heed"] and not tab.has_text(css(".outliers"), "damaged")
+  expect listed(tab) == ["heed"] and not tab.has_text(css(".outliers"), "damaged")
   tab.reload()
   expect tab.count(css(".dot")) == 0 and tab.has_text(css(".results"), "There are none yet.")
   expect tab.has_text(css(".outliers"), "damaged")
@@ -180,13 +179,11 @@ test "one damaged measurement doesn't take the others with it" {
   damaged = (stored(tab) else "").replace(`"word":1,`, `"word":"one",`)
   tab.store(:unsent, "vowel-lab-notebook", damaged)
   tab.reload()
-  expect tab.texts(css("tbody .link")) == ["heed", "head"]
-    and tab.has_text(css(".outliers"), "damaged")
+  expect listed(tab) == ["heed", "head"] and tab.has_text(css(".outliers"), "damaged")
 
   for key in ["n", "n", "n", "a"] { tab.press(key) }
   tab.reload()
-  expect tab.texts(css("tbody .link")) == ["heed", "head", "had"]
-    and not tab.has_text(css(".outliers"), "damaged")
+  expect listed(tab) == ["heed", "head", "had"] and not tab.has_text(css(".outliers"), "damaged")
   expect tab.stored(:unsent, "vowel-lab-notebook.unread") == damaged
 }
 

@@ -3,18 +3,12 @@ import json
 import test_tabs { BrowserTab, TestFile, css, open_tab, wait }
 import ../analysis/measurement { Measurement }
 import ../results/notebook { Notebook }
-import ../speech/phones { Speaker }
 import ../speech/script
 import ../speech/span { Span }
 import ../speech/word { Word }
 
 // What the scope shows when the page opens.
 pub const opening = Span { start: 0, end: script.words[2].turn.end }
-
-pub fn word_of(speaker: Speaker, spelling: Str) -> Word {
-  script.words_of(speaker).first_where(word => word.syllable.spelling == spelling)
-    else panic("that isn't in the word list")
-}
 
 // How many pixels from the scope's left edge a moment belongs, when the page opens.
 pub fn opening_x(tab: BrowserTab, at: Int) -> F64 {
@@ -40,24 +34,32 @@ pub fn path_points(tab: BrowserTab, selector: Str) -> List<(F64, F64)> {
 
 pub fn number(text: Str) -> F64 { text.to_float() else panic("`{text}` isn't a number") }
 
-// Clicks the waveform at a moment on the opening screen.
-pub fn click_moment(tab: BrowserTab, at: Int) {
-  tab.point_at(css(".scope"), opening_x(tab, at), 30.0)
+pub fn number_in(tab: BrowserTab, target: Str, attribute: Str) -> F64 {
+  number(tab.attribute(target, attribute) else "")
+}
+
+pub fn click_at(tab: BrowserTab, target: Str, x: F64, y: F64) {
+  tab.point_at(target, x, y)
   tab.pointer_down()
   tab.pointer_up()
 }
 
+// Clicks the waveform at a moment on the opening screen.
+pub fn click_moment(tab: BrowserTab, at: Int) {
+  click_at(tab, css(".scope"), opening_x(tab, at), 30.0)
+}
+
+pub fn click_overview(tab: BrowserTab, at: Int) {
+  width = tab.bounding_box(css(".overview")).width
+  click_at(tab, css(".overview"), width * F64(at) / F64(script.length), 30.0)
+}
+
 // Jumps to a word by the overview, and clicks the middle of its vowel.
 pub fn choose(tab: BrowserTab, word: Word) {
-  width = tab.bounding_box(css(".overview")).width
-  tab.point_at(css(".overview"), width * F64(word.nucleus.middle()) / F64(script.length), 30.0)
-  tab.pointer_down()
-  tab.pointer_up()
+  click_overview(tab, word.nucleus.middle())
   (left, right) = edges(tab, css(".words .label", text: word.syllable.spelling))
   part = F64(word.nucleus.middle() - word.span.start) / F64(word.span.size())
-  tab.point_at(css(".scope"), left + part * (right - left), 30.0)
-  tab.pointer_down()
-  tab.pointer_up()
+  click_at(tab, css(".scope"), left + part * (right - left), 30.0)
 }
 
 // Steps the number of formants to fit.
@@ -97,7 +99,7 @@ pub fn open_with_text(text: Str) -> BrowserTab {
   tab
 }
 
-// The ticket's "Full": an empty notebook, then Everyone and Measure the rest.
+// Opens the page on Everyone's chart, with every vowel measured at its midpoint.
 pub fn open_full() -> BrowserTab {
   tab = open_tab("/")
   tab.click("Everyone")
@@ -112,10 +114,15 @@ pub fn download(tab: BrowserTab, button: Str) -> TestFile {
   tab.downloads().get(before) else panic("nothing was downloaded")
 }
 
+pub fn download_csv(tab: BrowserTab) -> TestFile { download(tab, "Download CSV") }
+
 // A CSV's lines, after its header.
 pub fn lines_of(file: TestFile) -> List<Text> { file.text().lines()[1..].map(line => "{line}") }
 
 pub fn cells(line: Str) -> List<Text> { line.split(',').list().map(cell => "{cell}") }
+
+// The words in the table of measurements.
+pub fn listed(tab: BrowserTab) -> List<Text> { tab.texts(css("tbody .link")) }
 
 // The summary's rows, as its CSV would write them.
 pub fn summary_rows(tab: BrowserTab) -> List<Text> {

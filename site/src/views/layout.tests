@@ -1,6 +1,7 @@
 // What's in sight, and what's covered, in windows of several sizes.
 import test_tabs { BrowserTab, css, open_tab, role, wait }
-import ./driving { choose, fit, open_full, word_of }
+import ../results/made_up { word_of }
+import ./driving { choose, fit, open_full }
 
 with test_tabs
 

@@ -1,8 +1,9 @@
 import test_tabs { BrowserTab, css, open_tab, wait }
+import ../results/made_up { word_of }
 import ../speech/poses
 import ../speech/synthesis
 import ./driving {
-  choose, click_moment, doubted, edges, fit, hertz, opening_x, readings, stored, window_at, word_of,
+  choose, click_moment, doubted, edges, fit, hertz, opening_x, readings, stored, window_at,
 }
 
 with test_tabs

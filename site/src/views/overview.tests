@@ -1,7 +1,7 @@
 import test_tabs { BrowserTab, css, open_tab, wait }
-import ../results/made_up { made_up }
+import ../results/made_up { made_up, word_of }
 import ../speech/script
-import ./driving { choose, open_with, word_of }
+import ./driving { choose, open_with }
 
 with test_tabs
 

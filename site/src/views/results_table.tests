@@ -1,21 +1,13 @@
 import test_tabs { BrowserTab, css, open_tab, wait }
-import ../results/made_up { made_up }
+import ../results/made_up { made_up, word_of }
 import ../speech/script
 import ../speech/synthesis
-import ./driving { cells, choose, doubted, fit, open_full, open_with, stored, window_at, word_of }
+import ./driving {
+  cells, choose, doubted, download_csv, fit, lines_of, open_full, open_with, stored, window_at,
+}
 import ../analysis/measurement
 
 with test_tabs
-
-fn csv_file(tab: BrowserTab) -> List<u8> {
-  tab.click("Download CSV")
-  tab.downloads().last()?.body else panic("nothing was downloaded")
-}
-
-// The CSV's lines, after its header.
-fn csv_lines(tab: BrowserTab) -> List<Text> {
-  csv_file(tab).utf8_lossy().lines()[1..].map(line => "{line}")
-}
 
 fn table_rows(tab: BrowserTab) -> List<List<Text>> {
   tab.texts(css(".results tbody td")).chunks(11).map(row => row.map(cell => "{cell}"))
@@ -26,7 +18,7 @@ fn table_ends(tab: BrowserTab) -> List<Text> { table_rows(tab).map(row => row[6.
 
 // The same from the CSV, as the table would show them.
 fn csv_ends(tab: BrowserTab) -> List<Text> {
-  csv_lines(tab).map(line => {
+  lines_of(download_csv(tab)).map(line => {
     cells(line)[15..].map(cell => if cell == "" { "none" } else { cell }).join(" ")
   })
 }
@@ -69,7 +61,8 @@ test "a pitch that was measured in a creak is marked" {
   choose(tab, word_of(:tom, "hod"))
   tab.click("Accept")
   expect tab.texts(css(".results tbody td:nth-child(9)")) == ["114", "doubted 60"]
-  expect csv_lines(tab)[1] == "Tom,hod,ɑ,4.69,392,60,749,1076,2457,no,8,pitch,yes,,,1089,1135"
+  expect lines_of(download_csv(tab))[1]
+    == "Tom,hod,ɑ,4.69,392,60,749,1076,2457,no,8,pitch,yes,,,1089,1135"
 }
 
 test "doubted formants are marked until their measurement is replaced, and keep their values" {
@@ -79,13 +72,15 @@ test "doubted formants are marked until their measurement is replaced, and keep 
   fit(tab, 8)
   expect table_rows(tab)[0][3..9]
     == ["doubted 2513", "doubted 3224", "doubted 4635", "none", "none", "114"]
-  expect csv_lines(tab) == ["Tom,heed,i,0.49,294,114,2513,3224,4635,yes,4,f1 f2 f3,no,,,,"]
+  expect lines_of(download_csv(tab))
+    == ["Tom,heed,i,0.49,294,114,2513,3224,4635,yes,4,f1 f2 f3,no,,,,"]
   expect tab.count(css(".outlier .dot")) == 1
 
   tab.click("Replace")
   fit(tab, 4)
   expect table_rows(tab)[0][3..9] == ["305", "2209", "2959", "2222", "2158", "114"]
-  expect csv_lines(tab) == ["Tom,heed,i,0.49,294,114,305,2209,2959,no,8,,yes,,,2222,2158"]
+  expect lines_of(download_csv(tab))
+    == ["Tom,heed,i,0.49,294,114,305,2209,2959,no,8,,yes,,,2222,2158"]
 }
 
 test "of everyone's midpoints just eleven are doubted, even in a CSV from the moment of opening" {
@@ -93,7 +88,7 @@ test "of everyone's midpoints just eleven are doubted, even in a CSV from the mo
   tab = open_tab("/")
   tab.click("Everyone")
   tab.click("Measure the rest")
-  records = csv_lines(tab).map(line => cells(line))
+  records = lines_of(download_csv(tab)).map(line => cells(line))
   expect records.size == 174 and records.all(row => row.size == 17)
   expect records.filter(row => row[11] != "").map(row => "{row[0]} {row[1]}: {row[11]}") == [
     "Tom head: f1", "Tom hod: pitch", "Tom bird: pitch", "Tom fish: pitch f1", "Ines hid: f1",
@@ -106,9 +101,10 @@ test "of everyone's midpoints just eleven are doubted, even in a CSV from the mo
 
   // By now every word has been tracked in the background, and just after a reload few have.
   wait(4s)
-  settled = csv_file(tab)
+  settled = download_csv(tab)
   tab.reload()
-  expect csv_file(tab) == settled and csv_lines(tab).map(line => cells(line)) == records
+  expect download_csv(tab) == settled
+    and lines_of(download_csv(tab)).map(line => cells(line)) == records
 }
 
 test "starting over asks first, and can be undone" {
@@ -153,8 +149,8 @@ test "the doubts and the F2s near the ends agree everywhere, whatever is being l
 
   tab = open_with(entries)
   tab.set_frame_rate(4)
-  before = (stored(tab), csv_file(tab))
-  listed = csv_lines(tab).map(line => cells(line))
+  before = (stored(tab), download_csv(tab))
+  listed = lines_of(download_csv(tab)).map(line => cells(line))
   expect listed.map(row => row[10]) == entries.map(entry => "{entry.count}")
   marks = listed.map(row => row[11])
   expect table_marks(tab) == marks and marks.has("")
@@ -166,8 +162,11 @@ test "the doubts and the F2s near the ends agree everywhere, whatever is being l
     expect meter_marks(tab) == marks[i] and tab.is_disabled("Accepted")
     fit(tab, if entries[i].count < 8 { entries[i].count + 1 } else { entries[i].count - 1 })
     tab.press(["i", "right", "o"][i % 3])
-    expect table_marks(tab) == marks and (stored(tab), csv_file(tab)) == before
+    expect table_marks(tab) == marks and (stored(tab), download_csv(tab)) == before
     expect table_ends(tab) == near_ends
+
+    // The browser drops any download after the tenth in a second, by the test's clock.
+    wait(250ms)
   }
 }
 
@@ -175,7 +174,7 @@ test "a mark stays with its figure as the table is paged and sorted" {
   set_time_limit(120s)
   tab = open_tab("/")
   tab.click("Measure the rest")
-  listed = csv_lines(tab).map(line => cells(line))
+  listed = lines_of(download_csv(tab)).map(line => cells(line))
   tab.click("Page 2")
   expect table_marks(tab) == listed[25..50].map(row => row[11]) and table_marks(tab).has("pitch f1")
   tab.click("Page 1")
@@ -187,7 +186,7 @@ test "a full notebook has F2 near each end, in the table and in a CSV from the m
   set_time_limit(120s)
   tab = open_full()
   tab.reload()
-  lines = csv_lines(tab)
+  lines = lines_of(download_csv(tab))
   for line in [
     "Tom,heed,i,0.49,294,114,305,2209,2959,no,8,,yes,-1.37,1.55,2222,2158",
     "Tom,suit,u,18.49,260,119,343,857,2219,no,8,,yes,-1.11,-1.11,987,992",
@@ -225,7 +224,8 @@ test "F2 near each end goes by the measurement's own number of formants, until i
   for _ in 0..4 { tab.press("left") }
   expect window_at(tab) == 7200 and table_ends(tab) == ["2222 2158"]
   tab.click("Replace")
-  expect csv_lines(tab) == ["Tom,heed,i,0.45,294,117,302,2211,2947,no,7,,yes,,,2215,2156"]
+  expect lines_of(download_csv(tab))
+    == ["Tom,heed,i,0.45,294,117,302,2211,2947,no,7,,yes,,,2215,2156"]
   expect table_ends(tab) == ["2215 2156"]
   tab.click("Undo")
   expect table_ends(tab) == ["2222 2158"] and csv_ends(tab) == ["2222 2158"]
@@ -237,7 +237,8 @@ test "an end that has no reading is none in the table and blank in the CSV" {
   fit(tab, 5)
   tab.click("Accept")
   expect table_ends(tab) == ["2216 none"]
-  expect csv_lines(tab) == ["Tom,who'd,u,7.72,327,118,693,2232,3924,yes,5,f1 f2 f3,no,,,2216,"]
+  expect lines_of(download_csv(tab))
+    == ["Tom,who'd,u,7.72,327,118,693,2232,3924,yes,5,f1 f2 f3,no,,,2216,"]
 }
 
 test "F2 near each end sorts as a number" {
@@ -247,7 +248,7 @@ test "F2 near each end sorts as a number" {
   fit(tab, 5)
   for button in ["Accept", "Measure the rest"] { tab.click(button) }
   for end, header in ["F2 at 10%", "F2 at 90%"] {
-    rising = csv_lines(tab).filter_map(line => cells(line)[15 + end].to_int()).sorted()
+    rising = lines_of(download_csv(tab)).filter_map(line => cells(line)[15 + end].to_int()).sorted()
     expect rising[0] < 1000 < rising[24]
     for order in [rising, rising.reversed()] {
       tab.click(header)
@@ -259,12 +260,12 @@ test "F2 near each end sorts as a number" {
 test "a search and a sort change the table, but neither the CSV nor what Start over removes" {
   set_time_limit(120s)
   tab = open_full()
-  before = csv_file(tab)
+  before = download_csv(tab)
   tab.type(css("input[type=search]"), "heed")
   wait(500ms)
   for _ in 0..2 { tab.click("F1 (Hz)") }
   expect table_rows(tab).map(row => "{row[1]} {row[3]}") == ["Pip 399", "Ines 355", "Tom 305"]
-  expect csv_file(tab) == before and csv_lines(tab).size == 174
+  expect download_csv(tab) == before and lines_of(download_csv(tab)).size == 174
   tab.click("Start over")
   expect tab.is_visible("Remove all 174 measurements?")
 }

@@ -1,6 +1,7 @@
 import test_tabs { BrowserTab, css, open_tab }
+import ../results/made_up { word_of }
 import ../speech/poses
-import ./driving { click_moment, edges, opening_x, path_points, window_at, word_of }
+import ./driving { click_at, click_moment, edges, opening_x, path_points, window_at }
 
 with test_tabs
 
@@ -129,9 +130,7 @@ test "from any part of the window, a gesture does just its own job" {
     (x, frame) = (left + part * (right - left), (right - left) / 4.0)
     match gesture {
       :click => {
-        tab.point_at(scope, x, 30.0)
-        tab.pointer_down()
-        tab.pointer_up()
+        click_at(tab, scope, x, 30.0)
         expect F64(window_at(tab) - middle).is_near(640.0 * (part - 0.5), 80.0)
       }
       :drag => {

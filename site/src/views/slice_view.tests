@@ -1,6 +1,7 @@
 import test_tabs { css, open_tab }
+import ../results/made_up { word_of }
 import ../speech/poses
-import ./driving { click_moment, hertz, opening_x, path_points, readings, word_of }
+import ./driving { click_moment, hertz, opening_x, path_points, readings }
 
 with test_tabs
 

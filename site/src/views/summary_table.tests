@@ -1,5 +1,6 @@
-import test_tabs { BrowserTab, css, open_tab, wait }
-import ./driving { choose, choose_chart, download, lines_of, open_full, summary_rows, word_of }
+import test_tabs { css, open_tab, wait }
+import ../results/made_up { word_of }
+import ./driving { choose, choose_chart, download, lines_of, open_full, summary_rows }
 
 with test_tabs
 

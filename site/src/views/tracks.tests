@@ -1,9 +1,10 @@
 import test_tabs { BrowserTab, css, open_tab, wait }
+import ../results/made_up { word_of }
 import ../speech/poses
 import ../speech/script
 import ../speech/span { Span }
 import ../speech/synthesis
-import ./driving { choose, edges, opening, opening_x, path_points, word_of }
+import ./driving { choose, click_overview, edges, opening, opening_x, path_points }
 
 with test_tabs
 
@@ -85,14 +86,7 @@ test "a squeak is flagged on the spectrogram, and a creak on the pitch track" {
 
 test "a press on the overview goes to that part of the recording" {
   tab = open_tab("/")
-  width = tab.bounding_box(css(".overview")).width
-  tab.point_at(
-    css(".overview"),
-    width * F64(word_of(:pip, "hid").span.middle()) / F64(script.length),
-    30.0,
-  )
-  tab.pointer_down()
-  tab.pointer_up()
+  click_overview(tab, word_of(:pip, "hid").span.middle())
   tab.point_at(css(".overview"), 10.0, 30.0)
   wait(100ms)
   expect tab.texts(css(".words .label")) == ["heed", "hid", "head"]
