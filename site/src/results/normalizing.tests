@@ -1,6 +1,7 @@
 import ../analysis/ends
 import ../speech/script
 import ../speech/synthesis
+import ./columns { pick, rows_of }
 import ./made_up { judged_midpoints, made_up }
 import ./sheet
 
@@ -43,7 +44,7 @@ test "a vowel whose only measurement is left out is missing" {
   first_ten = judged_midpoints(10)
   expect outcome(first_ten, :tom) == :blocked(:lacks([:dress]))
   expect outcome(first_ten, :pip) == :blocked(:lacks(Vowel.all))
-  expect csv_of(first_ten).lines()[1..].all(line => line.split(',').list()[13..15] == ["", ""])
+  expect rows_of(csv_of(first_ten)).all(row => pick(row, ["f1_z", "f2_z"]) == ["", ""])
 }
 
 test "a speaker whose vowels all have the same mean F1, or F2, can't be normalized" {

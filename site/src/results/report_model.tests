@@ -5,6 +5,7 @@ import ../analysis/measurement { Measurement }
 import ../analysis/track { Quantity }
 import ../speech/phones { Speaker, Vowel }
 import ../speech/script
+import ./columns { Cells, lines_of, rows_of }
 import ./counting { Judged }
 import ./made_up { made_up }
 import ./sheet
@@ -49,18 +50,12 @@ fn mean_and_sd(values: [F64]) -> Text {
   "{mean},{sd}"
 }
 
-fn counts(row: [Text]) -> Bool { row[9] == "no" and not row[11].contains("f") }
+fn counts(row: Cells) -> Bool { row["outlier"] == "no" and not row["doubted"].contains("f") }
 
-fn column(rows: [List<Text>], place: Int) -> List<F64> {
-  rows.filter_map(row => row[place].to_float())
-}
+fn column(rows: [Cells], name: Str) -> List<F64> { rows.filter_map(row => row[name].to_float()) }
 
-fn rows_of(file: Str) -> List<List<Text>> {
-  file.lines()[1..].map(line => line.split(',').list().map(cell => "{cell}"))
-}
-
-fn of_vowel(rows: [List<Text>], speaker: Str, vowel: Vowel) -> List<List<Text>> {
-  rows.filter(row => row[0] == speaker and row[2] == vowel.symbol)
+fn of_vowel(rows: [Cells], speaker: Str, vowel: Vowel) -> List<Cells> {
+  rows.filter(row => row["speaker"] == speaker and row["vowel"] == vowel.symbol)
 }
 
 test "the summary is what the measurements' CSV adds up to" (seeds: [u8; 3]) {
@@ -72,8 +67,8 @@ test "the summary is what the measurements' CSV adds up to" (seeds: [u8; 3]) {
       all = of_vowel(rows, speaker, vowel)
       if all.is_empty() { continue }
       good = all.filter(row => counts(row))
-      pitches = column(good.filter(row => not row[11].contains("pitch")), 5)
-      formants = [6, 7, 8].map(place => mean_and_sd(column(good, place))).join(",")
+      pitches = column(good.filter(row => not row["doubted"].contains("pitch")), "pitch_hz")
+      formants = ["f1_hz", "f2_hz", "f3_hz"].map(name => mean_and_sd(column(good, name))).join(",")
       sizes = "{good.size},{all.size - good.size}"
       expected.push(
         "{speaker},{vowel.symbol},{sizes},{formants},{pitches.size},{mean_and_sd(pitches)}"
@@ -81,21 +76,21 @@ test "the summary is what the measurements' CSV adds up to" (seeds: [u8; 3]) {
     }
   }
 
-  expect rows_of(summary.to_csv(judged)).map(row => row.join(",")) == expected
-  expect rows.all(row => (row[12] == "yes") == counts(row))
+  expect lines_of(summary.to_csv(judged)) == expected
+  expect rows.all(row => (row["counted"] == "yes") == counts(row))
 }
 
 test "each z-score is by the means of its speaker's counted rows" (seeds: [u8; 3]) {
   rows = rows_of(sheet.to_csv(notebook(seeds), made_up_ends))
   for speaker in ["Tom", "Ines", "Pip"] {
     groups = Vowel.all.map(vowel => of_vowel(rows, speaker, vowel).filter(row => counts(row)))
-    own = rows.filter(row => row[0] == speaker)
+    own = rows.filter(row => row["speaker"] == speaker)
     if groups.any(group => group.is_empty()) {
-      expect own.all(row => row[13] == "" and row[14] == "")
+      expect own.all(row => row["f1_z"] == "" and row["f2_z"] == "")
       continue
     }
 
-    for (hertz, z) in [(6, 13), (7, 14)] {
+    for (hertz, z) in [("f1_hz", "f1_z"), ("f2_hz", "f2_z")] {
       means = groups.map(group => average(column(group, hertz)))
       expect own.map(row => row[z]) == column(own, hertz).map(
         value => ((value - average(means)) / stdev(means)).to_fixed(2).replace("-0.00", "0.00")
@@ -109,7 +104,7 @@ test "changing one speaker changes no other's rows" (seeds: [u8; 3], changed: Sp
   other_seeds[Int(changed)] = seed
   [before, after] = [notebook(seeds), notebook(other_seeds)].map(judged => {
     (rows_of(sheet.to_csv(judged, made_up_ends)) + rows_of(summary.to_csv(judged))).filter(
-      row => row[0] != changed.label
+      row => row["speaker"] != changed.label
     )
   }) else panic("there are two")
 

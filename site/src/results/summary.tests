@@ -1,8 +1,7 @@
 import ../speech/script
+import ./columns { lines_of }
 import ./made_up { judged_midpoints, made_up }
 import ./vowel_space
-
-fn lines(judged: [Judged]) -> List<Text> { to_csv(judged).lines()[1..].map(line => "{line}") }
 
 test "at everyone's midpoints, the summary leaves out the squeaks and the misread words" {
   set_time_limit(120s)
@@ -20,12 +19,12 @@ test "at everyone's midpoints, the summary leaves out the squeaks and the misrea
     "Tom,ɑ,6,0,728,26,1104,26,2449,28,5,118,4",
     "Pip,i,6,0,380,13,3058,75,3993,72,5,243,8",
   ] {
-    expect lines(full).has(line)
+    expect lines_of(to_csv(full)).has(line)
   }
 }
 
 test "a mean of nothing, or an SD of one, is blank" {
-  found = lines(judged_midpoints(10))
+  found = lines_of(to_csv(judged_midpoints(10)))
   expect found.size == 10
   expect [found[0], found[2], found[4]] == [
     "Tom,i,1,0,305,,2209,,2959,,1,114,", "Tom,ɛ,0,1,,,,,,,0,,", "Tom,ɑ,1,0,749,,1076,,2457,,0,,",

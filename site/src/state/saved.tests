@@ -1,8 +1,9 @@
 import json
 import random
 import test_tabs { BrowserTab, css, open_blank_tab, open_tab, role, wait }
+import ../results/columns { lines_of }
 import ../results/made_up { made_up }
-import ../views/driving { download_csv, lines_of, listed, stored }
+import ../views/driving { download_csv, listed, stored }
 import ../speech/script
 
 with test_tabs

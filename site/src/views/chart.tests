@@ -1,8 +1,8 @@
 // The normalized chart. Those in hertz are tested in chart_panel.tests.
 import test_tabs { BrowserTab, becomes_true, css, open_tab, role, wait }
+import ../results/columns { lines_of, pick, rows_of }
 import ./driving {
-  cells, click_at, download_csv, lines_of, number, number_in, open_full, stored, summary_rows,
-  window_at,
+  click_at, download_csv, number, number_in, open_full, stored, summary_rows, window_at,
 }
 
 with test_tabs
@@ -40,7 +40,7 @@ test "a speaker appears once their last vowel has a counted measurement, and goe
   tab.press_in("Normalized", "space")
   lacking: List<Text> = ["Tom can’t be normalized without a counted measurement of ɛ."]
   expect tab.count(css(".dot, .letter, .sight")) == 0 and tab.texts(css(".omitted p")) == lacking
-  expect lines_of(download_csv(tab)).all(line => cells(line)[13..15] == ["", ""])
+  expect rows_of(download_csv(tab)).all(row => pick(row, ["f1_z", "f2_z"]) == ["", ""])
 
   tab.click("Go to Tom’s head")
   for _ in 0..10 { tab.press("left") }
@@ -71,11 +71,10 @@ test "everyone's dots are at the CSV's z-scores, and still lead to their moments
   expect tab.count(css(".dot")) == 174 and tab.count(css(".ring")) == 9
   expect tab.count(css(".letter")) == 10 and tab.count(css(".ellipse")) == 10
   expect tab.count(css(".compares")) == 0
-  for i, line in lines_of(before.2) {
-    cells = line.split(',').list()
-    if i % 12 != 0 and cells[12] == "yes" { continue }
-    place = by_the_ticks(tab, number(cells[13]), number(cells[14]))
-    expect is_at(tab, dot_of(cells[0], cells[1]), place)
+  for i, row in rows_of(before.2) {
+    if i % 12 != 0 and row["counted"] == "yes" { continue }
+    place = by_the_ticks(tab, number(row["f1_z"]), number(row["f2_z"]))
+    expect is_at(tab, dot_of(row["speaker"], row["word"]), place)
   }
 
   expect tab.name_of(dot_of("Ines", "hid")).contains("z-scores 4.55 and")

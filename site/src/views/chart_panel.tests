@@ -1,11 +1,12 @@
 import json
 import test_tabs { BrowserTab, css, open_tab, role, wait }
+import ../results/columns { lines_of }
 import ../results/made_up { made_up, word_of }
 import ../results/notebook { Notebook }
 import ../speech/synthesis
 import ./driving {
-  click_moment, download, fit, lines_of, listed, number, number_in, open_full, open_with,
-  open_with_text, readings, stored, summary_rows, window_at,
+  click_moment, download, fit, listed, number, number_in, open_full, open_with, open_with_text,
+  readings, stored, summary_rows, window_at,
 }
 
 with test_tabs
@@ -190,7 +191,8 @@ test "one damaged measurement doesn't take the others with it" {
 test "a measurement whose F3 is doubted is hollow and left out, and changes no other speaker" {
   set_time_limit(120s)
   tab = open_full()
-  before = ["Download summary", "Download CSV"].map(button => lines_of(download(tab, button)))
+  before =
+    ["Download summary", "Download CSV"].map(button => lines_of(download(tab, button).text()))
   expect tab.count(css(".hollow")) == 9 and tab.count(css(".outlier .hollow")) == 9
 
   tab.press_in(css(`.dot[aria-label^="Ines’s “heard”"]`), "enter")
@@ -203,7 +205,7 @@ test "a measurement whose F3 is doubted is hollow and left out, and changes no o
     == "Ines’s “heard”: F1 693 Hz, F2 1764 Hz, left out"
   expect summary_rows(tab).has("Ines,ɝ,5,1,586,9,1585,46,1976,27,5,195,6")
 
-  after = ["Download summary", "Download CSV"].map(button => lines_of(download(tab, button)))
+  after = ["Download summary", "Download CSV"].map(button => lines_of(download(tab, button).text()))
   expect after[0] == summary_rows(tab)
   expect after[1].any(
     line => line.starts_with("Ines,heard,ɝ,74.89,")

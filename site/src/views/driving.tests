@@ -114,19 +114,16 @@ pub fn download(tab: BrowserTab, button: Str) -> TestFile {
   tab.downloads().get(before) else panic("nothing was downloaded")
 }
 
-pub fn download_csv(tab: BrowserTab) -> TestFile { download(tab, "Download CSV") }
-
-// A CSV's lines, after its header.
-pub fn lines_of(file: TestFile) -> List<Text> { file.text().lines()[1..].map(line => "{line}") }
-
-pub fn cells(line: Str) -> List<Text> { line.split(',').list().map(cell => "{cell}") }
+// This keeps the mark at the file's start, so two texts are equal only if the files are.
+pub fn download_csv(tab: BrowserTab) -> Text { download(tab, "Download CSV").body.utf8_lossy() }
 
 // The words in the table of measurements.
 pub fn listed(tab: BrowserTab) -> List<Text> { tab.texts(css("tbody .link")) }
 
 // The summary's rows, as its CSV would write them.
 pub fn summary_rows(tab: BrowserTab) -> List<Text> {
-  tab.texts(css(".summary tbody tr:has(td.ipa) td")).chunks(13).map(row => row.join(","))
+  cells = tab.texts(css(".summary tbody tr:has(td.ipa) td"))
+  cells.chunks(tab.count(css(".summary th"))).map(row => row.join(","))
 }
 
 // On Everyone's chart, a speaker's tab has their mark before their name.

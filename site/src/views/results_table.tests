@@ -1,25 +1,36 @@
 import test_tabs { BrowserTab, css, open_tab, wait }
+import ../results/columns { Cells, lines_of, named, pick, rows_of }
 import ../results/made_up { made_up, word_of }
 import ../speech/script
 import ../speech/synthesis
-import ./driving {
-  cells, choose, doubted, download_csv, fit, lines_of, open_full, open_with, stored, window_at,
-}
+import ./driving { choose, doubted, download_csv, fit, open_full, open_with, stored, window_at }
 import ../analysis/measurement
 
 with test_tabs
 
-fn table_rows(tab: BrowserTab) -> List<List<Text>> {
-  tab.texts(css(".results tbody td")).chunks(11).map(row => row.map(cell => "{cell}"))
+fn table_rows(tab: BrowserTab) -> List<Cells> {
+  headings = tab.texts(css(".results th"))
+  tab.texts(css(".results tbody td")).chunks(headings.size).map(row => named(headings, row))
 }
 
-// F2 at 10% and at 90%, in each row of the table.
-fn table_ends(tab: BrowserTab) -> List<Text> { table_rows(tab).map(row => row[6..8].join(" ")) }
+fn table_column(tab: BrowserTab, heading: Str) -> List<Text> {
+  table_rows(tab).map(row => row[heading])
+}
+
+fn figures(row: Cells) -> List<Text> {
+  pick(row, ["F1 (Hz)", "F2 (Hz)", "F3 (Hz)", "F2 at 10%", "F2 at 90%", "Pitch (Hz)"])
+}
+
+fn ends_in(row: Cells) -> Text { pick(row, ["F2 at 10%", "F2 at 90%"]).join(" ") }
+
+fn table_ends(tab: BrowserTab) -> List<Text> { table_rows(tab).map(row => ends_in(row)) }
 
 // The same from the CSV, as the table would show them.
 fn csv_ends(tab: BrowserTab) -> List<Text> {
-  lines_of(download_csv(tab)).map(line => {
-    cells(line)[15..].map(cell => if cell == "" { "none" } else { cell }).join(" ")
+  rows_of(download_csv(tab)).map(row => {
+    pick(row, ["f2_10_hz", "f2_90_hz"])
+      .map(cell => if cell == "" { "none" } else { cell })
+      .join(" ")
   })
 }
 
@@ -35,7 +46,7 @@ test "the table and the CSV list each measurement, in the recording's order" {
   ]
 
   tab.click("Download CSV")
-  expect tab.downloads()[0].body.starts_with("\u{feff}")
+  expect tab.downloads()[0].name == "vowels.csv" and tab.downloads()[0].body.starts_with("\u{feff}")
   expect tab.downloads()[0].text().lines() == [
     "speaker,word,vowel,time_s,length_ms,pitch_hz,f1_hz,f2_hz,f3_hz,outlier,formants_fitted,doubted,counted,f1_z,f2_z,f2_10_hz,f2_90_hz",
     "Tom,heed,i,{heed_time},{heed_ms},120,280,2250,4000,no,8,,yes,,,2222,2158",
@@ -50,9 +61,8 @@ test "a whisper has no pitch in the table or the CSV" {
   tab = open_tab("/")
   choose(tab, word_of(:tom, "shoot"))
   tab.click("Accept")
-  expect tab.texts(css(".results tbody td:nth-child(9)")) == ["none"]
-  tab.click("Download CSV")
-  expect tab.downloads()[0].text().lines()[1].split(',').list()[5] == ""
+  expect table_column(tab, "Pitch (Hz)") == ["none"]
+  expect rows_of(download_csv(tab))[0]["pitch_hz"] == ""
 }
 
 test "a pitch that was measured in a creak is marked" {
@@ -60,7 +70,7 @@ test "a pitch that was measured in a creak is marked" {
   tab.click("Accept")
   choose(tab, word_of(:tom, "hod"))
   tab.click("Accept")
-  expect tab.texts(css(".results tbody td:nth-child(9)")) == ["114", "doubted 60"]
+  expect table_column(tab, "Pitch (Hz)") == ["114", "doubted 60"]
   expect lines_of(download_csv(tab))[1]
     == "Tom,hod,ɑ,4.69,392,60,749,1076,2457,no,8,pitch,yes,,,1089,1135"
 }
@@ -70,7 +80,7 @@ test "doubted formants are marked until their measurement is replaced, and keep 
   fit(tab, 4)
   tab.click("Accept")
   fit(tab, 8)
-  expect table_rows(tab)[0][3..9]
+  expect figures(table_rows(tab)[0])
     == ["doubted 2513", "doubted 3224", "doubted 4635", "none", "none", "114"]
   expect lines_of(download_csv(tab))
     == ["Tom,heed,i,0.49,294,114,2513,3224,4635,yes,4,f1 f2 f3,no,,,,"]
@@ -78,7 +88,7 @@ test "doubted formants are marked until their measurement is replaced, and keep 
 
   tab.click("Replace")
   fit(tab, 4)
-  expect table_rows(tab)[0][3..9] == ["305", "2209", "2959", "2222", "2158", "114"]
+  expect figures(table_rows(tab)[0]) == ["305", "2209", "2959", "2222", "2158", "114"]
   expect lines_of(download_csv(tab))
     == ["Tom,heed,i,0.49,294,114,305,2209,2959,no,8,,yes,,,2222,2158"]
 }
@@ -88,23 +98,29 @@ test "of everyone's midpoints just eleven are doubted, even in a CSV from the mo
   tab = open_tab("/")
   tab.click("Everyone")
   tab.click("Measure the rest")
-  records = lines_of(download_csv(tab)).map(line => cells(line))
+  records = rows_of(download_csv(tab))
   expect records.size == 174 and records.all(row => row.size == 17)
-  expect records.filter(row => row[11] != "").map(row => "{row[0]} {row[1]}: {row[11]}") == [
+  marked = records.filter(row => row["doubted"] != "")
+  expect marked.map(row => "{row["speaker"]} {row["word"]}: {row["doubted"]}") == [
     "Tom head: f1", "Tom hod: pitch", "Tom bird: pitch", "Tom fish: pitch f1", "Ines hid: f1",
     "Ines hawed: pitch", "Ines knob: pitch", "Ines net: f2", "Pip set: f2 f3", "Pip bob: pitch",
     "Pip kid: f2 f3",
   ]
-  expect records.all(row => ["Tom 8", "Ines 7", "Pip 6"].has("{row[0]} {row[10]}"))
-  expect records.any(row => row[..2] == ["Tom", "bed"] and row[9..13] == ["yes", "8", "", "no"])
-  expect records.count(row => row[12] == "yes") == 165
+  expect records.all(
+    row => ["Tom 8", "Ines 7", "Pip 6"].has("{row["speaker"]} {row["formants_fitted"]}")
+  )
+  expect records.any(row => {
+    pick(row, ["speaker", "word", "outlier", "formants_fitted", "doubted", "counted"])
+      == ["Tom", "bed", "yes", "8", "", "no"]
+  })
+
+  expect records.count(row => row["counted"] == "yes") == 165
 
   // By now every word has been tracked in the background, and just after a reload few have.
   wait(4s)
   settled = download_csv(tab)
   tab.reload()
-  expect download_csv(tab) == settled
-    and lines_of(download_csv(tab)).map(line => cells(line)) == records
+  expect download_csv(tab) == settled and rows_of(download_csv(tab)) == records
 }
 
 test "starting over asks first, and can be undone" {
@@ -122,9 +138,9 @@ test "starting over asks first, and can be undone" {
 
 // The figures that each row of the table marks, as the CSV would list them.
 fn table_marks(tab: BrowserTab) -> List<Text> {
-  columns = [("pitch", 8), ("f1", 3), ("f2", 4), ("f3", 5)]
+  columns = [("pitch", "Pitch (Hz)"), ("f1", "F1 (Hz)"), ("f2", "F2 (Hz)"), ("f3", "F3 (Hz)")]
   table_rows(tab).map(row => {
-    marked = columns.filter(((_, place)) => row[place].starts_with("doubted "))
+    marked = columns.filter(((_, heading)) => row[heading].starts_with("doubted "))
     marked.map(((name, _)) => name).join(" ")
   })
 }
@@ -150,15 +166,15 @@ test "the doubts and the F2s near the ends agree everywhere, whatever is being l
   tab = open_with(entries)
   tab.set_frame_rate(4)
   before = (stored(tab), download_csv(tab))
-  listed = lines_of(download_csv(tab)).map(line => cells(line))
-  expect listed.map(row => row[10]) == entries.map(entry => "{entry.count}")
-  marks = listed.map(row => row[11])
+  listed = rows_of(download_csv(tab))
+  expect listed.map(row => row["formants_fitted"]) == entries.map(entry => "{entry.count}")
+  marks = listed.map(row => row["doubted"])
   expect table_marks(tab) == marks and marks.has("")
   near_ends = csv_ends(tab)
   for name in ["pitch", "f1", "f2", "f3"] { expect marks.any(mark => mark.contains(name)) }
 
   for i, row in listed {
-    tab.click("Go to {row[0]}’s {row[1]}")
+    tab.click("Go to {row["speaker"]}’s {row["word"]}")
     expect meter_marks(tab) == marks[i] and tab.is_disabled("Accepted")
     fit(tab, if entries[i].count < 8 { entries[i].count + 1 } else { entries[i].count - 1 })
     tab.press(["i", "right", "o"][i % 3])
@@ -174,9 +190,10 @@ test "a mark stays with its figure as the table is paged and sorted" {
   set_time_limit(120s)
   tab = open_tab("/")
   tab.click("Measure the rest")
-  listed = lines_of(download_csv(tab)).map(line => cells(line))
+  listed = rows_of(download_csv(tab))
   tab.click("Page 2")
-  expect table_marks(tab) == listed[25..50].map(row => row[11]) and table_marks(tab).has("pitch f1")
+  expect table_marks(tab) == listed[25..50].map(row => row["doubted"])
+    and table_marks(tab).has("pitch f1")
   tab.click("Page 1")
   tab.click("Pitch (Hz)")
   expect table_marks(tab)[..4] == ["pitch", "pitch", "pitch f1", ""]
@@ -202,8 +219,11 @@ test "a full notebook has F2 near each end, in the table and in a CSV from the m
     shown.append(table_rows(tab))
   }
 
-  expect shown.map(row => row[6..8].join(" ")) == csv_ends(tab)
-  f2s = shown.map(row => "{row[1]} {row[0]}: {row[4]}, {row[6]}, {row[7]}")
+  expect shown.map(row => ends_in(row)) == csv_ends(tab)
+  f2s = shown.map(row => {
+    "{row["Speaker"]} {row["Word"]}: {pick(row, ["F2 (Hz)", "F2 at 10%", "F2 at 90%"]).join(", ")}"
+  })
+
   for line in [
     "Ines net outlier: doubted 1458, 2155, 2171",
     "Tom shoot: 898, 1022, 1029",
@@ -218,7 +238,9 @@ test "a full notebook has F2 near each end, in the table and in a CSV from the m
 test "F2 near each end goes by the measurement's own number of formants, until it's replaced" {
   tab = open_tab("/")
   tab.click("Accept")
-  expect tab.texts(css(".results th"))[5..9] == ["F3 (Hz)", "F2 at 10%", "F2 at 90%", "Pitch (Hz)"]
+  expect tab.texts(css(".results th")).join(",")
+    == "Word,Speaker,Vowel,F1 (Hz),F2 (Hz),F3 (Hz),"
+      + "F2 at 10%,F2 at 90%,Pitch (Hz),Length (ms),Time (s)"
   expect table_ends(tab) == ["2222 2158"]
   fit(tab, 7)
   for _ in 0..4 { tab.press("left") }
@@ -247,12 +269,12 @@ test "F2 near each end sorts as a number" {
   choose(tab, word_of(:tom, "who'd"))
   fit(tab, 5)
   for button in ["Accept", "Measure the rest"] { tab.click(button) }
-  for end, header in ["F2 at 10%", "F2 at 90%"] {
-    rising = lines_of(download_csv(tab)).filter_map(line => cells(line)[15 + end].to_int()).sorted()
+  for (header, name) in [("F2 at 10%", "f2_10_hz"), ("F2 at 90%", "f2_90_hz")] {
+    rising = rows_of(download_csv(tab)).filter_map(row => row[name].to_int()).sorted()
     expect rising[0] < 1000 < rising[24]
     for order in [rising, rising.reversed()] {
       tab.click(header)
-      expect table_rows(tab).map(row => row[6 + end]) == order[..25].map(figure => "{figure}")
+      expect table_column(tab, header) == order[..25].map(figure => "{figure}")
     }
   }
 }
@@ -264,7 +286,8 @@ test "a search and a sort change the table, but neither the CSV nor what Start o
   tab.type(css("input[type=search]"), "heed")
   wait(500ms)
   for _ in 0..2 { tab.click("F1 (Hz)") }
-  expect table_rows(tab).map(row => "{row[1]} {row[3]}") == ["Pip 399", "Ines 355", "Tom 305"]
+  expect table_rows(tab).map(row => "{row["Speaker"]} {row["F1 (Hz)"]}")
+    == ["Pip 399", "Ines 355", "Tom 305"]
   expect download_csv(tab) == before and lines_of(download_csv(tab)).size == 174
   tab.click("Start over")
   expect tab.is_visible("Remove all 174 measurements?")

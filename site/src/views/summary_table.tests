@@ -1,6 +1,7 @@
 import test_tabs { css, open_tab, wait }
+import ../results/columns { lines_of }
 import ../results/made_up { word_of }
-import ./driving { choose, choose_chart, download, lines_of, open_full, summary_rows }
+import ./driving { choose, choose_chart, download, open_full, summary_rows }
 
 with test_tabs
 
@@ -8,8 +9,9 @@ test "the table has the chosen speakers' rows, and the file has everyone's" {
   set_time_limit(120s)
   tab = open_full()
   file = download(tab, "Download summary")
-  expect file.name == "vowel-summary.csv" and lines_of(file).size == 30
-  expect summary_rows(tab) == lines_of(file)
+  lines = lines_of(file.text())
+  expect file.name == "vowel-summary.csv" and lines.size == 30
+  expect summary_rows(tab) == lines
   expect summary_rows(tab)[1] == "Tom,ɪ,4,1,397,15,2016,13,2534,40,4,120,5"
   expect tab.texts(css(".summary th")).join(",")
     == "Speaker,Vowel,Counted,Left out,"
@@ -17,7 +19,7 @@ test "the table has the chosen speakers' rows, and the file has everyone's" {
   expect tab.bounding_box(css(".summary")).y < tab.bounding_box(css(".results")).y
 
   choose_chart(tab, "Pip")
-  expect summary_rows(tab) == lines_of(file)[20..]
+  expect summary_rows(tab) == lines[20..]
   expect download(tab, "Download summary") == file
 }
 
@@ -30,7 +32,7 @@ test "as the page opens, the summary is missing or whole, and the files are whol
   expect summary_rows(tab).is_empty() and not tab.has_text(css(".summary"), "gets a row here")
 
   tab.set_frame_rate(10)
-  toms = lines_of(files[0])[..10]
+  toms = lines_of(files[0].text())[..10]
   for _ in 0..30 {
     wait(100ms)
     expect summary_rows(tab).is_empty() or summary_rows(tab) == toms
