@@ -4,6 +4,7 @@
 What's right comes from the marks as they're drawn, and not from whatever takes the clicks.
 """
 from chromium import open_page, served_site
+from lab import fill_notebook
 
 # Gives how many pixels were tried, and those where the tooltip is wrong.
 sweep = """(() => {
@@ -59,10 +60,8 @@ clicks = """(async () => {
 })()"""
 
 with served_site() as (address, profile), open_page(address, profile) as page:
-    page.call("Emulation.setEmulatedMedia", features=[{"name": "prefers-reduced-motion", "value": "reduce"}])
-    for label in ["Everyone", "Measure the rest"]:
-        page.click(label)
-    page.expect("document.querySelectorAll('.summary td.ipa').length", 30)
+    page.set_theme("light")
+    fill_notebook(page)
     page.expect("document.querySelectorAll('.toast').length", 0)
     assert page.evaluate(clicks) == []
 

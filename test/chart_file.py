@@ -2,6 +2,7 @@
 """The downloaded chart opens by itself, on white, and has the page's marks in the page's colors."""
 import pathlib, time
 from chromium import open_page, served_site
+from lab import fill_notebook
 
 # Where each dot, ring, ellipse and letter is on the plot, and its color.
 marks = """[...document.querySelectorAll('.token .mark, .token .ring, polygon.ellipse, .letter')]
@@ -21,25 +22,16 @@ paints = """[...document.querySelectorAll('polygon, .letter, .letter + circle, .
   .map(part => getComputedStyle(part))
   .map(style => [style.opacity, style.fillOpacity, style.strokeOpacity, style.strokeDasharray])"""
 
-
-def set_theme(page, theme):
-    page.call("Emulation.setEmulatedMedia", features=[
-        {"name": "prefers-color-scheme", "value": theme},
-        {"name": "prefers-reduced-motion", "value": "reduce"}])
-
-
 for chart, scale, count in [("Everyone", "Normalized", 174 + 9 + 10 + 10),
                             ("Everyone", "Hertz", 174 + 9 + 30), ("Tom", "Hertz", 58 + 3 + 10 + 10)]:
     with served_site() as (address, profile), open_page(address, profile) as page:
-        set_theme(page, "light")
-        for label in ["Everyone", "Measure the rest"]:
-            page.click(label)
-        page.expect("document.querySelectorAll('.summary td.ipa').length", 30)
+        page.set_theme("light")
+        fill_notebook(page)
         page.click(chart)
         page.click(scale)
         on_page, painted = page.evaluate(marks), page.evaluate(paints)
 
-        set_theme(page, "dark")
+        page.set_theme("dark")
         page.call("Page.setDownloadBehavior", behavior="allow", downloadPath=profile)
         page.click("Download chart")
         file, deadline = pathlib.Path(profile, "vowel-chart.svg"), time.monotonic() + 30

@@ -83,6 +83,13 @@ class Page:
                 sys.exit(f"{script} is {found!r}, and should be {wanted!r}.")
             time.sleep(0.1)
 
+    def set_theme(self, scheme, forced="none"):
+        """Also turns off the animations, so that nothing is caught on its way."""
+        self.call("Emulation.setEmulatedMedia", features=[
+            {"name": "prefers-color-scheme", "value": scheme},
+            {"name": "forced-colors", "value": forced},
+            {"name": "prefers-reduced-motion", "value": "reduce"}])
+
     def press(self, key, modifiers=0):
         # The browser goes by these numbers to move the focus, close a dialog or press a button.
         code = {"Tab": 9, "Escape": 27, " ": 32}.get(key, 0)

@@ -6,9 +6,7 @@ done by hand, and IndexedDB is kept busy, so that each step is sure to come befo
 """
 import json, random, time
 from chromium import button, open_page, served_site
-
-saved_text = "Object.entries(localStorage).find(([key]) => key.endsWith('unsent/vowel-lab-notebook'))?.[1]"
-listed = "[...document.querySelectorAll('tbody .link')].map(link => link.textContent)"
+from lab import listed, saved_text
 
 # Runs `use` on every store of a database.
 with_stores = """(name, use) => new Promise(done => {

@@ -2,6 +2,7 @@
 """What the ordinary themes show, the high-contrast ones show too. It goes by the screen's pixels."""
 import json
 from chromium import open_page, served_site
+from lab import fill_notebook
 
 helpers = """
   window.pixelsOf = async png => {
@@ -19,13 +20,6 @@ helpers = """
   window.apart = (one, i, other, j) => Math.max(...[0, 1, 2].map(c => Math.abs(one[i + c] - other[j + c])))
   window.countPixels = (picture, test) => picture.data.filter((_, i) => i % 4 == 0 && test(i)).length
 """
-
-
-def set_theme(page, scheme, forced):
-    page.call("Emulation.setEmulatedMedia", features=[
-        {"name": "prefers-color-scheme", "value": scheme},
-        {"name": "forced-colors", "value": forced},
-        {"name": "prefers-reduced-motion", "value": "reduce"}])
 
 
 def picture(page, selector):
@@ -62,9 +56,9 @@ def expect_color(page, key, marks, paint):
 
 def expect_every_edge(page, scheme, selector):
     """Wherever the ordinary theme draws an edge, the high-contrast one has one within two pixels."""
-    set_theme(page, scheme, "none")
+    page.set_theme(scheme, "none")
     ordinary = picture(page, selector)
-    set_theme(page, scheme, "active")
+    page.set_theme(scheme, "active")
     lost = page.evaluate(f"""(async () => {{
       const ordinary = {ordinary}, forced = {picture(page, selector)}
       const edge = ({{ data, width }}, x, y) => Math.max(
@@ -84,9 +78,7 @@ def expect_every_edge(page, scheme, selector):
 with served_site() as (address, profile), open_page(address, profile, helpers) as page:
     page.call("Emulation.setDeviceMetricsOverride", width=1440, height=1000, deviceScaleFactor=1,
               mobile=False)
-    for label in ["Everyone", "Measure the rest"]:
-        page.click(label)
-    page.expect("document.querySelectorAll('.summary td.ipa').length", 30)
+    fill_notebook(page)
     page.click("Tom’s “head”")
     page.expect("document.querySelector('.doubted')?.textContent", "F11125 Hz")
     page.expect("document.querySelectorAll('.toast').length", 0)
@@ -96,7 +88,7 @@ with served_site() as (address, profile), open_page(address, profile, helpers) a
         for part in [".overview", ".scope", ".slice", ".meter", ".chart"]:
             expect_every_edge(page, scheme, part)
 
-        set_theme(page, scheme, "active")
+        page.set_theme(scheme, "active")
         for sharpness in ["Sharp frequency", "Sharp timing"]:
             page.click(sharpness)
             expect_to_show(page, "#spectrogram", 10_000)

@@ -2,8 +2,7 @@
 """Measurements outlast a browser that crashes or is killed."""
 import time
 from chromium import open_page, served_site
-
-listed = "[...document.querySelectorAll('tbody .link')].map(link => link.textContent)"
+from lab import listed
 
 with served_site() as (address, profile):
     with open_page(address, profile) as page:

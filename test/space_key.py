@@ -4,6 +4,7 @@
 The controls are found on the page, so one that's added later is tried too.
 """
 from chromium import button, open_page, served_site
+from lab import saved_text
 
 # One control of each kind from the lists of dots, words and pages, and every other one that
 # doesn't go away by itself.
@@ -28,9 +29,9 @@ listen = f"""
 
 is_playing = "document.querySelector('.play').textContent == 'Stop'"
 is_asking = "!!document.querySelector('dialog[open], [popover=auto]:popover-open')"
-work = """[
+work = f"""[
   presses,
-  Object.entries(localStorage).find(([key]) => key.endsWith('vowel-lab-notebook'))[1],
+  {saved_text},
   ...[...document.querySelectorAll('.meter, .sung')].map(part => part.textContent),
 ]"""
 

@@ -1,12 +1,13 @@
 #!/usr/bin/env -S python3 -B
 """Ctrl-scroll zooms and saves nothing, and the right sound is sent to the speakers."""
 from chromium import open_page, served_site
+from lab import saved_text
 
 words = "[...document.querySelectorAll('.words .label')].map(label => label.textContent)"
 
 # What's saved, and the reading in hand.
-work = """[
-  Object.entries(localStorage).find(([key]) => key.endsWith('vowel-lab-notebook'))[1],
+work = f"""[
+  {saved_text},
   document.querySelector('.meter').textContent,
 ]"""
 
