@@ -1,10 +1,31 @@
-// What the report is worked out from. Whether a measurement counts depends on its word's track, and
-// a full notebook's tracks would hold up the page as it opens.
+// Whose measurements the report shows, on which scale, and what it's worked out from.
+import ../picture/chart_axes { Scale }
 import ../results/counting { Judged }
+import ../speech/phones { Speaker }
 import ../speech/script
+import ./bench
 import ./recording
 import ./saved
 
+var shows_everyone = false
+pub var scale = Scale.hertz
+
+// The report always includes whoever is being measured, so a new dot is never out of sight. None
+// stands for everyone.
+pub live chosen: Speaker? = if @shows_everyone { none } else { some(bench.word.speaker) }
+pub live speakers: List<Speaker> = if @chosen is some(speaker) { [speaker] } else { Speaker.all }
+
+pub fn choose(choice: Speaker?) {
+  @shows_everyone = choice is none
+  if choice is some(speaker) and speaker != bench.word.speaker {
+    bench.go_to_word(script.words_of(speaker)[0].index)
+  }
+}
+
+pub fn set_scale(choice: Scale) { @scale = choice }
+
+// Whether a measurement counts depends on its word's track, and a full notebook's tracks would hold
+// up the page as it opens.
 const words_a_frame = 6
 
 live untracked =

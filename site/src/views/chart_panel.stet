@@ -12,7 +12,6 @@ import ../analysis/track
 import ../results/vowel_space { Token }
 import ../speech/phones { Speaker }
 import ../speech/script
-import ../state/bench
 import ../state/camera
 import ../state/changes
 import ../state/report
@@ -21,36 +20,24 @@ import ./chart { Chart }
 import ./revisit { revisit }
 import ./storage_warnings { DamageWarning, UnsavedBadge }
 
-// The chart always includes whoever is being measured, so a new dot is never out of sight.
-var shows_everyone = false
-var scale = Scale.hertz
-
-pub live speakers: List<Speaker> = if @shows_everyone { Speaker.all } else { [bench.word.speaker] }
-live tokens = saved.tokens.filter(token => @speakers.has(token.word.speaker))
-live words = script.words.filter(word => @speakers.has(word.speaker))
+live tokens = saved.tokens.filter(token => report.speakers.has(token.word.speaker))
+live words = script.words.filter(word => report.speakers.has(word.speaker))
 live too_short = @words.count(word => measurement.is_too_short(word.nucleus))
 live measurable = @words.size - @too_short
 
 live plotted = match report.judged {
-  some(judged) => plot.plot(@scale, @speakers, judged)
-  none => plot.sketch(@scale, @speakers, saved.tokens)
+  some(judged) => plot.plot(report.scale, report.speakers, judged)
+  none => plot.sketch(report.scale, report.speakers, saved.tokens)
 }
 
 // None stands for everyone.
 const choices: List<Speaker?> = [:tom, :ines, :pip, none]
 
-fn choose(choice: Speaker?) {
-  @shows_everyone = choice is none
-  if choice is some(speaker) and speaker != bench.word.speaker {
-    bench.go_to_word(script.words_of(speaker)[0].index)
-  }
-}
-
 fn download_chart() {
   // F2 near the ends has no say in the chart or its outliers.
   claim never uses ends.ends_of
 
-  finished = plot.plot(@scale, @speakers, report.judge_now())
+  finished = plot.plot(report.scale, report.speakers, report.judge_now())
   Files.download(File([figure.svg(finished)], "vowel-chart.svg"))
 }
 
@@ -61,8 +48,8 @@ pub view ChartPanel() {
         id="speakers"
         aria-label="Speaker"
         items={choices}
-        selected={if @shows_everyone { none } else { some(bench.word.speaker) }}
-        on.select={choose(value)}
+        selected={report.chosen}
+        on.select={report.choose(value)}
       >
         view label(choice) {
           if choice is some(speaker) {
@@ -84,7 +71,7 @@ pub view ChartPanel() {
       <div class="omitted" role="status">
         for note in @plotted.notes() { <p>{note}</p> }
       </div>
-      <Chart key={@scale} shown={@plotted} is_sketch={report.judged is none}/>
+      <Chart key={report.scale} shown={@plotted} is_sketch={report.judged is none}/>
       <div class="tally">
         <p>
           <b>"{@tokens.size} of {@measurable}"</b>
@@ -115,7 +102,11 @@ view ScaleChoice() {
 
   <div class="segmented" role="group" aria-label="Scale">
     for choice in Scale.all {
-      <button class="small" aria-pressed={@scale == choice} on.click={@scale = choice}>
+      <button
+        class="small"
+        aria-pressed={report.scale == choice}
+        on.click={report.set_scale(choice)}
+      >
         {choice.label}
       </button>
     }
@@ -139,7 +130,7 @@ view MeasureTheRest() {
 }
 
 view Outliers(outliers: [Token]) {
-  if @tokens.is_empty() and @scale == :normalized {
+  if @tokens.is_empty() and report.scale == :normalized {
     <p>"Measure each of a speaker’s ten vowels, and their dots appear here."</p>
   } else if @tokens.is_empty() {
     <p>

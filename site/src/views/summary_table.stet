@@ -6,7 +6,6 @@ import ../analysis/ends
 import ../results/summary
 import ../state/report
 import ../state/saved
-import ./chart_panel
 
 const headings: List<(Text, Text)> = [
   ("n", "Counted"), ("left_out", "Left out"),
@@ -32,7 +31,7 @@ pub view SummaryTable() {
       ((field, label)) => data_table.column(field, label, sortable: false, numeric: true)
     )
 
-  live rows = report.judged.map(judged => summary.rows(judged, chart_panel.speakers))
+  live rows = report.judged.map(judged => summary.rows(judged, report.speakers))
 
   // One page holds all thirty rows.
   live table =
