@@ -97,6 +97,11 @@ pub fn track(samples: [F64], word: Word, count: FormantCount) -> Track {
   Track { word, frames, jumps: jumps.sorted_by(jump => jump.at()) }
 }
 
+// The word's track with its speaker's own number of formants.
+pub fn usual_track(samples: [F64], word: Word) -> Track {
+  track(samples, word, word.speaker.formant_count)
+}
+
 pub fn frame_at(samples: [F64], word: Word, at: Size, count: FormantCount) -> Frame {
   window = window_around(at)
   formants = if word.nucleus.covers(window) {
@@ -162,8 +167,8 @@ fn Track.values(self, quantity: Quantity) -> List<Hertz> {
 }
 
 // The frame's quantities that are probably mistracked, since they're a jump away from where they
-// spend most of `usual`. That's the word's track with its speaker's own number of formants, since
-// with another, all of a track may be wrong. The pitch is the same with any number.
+// spend most of `usual`. That's the word's `usual_track`, since with another number of formants,
+// all of a track may be wrong. The pitch is the same with any number.
 pub fn doubts(frame: Frame, usual: Track) -> List<Quantity> {
   // A formant is doubted just when it's a jump away from its median. A pitch also has to jump.
   claim every quantity: Quantity {

@@ -3,10 +3,6 @@ import ../speech/script
 import ../speech/synthesis
 import ./pitch
 
-fn usual_track(samples: [F64], word: Word) -> Track {
-  track(samples, word, word.speaker.formant_count)
-}
-
 // This is early in the first word's vowel.
 const first_frame = 6400
 

@@ -44,7 +44,6 @@ pub fn judged_midpoints(count: Int) -> List<Judged> {
   samples = synthesis.recording()
   entries = script.words[..count].filter_map(word => measurement.at_midpoint(samples, word))
   counting.judge(vowel_space.tokens(entries), entry => {
-    word = script.words[entry.word]
-    entry.doubts(samples, track.track(samples, word, word.speaker.formant_count))
+    entry.doubts(samples, track.usual_track(samples, script.words[entry.word]))
   })
 }

@@ -7,7 +7,7 @@ import ../speech/phones { Speaker }
 import ../speech/span { seconds }
 import ./counting { Judged }
 import ./normalizing { z_text }
-import ./vowel_space { Token }
+import ./vowel_space { Position, Token }
 
 pub data Row {
   index: Int,
@@ -53,38 +53,58 @@ pub fn row_of(token: Token, near_ends: Ends) -> Row {
   }
 }
 
+// The CSV's columns, in order. Each one's name is its header.
+type Column =
+  | speaker
+  | word
+  | vowel
+  | time_s
+  | length_ms
+  | pitch_hz
+  | f1_hz
+  | f2_hz
+  | f3_hz
+  | outlier
+  | formants_fitted
+  | doubted
+  | counted
+  | f1_z
+  | f2_z
+  | f2_10_hz
+  | f2_90_hz
+
+fn Column.cell(self, row: Row, one: Judged, z: Position?) -> Text {
+  match self {
+    :speaker => row.speaker
+    :word => row.word
+    :vowel => row.vowel
+    :time_s => row.seconds.to_fixed(2)
+    :length_ms => "{row.length_ms}"
+    :pitch_hz => or_blank(row.pitch)
+    :f1_hz => "{row.f1}"
+    :f2_hz => "{row.f2}"
+    :f3_hz => "{row.f3}"
+    :outlier => yes_or_no(row.is_outlier)
+    :formants_fitted => "{one.token.measurement.count}"
+    :doubted => one.doubts.map(quantity => quantity.name).join(" ")
+    :counted => yes_or_no(one.is_counted())
+    :f1_z => z.map(scores => z_text(scores.f1)) else ""
+    :f2_z => z.map(scores => z_text(scores.f2)) else ""
+    :f2_10_hz => or_blank(row.f2_10)
+    :f2_90_hz => or_blank(row.f2_90)
+  }
+}
+
 pub fn to_csv(judged: [Judged], ends_of: fn(Measurement) -> Ends) -> Text {
   // A writer for people would quote each row that has a minus sign. No cell here can be a formula,
   // since each is a number or one of the page's own words.
   var writer = csv.Writer.for_programs(',')
-  writer.write_row([
-    "speaker", "word", "vowel", "time_s", "length_ms", "pitch_hz", "f1_hz", "f2_hz", "f3_hz",
-    "outlier", "formants_fitted", "doubted", "counted", "f1_z", "f2_z", "f2_10_hz", "f2_90_hz",
-  ])
-
+  writer.write_row(Column.all.map(column => "{column.name}"))
   norms = Map.of(Speaker.all, speaker => (speaker, normalizing.outcome(judged, speaker)))
   for one in judged {
     row = row_of(one.token, ends_of(one.token.measurement))
     z = norms[one.token.word.speaker].norm()?.z(one.token.spot())
-    writer.write_row([
-      row.speaker,
-      row.word,
-      row.vowel,
-      row.seconds.to_fixed(2),
-      "{row.length_ms}",
-      cell(row.pitch),
-      "{row.f1}",
-      "{row.f2}",
-      "{row.f3}",
-      yes_or_no(row.is_outlier),
-      "{one.token.measurement.count}",
-      one.doubts.map(quantity => quantity.name).join(" "),
-      yes_or_no(one.is_counted()),
-      z.map(scores => z_text(scores.f1)) else "",
-      z.map(scores => z_text(scores.f2)) else "",
-      cell(row.f2_10),
-      cell(row.f2_90),
-    ])
+    writer.write_row(Column.all.map(column => column.cell(row, one, z)))
   }
 
   file_text(writer)
@@ -94,7 +114,7 @@ pub fn to_csv(judged: [Judged], ends_of: fn(Measurement) -> Ends) -> Text {
 pub fn file_text(take writer: csv.Writer) -> Text { "\u{feff}{writer.take_text()}" }
 
 // A figure that's missing gets an empty cell, since a zero would be averaged in.
-pub fn cell(figure: Int?) -> Text { figure.map(number => "{number}") else "" }
+fn or_blank(figure: Int?) -> Text { figure.map(number => "{number}") else "" }
 
 fn yes_or_no(answer: Bool) -> Text {
   if answer { "yes" } else { "no" }

@@ -7,6 +7,7 @@ import ./counting { Judged }
 import ./sheet
 import ./statistics { rounded_mean, rounded_sd }
 
+// Its fields are the columns of the table and of the file, in order.
 pub data Row {
   speaker: Text,
   vowel: Text,
@@ -24,6 +25,28 @@ pub data Row {
 }
 
 pub Row is fields.Fields
+pub Row is csv.Csv
+
+// The field with no name is the record itself.
+pub const columns: List<fields.Field> = fields.blank<Row>.filter(field => field.name != "")
+
+// The file heads a column with its field's name, and the table with this.
+pub table heading(field: Str) -> Str {
+  "speaker"    => "Speaker"
+  "vowel"      => "Vowel"
+  "n"          => "Counted"
+  "left_out"   => "Left out"
+  "f1_mean"    => "F1 mean"
+  "f1_sd"      => "F1 SD"
+  "f2_mean"    => "F2 mean"
+  "f2_sd"      => "F2 SD"
+  "f3_mean"    => "F3 mean"
+  "f3_sd"      => "F3 SD"
+  "pitch_n"    => "Pitches"
+  "pitch_mean" => "Pitch mean"
+  "pitch_sd"   => "Pitch SD"
+  else         => panic("each field has a heading")
+}
 
 pub fn rows(judged: [Judged], speakers: [Speaker]) -> List<Row> {
   speakers.flat_map(speaker => Vowel.all.filter_map(vowel => row_for(judged, speaker, vowel)))
@@ -76,16 +99,9 @@ spec fn describes(mean: Int?, sd: Int?, values: [Hertz]) -> Bool {
 // The file has every speaker, whoever's chart is chosen.
 pub fn to_csv(judged: [Judged]) -> Text {
   var writer = csv.Writer.for_people(',')
-  writer.write_row([
-    "speaker", "vowel", "n", "left_out", "f1_mean", "f1_sd", "f2_mean", "f2_sd", "f3_mean", "f3_sd",
-    "pitch_n", "pitch_mean", "pitch_sd",
-  ])
+  writer.write_header<Row>()
   for row in rows(judged, Speaker.all) {
-    figures: List<Int?> = [
-      row.n, row.left_out, row.f1_mean, row.f1_sd, row.f2_mean, row.f2_sd, row.f3_mean, row.f3_sd,
-      row.pitch_n, row.pitch_mean, row.pitch_sd,
-    ]
-    writer.write_row([row.speaker, row.vowel] + figures.map(figure => sheet.cell(figure)))
+    writer.write_record(row) catch _ { panic("a row has only words and numbers") }
   }
 
   sheet.file_text(writer)

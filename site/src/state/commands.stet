@@ -1,5 +1,4 @@
 // What the keyboard can do. The help sheet is drawn from the same table.
-import browser
 import widgets/shortcuts { Keys }
 import ../analysis/track
 import ../picture/viewport
@@ -7,6 +6,7 @@ import ./bench
 import ./camera
 import ./changes
 import ./player
+import ./space_key
 
 pub table Command | label: Str                 | keys: Keys {
   accept          | "Accept the measurement"   | "a"
@@ -38,45 +38,10 @@ pub fn open_help() { @shows_help = true }
 
 pub fn close_help() { @shows_help = false }
 
-// Whether the focus is where a click or a tap left it, and not where the keyboard took it.
-var follows_click = false
-
-// These listen ahead of every control, so none that was only clicked can take Space for itself.
-task keep_space_for_playing {
-  document.on_pointerdown(_ => @follows_click = true, capture: true)
-  document.on_keydown(event => intercept(event), capture: true)
-  document.on_keyup(event => intercept(event), capture: true)
-  await until false
-}
-
-fn intercept(event: KeyboardEvent) {
-  // With nothing focused, a key comes twice, since Stet first sends a copy of it to the page.
-  if event.default_prevented or event.alt_key or event.ctrl_key or event.meta_key { return }
-
-  // When a dialog or a menu closes, the focus goes back to where it was.
-  if document.query_selector("dialog[open], [popover=auto]:popover-open") is not none { return }
-  is_down = event.type == "keydown"
-  if is_down and moves_focus(event.key) { @follows_click = false }
-  if event.key == " " and @follows_click and not event.in_text_field {
-    // Just after a tap, even letting go of Space would press the button.
-    event.prevent_default()
-    event.stop_propagation()
-    if is_down { player.play_or_stop() }
-  }
-}
-
-fn moves_focus(key: Str) -> Bool {
-  key == "Tab" or (key is "ArrowLeft" | "ArrowRight" | "Home" | "End" and has_focus("[role=tab]"))
-}
-
-fn has_focus(selector: Str) -> Bool { document.active_element?.matches(selector) == true }
-
 pub fn press(event: KeyEvent) {
   claim never uses Storage.set except [change_notebook]
 
-  // Space has to go on pressing a button that the keyboard has reached.
-  if event.key == " " and has_focus("button, input, [role=button]") { return }
-
+  if event.key == " " and space_key.owner(event.in_text_field) != :shortcuts { return }
   if command_for(event) is some(command) { run(command) }
 }
 

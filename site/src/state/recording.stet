@@ -19,14 +19,12 @@ task track_words {
   }
 }
 
-pub fn keep_track_of(word: Word) { @tracks[word.index] = usual_track(word) }
-
-fn usual_track(word: Word) -> Track { track.track(@samples, word, word.speaker.formant_count) }
+pub fn keep_track_of(word: Word) { @tracks[word.index] = track.usual_track(@samples, word) }
 
 // A word that the task hasn't reached is tracked here, so the answer is the same at any moment.
 pub fn doubts_about(entry: Measurement) -> List<Quantity> {
   if @tracks.get(entry.word) is some(usual) { return entry.doubts(@samples, usual) }
-  entry.doubts(@samples, usual_track(script.words[entry.word]))
+  entry.doubts(@samples, track.usual_track(@samples, script.words[entry.word]))
 }
 
 fn next_untracked() -> Word? {

@@ -7,14 +7,6 @@ import ../results/summary
 import ../state/report
 import ../state/saved
 
-const headings: List<(Text, Text)> = [
-  ("n", "Counted"), ("left_out", "Left out"),
-  ("f1_mean", "F1 mean"), ("f1_sd", "F1 SD"),
-  ("f2_mean", "F2 mean"), ("f2_sd", "F2 SD"),
-  ("f3_mean", "F3 mean"), ("f3_sd", "F3 SD"),
-  ("pitch_n", "Pitches"), ("pitch_mean", "Pitch mean"), ("pitch_sd", "Pitch SD"),
-]
-
 fn download_summary() {
   // F2 near the ends has no say in the summary.
   claim never uses ends.ends_of
@@ -23,13 +15,15 @@ fn download_summary() {
 }
 
 pub view SummaryTable() {
-  live columns = [
-    data_table.column("speaker", "Speaker", sortable: false),
-    data_table.column("vowel", "Vowel", sortable: false, cell_class: "ipa"),
-  ]
-    + headings.map(
-      ((field, label)) => data_table.column(field, label, sortable: false, numeric: true)
+  live columns = summary.columns.map(
+    field => data_table.column(
+      field.name,
+      summary.heading(field.name),
+      sortable: false,
+      numeric: field.kind == :int,
+      cell_class: if field.name == "vowel" { "ipa" } else { none },
     )
+  )
 
   live rows = report.judged.map(judged => summary.rows(judged, report.speakers))
 
