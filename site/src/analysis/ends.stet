@@ -1,4 +1,7 @@
 // F2 near each end of a measured vowel, where it bends toward the consonant.
+//
+// The claims count samples in bare numbers, so that a slip in a constant can't change them too.
+// Frames are 160 apart (10 ms), and a window is 640 long (40 ms), which is 320 on each side.
 import ../speech/span { Span, samples_per_ms }
 import ../speech/word { Word }
 import ./formants { FormantCount }

@@ -52,6 +52,8 @@ pub fn window_near(vowel: Span, at: Int) -> Span? {
   claim if result is some(window) { vowel.covers(window) and window.size() == window_size }
 
   // It's within half a frame of the moment that was asked for, unless that's too near an edge.
+  // The numbers are bare, so that a slip in a constant can't change them too. In samples, 80 is
+  // half a frame (5 ms), 320 is half a window (20 ms), and 400 is both together.
   claim if result is some(window) and vowel.start + 400 <= at < vowel.end - 400 {
     (window.start + 320 - at).abs() <= 80
   }

@@ -17,6 +17,7 @@ pub Formants is Json
 pub fn window_around(at: Size) -> Span {
   require at >= window_size / 2
 
+  // 320 samples are 20 ms. The number is bare, so that a slip in `window_size` can't change it too.
   claim result.start == at - 320 and result.end == at + 320
 
   Span { start: at - window_size / 2, end: at + window_size / 2 }
@@ -46,13 +47,13 @@ pub fn pitch_in(samples: [F64], word: Word, window: Span) -> Hertz? {
   claim if pitch.is_silent(samples[window.start..window.end]) { result is none }
 
   if not (try word.voiced_span()).covers(window) { return none }
-  rounded(try pitch.pitch_of(samples[window.start..window.end]))
+  nearest_hertz(try pitch.pitch_of(samples[window.start..window.end]))
 }
 
 // Returns none if there are fewer than three.
 pub fn formants_in(samples: [F64], count: FormantCount) -> Formants? {
   [f1, f2, f3, ..] = formants.formants_of(samples, count) else return none
-  Formants { f1: try rounded(f1), f2: try rounded(f2), f3: try rounded(f3) }
+  Formants { f1: try nearest_hertz(f1), f2: try nearest_hertz(f2), f3: try nearest_hertz(f3) }
 }
 
-fn rounded(frequency: F64) -> Hertz? { Hertz.of(try frequency.round().to_int()) }
+pub fn nearest_hertz(frequency: F64) -> Hertz? { Hertz.of(try frequency.round().to_int()) }

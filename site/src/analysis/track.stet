@@ -1,4 +1,7 @@
 // Follows the pitch and the formants through a word, and flags the sudden jumps.
+//
+// The claims count samples in bare numbers, so that a slip in a constant can't change them too.
+// Frames are 160 apart (10 ms), and a window reaches 320 (20 ms) to each side of its frame.
 import ../speech/span { Span, samples_per_ms }
 import ../speech/word { Word }
 import ./formants { FormantCount }
@@ -80,6 +83,8 @@ pub fn track(samples: [F64], word: Word, count: FormantCount) -> Track {
 
   // The frames are 10 ms apart, and reach from one end of the word to the other.
   claim every i, frame in result.frames { 0 <= frame.at - word.span.start - 160 * i < 160 }
+
+  // Each end may fall short of a frame by up to 160.
   claim 160 * result.frames.size > word.span.size() - 320
 
   // Each jump in each of the four quantities is among the track's, and it has no false ones.
@@ -150,8 +155,8 @@ pub fn Track.has_jump_in(self, quantity: Quantity) -> Bool {
   @jumps.any(jump => jump.quantity == quantity)
 }
 
-// Of an even number of values, this is the higher of the middle two.
-fn median(values: [Hertz]) -> Hertz? {
+// Of an even number of values, this is the higher of the middle two, so it's always one of them.
+fn upper_median(values: [Hertz]) -> Hertz? {
   claim (result is none) == values.is_empty()
   claim if result is some(middle) {
     values.has(middle)
@@ -172,7 +177,8 @@ fn Track.values(self, quantity: Quantity) -> List<Hertz> {
 pub fn doubts(frame: Frame, usual: Track) -> List<Quantity> {
   // A formant is doubted just when it's a jump away from its median. A pitch also has to jump.
   claim every quantity: Quantity {
-    if frame.value(quantity) is some(value) and median(usual.values(quantity)) is some(middle) {
+    if frame.value(quantity) is some(value)
+        and upper_median(usual.values(quantity)) is some(middle) {
       result.has(quantity)
         == (is_jump(quantity, middle, value) and (quantity != :pitch or usual.has_jump_in(:pitch)))
     } else {
@@ -191,7 +197,7 @@ pub fn doubts(frame: Frame, usual: Track) -> List<Quantity> {
 
   Quantity.all.filter(quantity => {
     value = frame.value(quantity) else return false
-    middle = median(usual.values(quantity)) else return false
+    middle = upper_median(usual.values(quantity)) else return false
     is_jump(quantity, middle, value) and (quantity != :pitch or usual.has_jump_in(:pitch))
   })
 }

@@ -21,7 +21,6 @@ pub fn Judged.is_counted(self) -> Bool {
 
 pub fn Judged.counted_pitch(self) -> Hertz? {
   // A missing or doubted pitch is never averaged in.
-  claim if @token.measurement.pitch is none or @doubts.has(:pitch) { result is none }
   claim result
     == if @is_counted() and not @doubts.has(:pitch) { @token.measurement.pitch } else { none }
 

@@ -1,5 +1,5 @@
 // Puts the speakers on one scale, by how far each formant is from the middle of their own vowels.
-import ../analysis/reading { Hertz }
+import ../analysis/reading { nearest_hertz }
 import ../speech/phones { Speaker, Vowel }
 import ./counting { Judged }
 import ./spread
@@ -54,10 +54,11 @@ pub fn Norm.z(self, spot: Spot) -> Position {
 
 // Far enough out, z-scores stand for no frequency that a voice could have.
 pub fn Norm.spot_at(self, z: Position) -> Spot? {
-  Spot { f1: try hertz(@mean.f1 + z.f1 * @sd.f1), f2: try hertz(@mean.f2 + z.f2 * @sd.f2) }
+  Spot {
+    f1: try nearest_hertz(@mean.f1 + z.f1 * @sd.f1),
+    f2: try nearest_hertz(@mean.f2 + z.f2 * @sd.f2),
+  }
 }
-
-fn hertz(frequency: F64) -> Hertz? { Hertz.of(try frequency.round().to_int()) }
 
 pub fn z_text(z: F64) -> Text {
   text = z.to_fixed(2)

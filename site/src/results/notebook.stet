@@ -78,6 +78,8 @@ pub proof fn keeps_to_the_labels(notebook: Notebook, index: Int, entry: Measurem
     <= entry.window.start
     < entry.window.end
     <= script.words[index].nucleus.end
+
+  // 800 samples are 50 ms. The number is bare, so that a slip in a constant can't change it too.
   claim script.words[index].nucleus.end - script.words[index].nucleus.start >= 800
   claim entry.pitch is none
     or script.words[index].is_voiced_throughout(entry.window.start, entry.window.end)

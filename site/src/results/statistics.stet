@@ -1,4 +1,4 @@
-// Means and standard deviations. Those in whole hertz use only integers, so a half is exactly one.
+// Means and standard deviations, in whole hertz. They use only integers, so a half is exact.
 import ../analysis/reading { Hertz }
 
 pub fn rounded_mean(values: [Hertz]) -> Int? {

@@ -28,7 +28,7 @@ pub fn Token.f1_strays(self) -> Bool { differs(@spot().f1, @usual.f1, percent: 3
 
 pub fn Token.f2_strays(self) -> Bool { differs(@spot().f2, @usual.f2, percent: 20) }
 
-fn differs(a: Int, b: Int, percent: Int = 0) -> Bool { 100 * (a - b).abs() > percent * min(a, b) }
+fn differs(a: Int, b: Int, percent: Int) -> Bool { 100 * (a - b).abs() > percent * min(a, b) }
 
 pub fn tokens(entries: [Measurement]) -> List<Token> {
   // Each measurement lands on the chart once, outlier or not.
@@ -79,10 +79,14 @@ pub fn textbook_spot(speaker: Speaker, vowel: Vowel) -> Spot {
 pub fn median_spot(spots: [Spot]) -> Spot {
   require spots.size > 0
 
-  Spot { f1: median(spots.map(spot => spot.f1)), f2: median(spots.map(spot => spot.f2)) }
+  Spot {
+    f1: averaged_median(spots.map(spot => spot.f1)),
+    f2: averaged_median(spots.map(spot => spot.f2)),
+  }
 }
 
-fn median(values: [Int]) -> Int {
+// Of an even number of values, this is halfway between the middle two, rounded down.
+fn averaged_median(values: [Int]) -> Int {
   sorted = values.sorted()
   (sorted[(sorted.size - 1) / 2] + sorted[sorted.size / 2]) / 2
 }

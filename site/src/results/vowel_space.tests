@@ -7,8 +7,8 @@ fn outliers(entries: [Measurement]) -> List<Text> {
   tokens(entries).filter(token => token.is_outlier()).map(token => token.word.syllable.spelling)
 }
 
-expect median([7, 1, 4]) == 4
-expect median([10, 1, 4, 8]) == 6
+expect averaged_median([7, 1, 4]) == 4
+expect averaged_median([10, 1, 4, 8]) == 6
 
 test "a vowel's first two measurements are judged by the textbook" {
   expect outliers([made_up(:tom, "heed", 351, 2290), made_up(:tom, "seat", 352, 2290)]) == ["seat"]

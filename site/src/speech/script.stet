@@ -8,8 +8,6 @@ import ./word_list
 
 pub const word_count = 180
 
-pub type WordIndex = Int where 0 <= it < word_count
-
 pub const words: List<Word> = lay_out()
 
 // The number of samples in the recording.

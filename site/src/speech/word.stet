@@ -42,7 +42,8 @@ pub fn Word.labels(self) -> List<Label> {
 
 // Whether the voice is on at this sample. It's off in a pause, and for the last 40 ms of a final
 // stop, which is released with a puff. This is worked out apart from `labels` and `voiced_span`,
-// since the claims about pitch check those against it.
+// since the claims about pitch check those against it. For the same reason, 640 (the samples in
+// those 40 ms) is a bare number, and not `release_size`.
 pub spec fn Word.is_voiced_at(self, at: Int) -> Bool {
   if @delivery == :whispered or at < @span.start or at >= @span.end { return false }
   if at < @nucleus.start { return @syllable.onset.is_voiced }
