@@ -1,11 +1,175 @@
-// The normalized chart. Those in hertz are tested in chart_panel.tests.
 import test_tabs { BrowserTab, becomes_true, css, open_tab, role, wait }
+import ../analysis/measurement
 import ../results/columns { lines_of, pick, rows_of }
+import ../results/made_up { made_up, word_of }
+import ../speech/synthesis
 import ./driving {
-  click_at, download_csv, number, number_in, open_full, stored, summary_rows, window_at,
+  click_at, download, download_csv, fit, number, number_in, open_full, open_with, readings, stored,
+  summary_rows, window_at,
 }
 
 with test_tabs
+
+// Where the chart's own scales put these formants, both of which have to be at a tick.
+fn by_the_scales(tab: BrowserTab, f1: Int, f2: Int) -> (F64, F64) {
+  (
+    number_in(tab, css(".f2-tick", text: "{f2}"), "x"),
+    number_in(tab, css(".f1-tick", text: "{f1}"), "y"),
+  )
+}
+
+fn center(tab: BrowserTab, selector: Str) -> (F64, F64) {
+  (number_in(tab, css(selector), "cx"), number_in(tab, css(selector), "cy"))
+}
+
+test "an accepted measurement lands on the chart, under the crosshair" {
+  tab = open_tab("/")
+  expect tab.count(css(".dot")) == 0 and tab.texts(css(".tally b")) == ["0 of 58"]
+  tab.click("Accept")
+  shown = readings(tab)
+  expect tab.name_of(css(".dot")) == "Tom’s “heed”: F1 {shown[0]}, F2 {shown[1]}"
+  (x, y) = center(tab, ".dot")
+  expect tab.attribute(css(".sight"), "transform") == "translate({x} {y})"
+  expect tab.texts(css(".tally b")) == ["1 of 58"]
+    and tab.has_text(css(".outliers"), "No outliers.")
+}
+
+test "the dots, the medians and the outline are where the scales say" {
+  tab = open_with([
+    made_up(:tom, "heed", 300, 2000),
+    made_up(:tom, "hod", 800, 900),
+    made_up(:tom, "pot", 700, 1000),
+    made_up(:tom, "sock", 820, 1100),
+    made_up(:tom, "food", 400, 800),
+    made_up(:ines, "heed", 300, 2500),
+  ])
+
+  (fleece, lot, goose) =
+    (by_the_scales(tab, 300, 2000), by_the_scales(tab, 800, 1000), by_the_scales(tab, 400, 800))
+
+  expect tab.count(css(".dot")) == 5
+  expect center(tab, ".vowel-fleece .dot") == fleece and center(tab, ".vowel-goose .dot") == goose
+  expect center(tab, ".usual.vowel-lot") == lot
+  spoke = css(".vowel-lot.token:nth-child(1 of .vowel-lot) line")
+  expect (number_in(tab, spoke, "x2"), number_in(tab, spoke, "y2")) == lot
+  expect tab.attribute(css(".rim"), "points")
+    == "{fleece.0},{fleece.1} {lot.0},{lot.1} {goose.0},{goose.1}"
+  expect tab.texts(css(".outliers button")) == ["Tom’s “food”"]
+
+  tab.click("Ines")
+  expect tab.count(css(".dot")) == 1 and center(tab, ".dot") == by_the_scales(tab, 300, 2500)
+  expect tab.has_text(css(".subject"), "Ines")
+  tab.click("Everyone")
+  expect tab.count(css(".dot")) == 6 and tab.texts(css(".tally b")) == ["6 of 174"]
+}
+
+test "an ellipse reaches two SDs from the mean of the counted dots, by the chart's own scales" {
+  tab = open_with([
+    made_up(:tom, "hood", 450, 1000), made_up(:tom, "soot", 500, 1100),
+    made_up(:tom, "book", 550, 1200), made_up(:tom, "should", 500, 2000),
+    made_up(:tom, "heed", 270, 2300), made_up(:tom, "seat", 280, 2250),
+  ])
+
+  points = (tab.attribute(css(".ellipse"), "points") else "").words().list()
+  ys = points.map(point => number(point.cut(',').1 else ""))
+  expect ys.min() == by_the_scales(tab, 400, 1000).1 and ys.max() == by_the_scales(tab, 600, 1000).1
+  expect tab.count(css(".ellipse.vowel-foot")) == 1 and tab.count(css(".hollow")) == 1
+}
+
+test "clicking an outlier returns to its moment, even from far out" {
+  set_time_limit(120s)
+  stray = made_up(:tom, "turn", 1500, 3000)
+  tab = open_with([stray])
+  for _ in 0..3 { tab.click("Zoom out") }
+  tab.click(css(".outlier .dot"))
+  expect window_at(tab) == stray.at() and tab.is_visible("“turn”")
+  expect tab.count(css(".words .label")) <= 3
+    and tab.is_visible(css(".sounds .measured", text: "ɝ"))
+}
+
+test "Enter on an outlier returns to its moment, and the advice names the formant that strays" {
+  stray =
+    measurement.at_midpoint(synthesis.recording(), word_of(:tom, "feed")) else panic("it's long")
+  tab = open_with([stray, made_up(:tom, "heed", 290, 1500), made_up(:tom, "seat", 290, 1600)])
+  tab.press_in(css(".outlier .dot"), "enter")
+  expect window_at(tab) == stray.at() and tab.is_visible("“feed”")
+  expect tab.has_text(css(".advice"), "An outlier: Tom’s i usually has F2 near 1600 Hz.")
+}
+
+test "a measurement whose F3 is doubted is hollow and left out, and changes no other speaker" {
+  set_time_limit(120s)
+  tab = open_full()
+  before =
+    ["Download summary", "Download CSV"].map(button => lines_of(download(tab, button).text()))
+  expect tab.count(css(".hollow")) == 9 and tab.count(css(".outlier .hollow")) == 9
+
+  tab.press_in(css(`.dot[aria-label^="Ines’s “heard”"]`), "enter")
+  fit(tab, 5)
+  for _ in 0..(window_at(tab) - 1_198_240) / 160 { tab.press_in(css(".window"), "left") }
+  for _ in 0..(1_198_240 - window_at(tab)) / 160 { tab.press_in(css(".window"), "right") }
+  tab.click("Replace")
+  expect tab.count(css(".ring")) == 9
+  expect tab.name_of(css(".token:not(.outlier) .hollow + .dot"))
+    == "Ines’s “heard”: F1 693 Hz, F2 1764 Hz, left out"
+  expect summary_rows(tab).has("Ines,ɝ,5,1,586,9,1585,46,1976,27,5,195,6")
+
+  after = ["Download summary", "Download CSV"].map(button => lines_of(download(tab, button).text()))
+  expect after[0] == summary_rows(tab)
+  expect after[1].any(
+    line => line.starts_with("Ines,heard,ɝ,74.89,")
+      and line.ends_with(",4430,no,5,f3,no,0.58,0.21,,1767")
+  )
+
+  for i in 0..2 {
+    expect after[i].filter(line => not line.starts_with("Ines"))
+      == before[i].filter(line => not line.starts_with("Ines"))
+  }
+}
+
+test "as the page opens, the dots are there at once, and faint until it's known which count" {
+  set_time_limit(120s)
+  tab = open_full()
+  tab.reload()
+  expect tab.count(css(`.chart[aria-busy="true"] .mark`)) == 58
+  wait(600ms)
+  expect tab.count(css(`.chart:not([aria-busy="true"]) .mark`)) == 58
+}
+
+// The F1 and F2 that the chart says it has just played.
+fn sung(tab: BrowserTab) -> (F64, F64) {
+  [_, f1, _, f2] =
+    tab.texts(css(".sung text"))[0].replace(",", "").words().list() else panic("it gives F1 and F2")
+  (number(f1), number(f2))
+}
+
+test "Space presses an outlier, as it does any button" {
+  stray = made_up(:tom, "turn", 1500, 3000)
+  tab = open_with([stray])
+  tab.press_in(css(".outlier .dot"), "space")
+  expect window_at(tab) == stray.at() and tab.is_visible("Play")
+}
+
+test "the arrow keys sing their way about the chart, and stop at its edge" {
+  tab = open_tab("/")
+  midpoint = window_at(tab)
+  tab.press_in(css(".plot"), "space")
+  expect tab.texts(css(".sung text")) == ["F1 442, F2 1342"]
+  for key in ["right", "right", "left", "up"] { tab.press(key) }
+  expect tab.texts(css(".sung text")) == ["F1 414, F2 1249"]
+  for _ in 0..12 { tab.press("up") }
+  expect tab.texts(css(".sung text")) == ["F1 223, F2 1249"]
+  expect window_at(tab) == midpoint and tab.is_visible("Play")
+}
+
+test "a click on the bare chart sings the vowel at that place, and measures nothing" {
+  tab = open_tab("/")
+  tab.click("Play")
+  (x, y) = by_the_scales(tab, 400, 1500)
+  click_at(tab, css(".chart"), x, y)
+  (f1, f2) = sung(tab)
+  expect f1.is_near(400.0, 4.0) and f2.is_near(1500.0, 15.0)
+  expect tab.count(css(".dot")) == 0 and tab.is_visible("Play")
+}
 
 // Where the chart's own ticks put these z-scores.
 fn by_the_ticks(tab: BrowserTab, f1: F64, f2: F64) -> (F64, F64) {
@@ -83,9 +247,8 @@ test "everyone's dots are at the CSV's z-scores, and still lead to their moments
   tab.click(dot_of("Tom", "bed"))
   expect seconds(tab) == "25.15"
   click_scores(tab, -1.0, 0.0)
-  [_, f1, _, f2] =
-    tab.texts(css(".sung text"))[0].replace(",", "").words().list() else panic("it gives F1 and F2")
-  expect number(f1).is_near(360.0, 4.0) and number(f2).is_near(1423.0, 8.0)
+  (f1, f2) = sung(tab)
+  expect f1.is_near(360.0, 4.0) and f2.is_near(1423.0, 8.0)
 
   expect (stored(tab), tab.texts(css(".outliers button")), download_csv(tab)) == before
   tab.click("Hertz")

@@ -124,3 +124,16 @@ test "a full report fits a laptop and a phone, on either scale" {
     expect not tab.overflows_horizontally(css("html"))
   }
 }
+
+test "the page fits a phone and a tablet" {
+  tab = open_tab("/")
+  tab.click("Accept")
+  tab.resize(390, 800)
+  tab.reload()
+  expect tab.texts(css(".words .label")) == ["heed"]
+  for width in [360, 760, 1060] {
+    tab.resize(width, 800)
+    expect not tab.overflows_horizontally(css("html"))
+      and not tab.overflows_horizontally(css(".meter"))
+  }
+}

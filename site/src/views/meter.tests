@@ -129,16 +129,6 @@ test "zoom and sharpness change neither a saved measurement nor the one in hand"
   }
 }
 
-test "two tabs add to one notebook, and Undo in one can't erase the other's work" {
-  set_time_limit(120s)
-  (one, other) = (open_tab("/"), open_tab("/"))
-  one.click("Accept")
-  other.click("Next word")
-  other.click("Accept")
-  wait(100ms)
-  expect one.texts(css(".label.measured")) == ["i", "ɪ"] and one.is_disabled("Undo")
-}
-
 test "too few formants to fit is refused, and the stepper stops at its limit" {
   tab = open_tab("/")
   choose(tab, word_of(:tom, "hawed"))

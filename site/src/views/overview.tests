@@ -1,7 +1,7 @@
 import test_tabs { BrowserTab, css, open_tab, wait }
 import ../results/made_up { made_up, word_of }
 import ../speech/script
-import ./driving { choose, open_with }
+import ./driving { choose, click_overview, open_with, path_points }
 
 with test_tabs
 
@@ -37,4 +37,13 @@ test "every creak and squeak gets a mark, and Next flag starts over after the la
   choose(tab, script.words[flagged.last() else panic("there are flags")])
   tab.click("Next flag")
   expect tab.texts(css(".subject h2")) == ["“head”"] and tab.has_text(css(".subject"), "Tom")
+}
+
+test "a press on the overview goes to that part of the recording" {
+  tab = open_tab("/")
+  click_overview(tab, word_of(:pip, "hid").span.middle())
+  tab.point_at(css(".overview"), 10.0, 30.0)
+  wait(100ms)
+  expect tab.texts(css(".words .label")) == ["heed", "hid", "head"]
+  expect path_points(tab, ".dots.pitch").count(dot => 330.0 - dot.1 > 200.0) > 60
 }

@@ -123,19 +123,6 @@ test "of everyone's midpoints just eleven are doubted, even in a CSV from the mo
   expect download_csv(tab) == settled and rows_of(download_csv(tab)) == records
 }
 
-test "starting over asks first, and can be undone" {
-  tab = open_with([made_up(:tom, "heed", 280, 2250)])
-  tab.click("Start over")
-  tab.press("escape")
-  expect tab.count(css(".dot")) == 1
-  tab.click("Start over")
-  tab.click("Remove all")
-  expect tab.count(css(".dot")) == 0 and tab.is_disabled("Download CSV")
-  expect tab.has_text(css(".results"), "There are none yet.")
-  tab.click("Undo")
-  expect tab.count(css(".dot")) == 1
-}
-
 // The figures that each row of the table marks, as the CSV would list them.
 fn table_marks(tab: BrowserTab) -> List<Text> {
   columns = [("pitch", "Pitch (Hz)"), ("f1", "F1 (Hz)"), ("f2", "F2 (Hz)"), ("f3", "F3 (Hz)")]

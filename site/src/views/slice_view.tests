@@ -1,7 +1,7 @@
 import test_tabs { css, open_tab }
 import ../results/made_up { word_of }
 import ../speech/poses
-import ./driving { click_moment, hertz, opening_x, path_points, readings }
+import ./driving { click_moment, hertz, path_points, readings }
 
 with test_tabs
 
@@ -26,13 +26,4 @@ test "the slice's curve peaks at the chosen vowel's formants, and its marks are 
     mark = tab.bounding_box(css(".peak", text: "F{i + 1}"))
     expect mark.y.is_near(frame.y + frame.height * (1.0 - hertz(readings(tab)[i]) / 5000.0), 2.0)
   }
-}
-
-test "the ruler gives the frequency and the time under the pointer, until it leaves" {
-  tab = open_tab("/")
-  height = tab.bounding_box(css("canvas")).height
-  tab.point_at(css(".spectrogram"), opening_x(tab, 16_000), height * 0.6)
-  expect tab.texts(css(".ruler")) == ["2000 Hz at 1.00 s"]
-  tab.hover("Accept")
-  expect tab.count(css(".ruler")) == 0
 }

@@ -1,10 +1,10 @@
-import test_tabs { BrowserTab, css, open_tab, wait }
+import test_tabs { BrowserTab, becomes_true, css, open_tab, role, wait }
 import ../results/made_up { word_of }
 import ../speech/poses
 import ../speech/script
 import ../speech/span { Span }
 import ../speech/synthesis
-import ./driving { choose, click_overview, edges, opening, opening_x, path_points }
+import ./driving { choose, edges, opening, opening_x, path_points }
 
 with test_tabs
 
@@ -84,15 +84,6 @@ test "a squeak is flagged on the spectrogram, and a creak on the pitch track" {
   expect tab.count(css(".spectrogram .flag")) == 0 and tab.count(css(".pitch-lane .flag")) == 2
 }
 
-test "a press on the overview goes to that part of the recording" {
-  tab = open_tab("/")
-  click_overview(tab, word_of(:pip, "hid").span.middle())
-  tab.point_at(css(".overview"), 10.0, 30.0)
-  wait(100ms)
-  expect tab.texts(css(".words .label")) == ["heed", "hid", "head"]
-  expect path_points(tab, ".dots.pitch").count(dot => 330.0 - dot.1 > 200.0) > 60
-}
-
 test "the flags stand at each end of the squeak" {
   tab = open_tab("/")
   wait(200ms)
@@ -124,4 +115,13 @@ test "however far in the scope is zoomed, Next flag always shows a flag" {
   }
 
   expect tab.is_visible("“kid”")
+}
+
+test "the keyboard can read a flag, and what the number of formants means" {
+  tab = open_tab("/")
+  wait(200ms)
+  tab.focus(css(".flag:first-child"))
+  expect becomes_true(1s, () => tab.count(role(:tooltip), showing: "F1 jumps from 538 to 912") == 1)
+  tab.focus(css(".stepper [data-tip]:first-child"))
+  expect becomes_true(1s, () => tab.count(role(:tooltip), showing: "Tom has 8.") == 1)
 }
