@@ -200,10 +200,8 @@ fn reason(obstacle: Obstacle) -> Text {
 
 // The plain dots and then the outliers, which are drawn last so that nothing covers them.
 pub fn Plot.layers(self) -> List<List<Dot>> {
-  [@dots.filter(dot => not dot.token.is_outlier()), @outliers()]
+  [false, true].map(is_outlier => @dots.filter(dot => dot.token.is_outlier() == is_outlier))
 }
-
-pub fn Plot.outliers(self) -> List<Dot> { @dots.filter(dot => dot.token.is_outlier()) }
 
 // The textbook's values are in hertz, and three speakers' would crowd the chart.
 pub fn Plot.shows_textbook(self) -> Bool { @speakers.size == 1 and @axes.scale == :hertz }

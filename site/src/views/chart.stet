@@ -1,12 +1,11 @@
 // The vowel chart, on which each accepted measurement is a dot.
-import ../picture/chart_axes { Axes, Scale, height, width }
-import ../picture/chart_layout { corner_radius, outline, outline_width, ring_radius, ring_width }
-import ../picture/plot { Dot, Plot, Telling }
-import ../results/normalizing { z_text }
+import ../picture/chart_axes { height, width }
+import ../picture/chart_layout { corner_radius, outline_width, ring_radius, ring_width }
+import ../picture/plot { Plot }
 import ../results/vowel_space { Position }
 import ../state/bench
 import ../state/player
-import ./chart_parts { Backdrop, Mark }
+import ./chart_parts { Backdrop, Mark, Placed }
 import ./revisit { revisit }
 
 // The place that was last asked for, and what was heard there.
@@ -97,41 +96,33 @@ table step_for(key: Str) -> (F64, F64)? {
 // wins, so they come in this order: the rings, the plain dots, their middles, the outliers' dots,
 // and their middles.
 view Dots(shown: Plot) {
-  live axes = shown.axes
-  live telling = shown.telling()
+  live layers = shown.layers().map(layer => layer.map(dot => Placed(dot, shown)))
 
   // The word whose dot or ring is under the pointer.
   var pointed: Int? = none
 
-  for dot in shown.outliers() key dot.token.word.index {
-    <Target dot={dot} pointed={edit @pointed} class="target" data-tip={name_of(dot, @axes.scale)}>
-      <circle
-        cx={@axes.x(dot.at.f2)}
-        cy={@axes.y(dot.at.f1)}
-        r={ring_radius}
-        stroke-width={ring_width}
-      />
+  for one in @layers.flat_map(layer => layer.filter(one => one.dot.token.is_outlier())) {
+    <Target word={one.word} pointed={edit @pointed} class="target" data-tip={one.name}>
+      <circle cx={one.x} cy={one.y} r={ring_radius} stroke-width={ring_width}/>
     </Target>
   }
-  for i, layer in shown.layers() key i {
-    for dot in layer key dot.token.word.index {
-      <Target dot={dot} pointed={edit @pointed} class="target" data-tip={name_of(dot, @axes.scale)}>
-        <path d={outline(dot, @axes, @telling)} stroke-width={outline_width(dot.is_hollow)}/>
+  for i, layer in @layers key i {
+    for one in layer {
+      <Target word={one.word} pointed={edit @pointed} class="target" data-tip={one.name}>
+        <path d={one.outline} stroke-width={outline_width(one.dot.is_hollow)}/>
       </Target>
     }
-    for dot in layer key dot.token.word.index {
-      <DotButton dot={dot} axes={@axes} telling={@telling} pointed={edit @pointed}/>
-    }
+    for one in layer { <DotButton one={one} pointed={edit @pointed}/> }
   }
 }
 
-// Whatever takes the pointer in here stands for the dot. The keyboard and a screen reader have the
-// dot's button instead.
-view Target(dot: Dot, edit pointed: Int?, children: view(), ...g) {
+// Whatever takes the pointer in here stands for the word's dot. The keyboard and a screen reader
+// have the dot's button instead.
+view Target(word: Int, edit pointed: Int?, children: view(), ...g) {
   <g
     role="presentation"
-    on.click={revisit(dot.token.word.index)}
-    on.pointerenter={@pointed = dot.token.word.index}
+    on.click={revisit(word)}
+    on.pointerenter={@pointed = word}
     on.pointerleave={@pointed = none}
     ...
   >
@@ -141,40 +132,28 @@ view Target(dot: Dot, edit pointed: Int?, children: view(), ...g) {
 
 // The button is just the dot's middle. It's wide enough to hold the nearest pixel on a phone, and
 // too narrow to cover another middle that's 3 pixels away on the largest chart.
-view DotButton(dot: Dot, axes: Axes, telling: Telling, edit pointed: Int?) {
-  live word = dot.token.word
-  live name = name_of(dot, axes.scale)
+view DotButton(one: Placed, edit pointed: Int?) {
+  token = one.dot.token
 
   <Target
-    dot={dot}
+    word={one.word}
     pointed={edit @pointed}
-    class="token vowel-{@word.syllable.vowel.name} speaker-{@word.speaker.name}"
-    class.outlier={dot.token.is_outlier()}
-    class.pointed={@pointed == @word.index}
+    class="token vowel-{token.word.syllable.vowel.name} speaker-{token.word.speaker.name}"
+    class.outlier={token.is_outlier()}
+    class.pointed={@pointed == one.word}
   >
-    <Mark dot={dot} axes={axes} telling={telling}/>
+    <Mark one={one}/>
     <circle
       class="dot"
-      cx={axes.x(dot.at.f2)}
-      cy={axes.y(dot.at.f1)}
+      cx={one.x}
+      cy={one.y}
       r="1.25"
       role="button"
-      tabindex={if dot.token.is_outlier() { 0 } else { -1 }}
-      aria-label={@name}
-      data-tip={@name}
-      on.keydown.enter={revisit(@word.index)}
-      on.keydown.space.prevent={revisit(@word.index)}
+      tabindex={if token.is_outlier() { 0 } else { -1 }}
+      aria-label={one.name}
+      data-tip={one.name}
+      on.keydown.enter={revisit(one.word)}
+      on.keydown.space.prevent={revisit(one.word)}
     />
   </Target>
-}
-
-fn name_of(dot: Dot, scale: Scale) -> Text {
-  (word, spot) = (dot.token.word, dot.token.spot())
-  var name = "{word.speaker.label}’s “{word.syllable.spelling}”: F1 {spot.f1} Hz, F2 {spot.f2} Hz"
-  if scale == :normalized {
-    name.add(", z-scores {z_text(dot.at.f1)} and {z_text(dot.at.f2)}")
-  }
-
-  if dot.is_hollow { name.add(", left out") }
-  name
 }

@@ -1,10 +1,11 @@
 // The parts of the vowel chart that are only drawn, and take no clicks.
-import ../picture/chart_axes { Axes, height, width }
+import ../picture/chart_axes { Axes, Scale, height, width }
 import ../picture/chart_layout {
   f1_name_transform, f1_ticks_x, f2_name_x, f2_name_y, f2_ticks_y, grid_width, label_size,
   letter_offset, letter_style, outline, outline_width, ring_radius, ring_width, usual_radius,
 }
-import ../picture/plot { Dot, Plot, Space, Telling }
+import ../picture/plot { Dot, Plot, Space }
+import ../results/normalizing { z_text }
 
 // All that lies under the dots.
 pub view Backdrop(shown: Plot) {
@@ -66,18 +67,52 @@ view VowelSpace(space: Space, shown: Plot) {
   </g>
 }
 
-// A spoke ties the dot to where its vowel lies, so an outlier shows where it belongs.
-pub view Mark(dot: Dot, axes: Axes, telling: Telling) {
-  (x, y) = (axes.x(dot.at.f2), axes.y(dot.at.f1))
+// What a dot's mark, its click shapes and its button share. Working it out for each of them would
+// slow a full chart.
+pub data Placed {
+  key word: Int,
+  dot: Dot,
+  x: F64,
+  y: F64,
+  home: (F64, F64),
+  outline: Text,
+  name: Text,
+}
 
-  <line x1={x} y1={y} x2={axes.x(dot.home.f2)} y2={axes.y(dot.home.f1)}/>
-  if dot.token.is_outlier() {
-    <circle class="ring" cx={x} cy={y} r={ring_radius} stroke-width={ring_width}/>
+pub fn Placed.new(dot: Dot, shown: Plot) -> Placed {
+  axes = shown.axes
+  Placed {
+    word: dot.token.word.index,
+    dot,
+    x: axes.x(dot.at.f2),
+    y: axes.y(dot.at.f1),
+    home: (axes.x(dot.home.f2), axes.y(dot.home.f1)),
+    outline: outline(dot, axes, shown.telling()),
+    name: name_of(dot, axes.scale),
+  }
+}
+
+fn name_of(dot: Dot, scale: Scale) -> Text {
+  (word, spot) = (dot.token.word, dot.token.spot())
+  var name = "{word.speaker.label}’s “{word.syllable.spelling}”: F1 {spot.f1} Hz, F2 {spot.f2} Hz"
+  if scale == :normalized {
+    name.add(", z-scores {z_text(dot.at.f1)} and {z_text(dot.at.f2)}")
+  }
+
+  if dot.is_hollow { name.add(", left out") }
+  name
+}
+
+// A spoke ties the dot to where its vowel lies, so an outlier shows where it belongs.
+pub view Mark(one: Placed) {
+  <line x1={one.x} y1={one.y} x2={one.home.0} y2={one.home.1}/>
+  if one.dot.token.is_outlier() {
+    <circle class="ring" cx={one.x} cy={one.y} r={ring_radius} stroke-width={ring_width}/>
   }
   <path
     class="mark"
-    class.hollow={dot.is_hollow}
-    d={outline(dot, axes, telling)}
-    stroke-width={outline_width(dot.is_hollow)}
+    class.hollow={one.dot.is_hollow}
+    d={one.outline}
+    stroke-width={outline_width(one.dot.is_hollow)}
   />
 }
